@@ -1,0 +1,14 @@
+import ./item { Item }
+
+// An insertion sort, which takes quadratic time, and is the fastest way for a handful of items.
+pub fn sort_few(edit items: [Item], before: fn(Item, Item) -> Bool) {
+  claim is_permutation(items, old items)
+
+  for next in 1..items.size {
+    var at = next
+    while at > 0 and before(items[at], items[at - 1]) {
+      items.swap(at, at - 1)
+      at -= 1
+    }
+  }
+}

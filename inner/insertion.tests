@@ -1,0 +1,8 @@
+import ./item { ranks_before }
+import ./stock { ranked }
+
+test "it ranks any items" (given: List<Item>) {
+  var items = copy given
+  sort_few(edit items, ranks_before)
+  expect items == ranked(given)
+}
