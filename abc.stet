@@ -1,11 +1,97 @@
 // Splits stock items into value classes, as in an ABC analysis, without sorting them.
+//
+// Items rank by value, highest first, and ties go to the lower item number. The top class is the
+// shortest leading run of that ranking that reaches the first share of the total value. Each later
+// share ends the next class in the same way, and a last class has whatever is left.
 
 pub module
 
-import ./inner/item
+import ./inner/classes { Extent, Survey, divide, survey }
+import ./inner/item { total_of }
 import ./inner/share
-
-pub type Percent = share.Percent
 
 pub type Item = item.Item
 pub type Share = share.Share
+pub type Percent = share.Percent
+
+pub type Refusal =
+  | negative_value(Item)  // This is the first such item in the list.
+  | shares_out_of_order
+
+Refusal is Shown {
+  fn text(self) -> Text {
+    match self {
+      :negative_value(bad) =>
+        "item {bad.number} in warehouse {bad.warehouse} has the negative value {bad.value}"
+      :shares_out_of_order => "shares are cumulative, as in 80 and then 95, so they can't fall"
+    }
+  }
+}
+
+// `items` is a slice of the classified list, in no particular order. `cutoff` is the lowest value
+// among them, or none if the class is empty. Items that tie with it may be in a later class.
+pub data Class { items: [Item], total: i128, cutoff: Int? }
+
+// A classified list. It owns the items, so nothing can move them out from under their classes.
+pub type Split { items: List<Item>, extents: List<Extent>, pub readonly total: i128 }
+  claim @total == total_of(@items)
+  claim @extents.sum(extent => extent.total) == @total
+  claim @extents.sum(extent => extent.size) == @items.size
+
+// Classifies the items together, whatever their warehouses. The shares are cumulative percentages,
+// so [80, 95] gives three classes. The list is rearranged in place, and is only copied if the
+// caller goes on using it.
+pub fn classify(take items: List<Item>, shares: [Share]) -> Split fails Refusal {
+  claim fails == ((old items).any(each => each.value < 0) or not shares.is_sorted())
+  claim if succeeds { is_permutation(result.items, old items) }
+
+  whole = check(items, shares)
+  extents = divide(edit items, whole, shares)
+  Split { items, extents, total: whole.total }
+}
+
+// Returns the classes, most valuable first. There's one more than there were shares.
+pub fn Split.classes(self) -> List<Class> {
+  claim result.sum(class => class.total) == total_of(@items)
+  claim result.flat_map(class => class.items.list()) == @items
+
+  slice_classes(@items, @extents)
+}
+
+// Gives the list back, in the order of its classes.
+pub fn Split.into_items(take self) -> List<Item> {
+  claim result == old @items
+
+  take @items
+}
+
+// Refuses bad input. The one pass that looks for a negative value also adds up the values.
+fn check(items: [Item], shares: [Share]) -> Survey fails Refusal {
+  if not shares.is_sorted() { fail :shares_out_of_order }
+  whole = survey(items)
+  if whole.lowest < 0 {
+    fail :negative_value(items.first_where(each => each.value < 0) else never)
+  }
+
+  whole
+}
+
+fn slice_classes(items: [Item], extents: [Extent]) -> List<Class> {
+  from items
+
+  claim result.sum(class => class.total) == extents.sum(extent => extent.total)
+  claim result.flat_map(class => class.items.list()) == items[..extents.sum(extent => extent.size)]
+
+  var sliced = List<Class>(), start = 0
+  for done, extent in extents {
+    invariant start == extents[..done].sum(each => each.size) and start <= items.size
+    invariant sliced.sum(class => class.total) == extents[..done].sum(each => each.total)
+    invariant sliced.flat_map(class => class.items.list()) == items[..start]
+
+    end = start + extent.size
+    sliced.push(Class { items: items[start..end], total: extent.total, cutoff: extent.cutoff })
+    start = end
+  }
+
+  sliced
+}

@@ -40,6 +40,7 @@ fn search(
   before: fn(Item, Item) -> Bool,
 ) {
   claim is_permutation(items, old items)
+  claim terminates
 
   if thresholds.is_empty() { return }
   if items.size <= max_size_to_sort {

@@ -1,0 +1,125 @@
+import ./inner/stock { Shape, ranked, stock, worth }
+
+// Numbers the items from 1.
+fn valued(values: [Int]) -> List<Item> {
+  List.filled_by(values.size, at => Item { number: at + 1, value: values[at] })
+}
+
+fn numbers_in(split: Split) -> List<List<Int>> {
+  split.classes().map(class => class.items.map(each => each.number).sorted())
+}
+
+test "the usual three classes" {
+  split = classify(valued([30, 500, 10, 90, 320, 50]), [80, 95])
+  expect numbers_in(split) == [[2, 5], [4, 6], [1, 3]]
+  expect split.classes().map(class => class.total) == [820, 140, 40]
+  expect split.classes().map(class => class.cutoff) == [320, 50, 10]
+  expect split.total == 1000
+}
+
+test "a class ends as soon as it reaches its share, and not a cent before" {
+  expect numbers_in(classify(valued([800, 200]), [80])) == [[1], [2]]
+  expect numbers_in(classify(valued([800, 201]), [80])) == [[1, 2], []]
+}
+
+test "ties go to the lower item number" {
+  split = classify(valued([5, 5, 5, 5]).reversed(), [50])
+  expect numbers_in(split) == [[1, 2], [3, 4]]
+  expect split.classes().map(class => class.cutoff) == [5, 5]
+}
+
+test "an item that passes two shares leaves a class empty" {
+  split = classify(valued([1, 98, 1]), [80, 95])
+  expect numbers_in(split) == [[2], [], [1, 3]]
+  expect split.classes()[1].total == 0 and split.classes()[1].cutoff is none
+}
+
+test "items that are worth nothing are always in the last class" {
+  expect numbers_in(classify(valued([0, 3, 0]), [0, 100])) == [[], [2], [1, 3]]
+  expect numbers_in(classify(valued([0, 0]), [80, 100])) == [[], [], [1, 2]]
+}
+
+test "no items give empty classes, and no shares give one class" {
+  expect numbers_in(classify([], [80, 95])) == [[], [], []]
+  expect numbers_in(classify(valued([1, 2]), [])) == [[1, 2]]
+}
+
+test "totals are exact beyond the largest Int" {
+  most = Int.max_value()
+  split = classify(valued([most, most, most, 1]), [66.6666])
+  expect split.classes().map(class => class.total) == [i128(most) * 2, i128(most) + 1]
+}
+
+test "the first negative value is refused, by name" {
+  refusal = Refusal.negative_value(Item { number: 2, value: -1 })
+  expect classify(valued([9, -1, Int.min_value()]), [80]) fails :negative_value(Item {
+    number: 2,
+    ..,
+  })
+
+  expect "{refusal}" == "item 2 in warehouse 0 has the negative value -1"
+}
+
+test "shares that aren't cumulative are refused" {
+  expect classify(valued([1]), [80, 15, 5]) fails :shares_out_of_order
+  expect "{Refusal.shares_out_of_order}".contains("cumulative")
+}
+
+test "the list comes back in the order of its classes" {
+  items = classify(valued([1, 90, 9]), [90, 99]).into_items()
+  expect items.map(each => each.number) == [2, 3, 1]
+}
+
+// The plain version: sort everything, and take items until each share is reached.
+fn plain_classes(items: [Item], shares: [Share]) -> List<List<Item>> {
+  in_order = ranked(items)
+  whole = worth(items)
+  var plain = List<List<Item>>(), taken = 0, spent: i128 = 0
+  for wanted in shares {
+    start = taken
+    while spent * 100 * 10_000 < whole * wanted.units {
+      spent += in_order[taken].value
+      taken += 1
+    }
+
+    plain.push(copy in_order[start..taken])
+  }
+
+  plain.push(copy in_order[taken..])
+  plain
+}
+
+fn expect_plain_classes(actual: [Class], items: [Item], shares: [Share]) {
+  plain = plain_classes(items, shares)
+  expect actual.map(class => ranked(class.items)) == plain
+  expect actual.map(class => class.total) == plain.map(members => worth(members))
+  expect actual.map(class => class.cutoff) == plain.map(members => members.last()?.value)
+}
+
+test "any items get the plain version's classes, or are refused" (
+  items: List<Item>,
+  shares: List<Share>,
+) {
+  if items.any(each => each.value < 0) { expect classify(items, []) fails :negative_value(_) }
+
+  valid = items.filter(each => each.value >= 0)
+  expect_plain_classes(classify(valid, shares.sorted()).classes(), valid, shares.sorted())
+}
+
+type StockSize = Int where 0 <= it <= 1500
+
+test "made-up stock gets the plain version's classes" (
+  shape: Shape,
+  size: StockSize,
+  seed: Int,
+  shares: List<Share>,
+) {
+  items = stock(shape, size, seed)
+  expect_plain_classes(classify(items, shares.sorted()).classes(), items, shares.sorted())
+}
+
+test "a few thousand items of every shape get the plain version's classes" {
+  items = stock(each(Shape.all), 3000, 1)
+  shares: List<Share> = [0.0001, 50, 80, 80, 95, 99.9999, 100]
+  expect_plain_classes(classify(items, shares).classes(), items, shares)
+}
