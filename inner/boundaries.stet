@@ -2,12 +2,17 @@
 //
 // Each round splits a piece around a pivot. The parts' totals show which of them hold a boundary,
 // and the others are never looked at again.
+//
+// A quick pivot can be a poor one. After two poor splits in a row the median of medians takes over
+// for a round, so a piece loses a quarter of its items at least every third round. That keeps the
+// work for each boundary linear.
 
-import ./insertion { sort_few }
+import ./insertion { max_few, sort_few }
 import ./item { Item }
-import ./partition { Prefix, partition }
+import ./partition { Prefix }
+import ./pivots { split_around, split_evenly }
 
-const max_size_to_sort = 16
+const max_poor_splits = 2
 
 // Returns, for each threshold, the shortest prefix of the ranked items that reaches it. The items
 // are rearranged so that each of those is a prefix of `items`, and ends with its lowest-ranked
@@ -28,8 +33,14 @@ pub fn find_boundaries(
   found
 }
 
-// What's known about a piece of the list: what ranks ahead of it, and its own total.
-data Piece { ahead: Prefix, total: i128 }
+// What's known about a piece of the list: what ranks ahead of it, its own total, and how many poor
+// splits in a row have led to it.
+data Piece { ahead: Prefix, total: i128, poor_splits: Int = 0 }
+
+// A split was poor for a part that kept more than three quarters of the items.
+fn Piece.poor_splits_after(self, size: Size, part_size: Size) -> Int {
+  if part_size * 4 > size * 3 { @poor_splits + 1 } else { 0 }
+}
 
 // Adds the boundary of each threshold to `found`. They all lie in this piece.
 fn search(
@@ -39,28 +50,47 @@ fn search(
   edit found: List<Prefix>,
   before: fn(Item, Item) -> Bool,
 ) {
+  decreases items.size
+
   claim is_permutation(items, old items)
   claim terminates
 
   if thresholds.is_empty() { return }
-  if items.size <= max_size_to_sort {
+  if items.size <= max_few {
     sort_few(edit items, before)
     walk(items, piece.ahead, thresholds, edit found)
     return
   }
 
-  Parts { higher, pivots } = split_around(edit items, items.size / 2, before)
-  to_pivots = piece.ahead.plus(higher)
-  to_lower = to_pivots.plus(pivots)
-  lower_start = higher.size + pivots.size
-  higher_piece = Piece { ahead: piece.ahead, total: higher.total }
-  lower_piece = Piece { ahead: to_lower, total: piece.total - higher.total - pivots.total }
+  parts = if piece.poor_splits >= max_poor_splits {
+    split_evenly(edit items, before)
+  } else {
+    split_around(edit items, items.size / 2, before)
+  }
+
+  higher_end = parts.higher.size
+  lower_start = parts.lower_start()
+  to_pivots = piece.ahead.plus(parts.higher)
+  to_lower = to_pivots.plus(parts.pivots)
+  higher = Piece {
+    ahead: piece.ahead,
+    total: parts.higher.total,
+    poor_splits: piece.poor_splits_after(items.size, higher_end),
+  }
+
+  lower = Piece {
+    ahead: to_lower,
+    total: piece.total - parts.higher.total - parts.pivots.total,
+    poor_splits: piece.poor_splits_after(items.size, items.size - lower_start),
+  }
 
   (in_higher, later) = split_after(thresholds, to_pivots.total)
   (in_pivots, in_lower) = split_after(later, to_lower.total)
-  search(edit items[..higher.size], higher_piece, in_higher, edit found, before)
-  walk(items[higher.size..lower_start], to_pivots, in_pivots, edit found)
-  search(edit items[lower_start..], lower_piece, in_lower, edit found, before)
+
+  // allow(deep-input): a piece loses a quarter of its items at least every third level.
+  search(edit items[..higher_end], higher, in_higher, edit found, before)
+  walk(items[higher_end..lower_start], to_pivots, in_pivots, edit found)
+  search(edit items[lower_start..], lower, in_lower, edit found, before)
 }
 
 // Returns the thresholds that `amount` reaches, and the rest.
@@ -80,19 +110,4 @@ fn walk(ranked: [Item], ahead: Prefix, thresholds: [i128], edit found: List<Pref
 
     found.push(Prefix { size: ahead.size + size, total })
   }
-}
-
-// A piece after a split. The items that rank ahead of the pivot come first, then the pivot, and
-// then the rest.
-data Parts { higher: Prefix, pivots: Prefix }
-
-fn split_around(edit items: [Item], pivot_at: Size, before: fn(Item, Item) -> Bool) -> Parts {
-  claim is_permutation(items, old items)
-
-  last = items.size - 1
-  items.swap(pivot_at, last)
-  pivot = items[last]
-  higher = partition(edit items[..last], item => before(item, pivot))
-  items.swap(higher.size, last)
-  Parts { higher, pivots: Prefix { size: 1, total: pivot.value } }
 }

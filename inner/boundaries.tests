@@ -1,4 +1,4 @@
-import ./item { ranks_before }
+import ./item { Item, ranks_before }
 import ./stock { Shape, ranked, stock, worth }
 
 test "a threshold is found at every position, both on a running total and just past one" {
@@ -29,4 +29,52 @@ test "a threshold of zero needs no items" {
   var items = stock(each(Shape.all), each(0, 1, 100), 1)
   total = worth(items)
   expect find_boundaries(edit items, total, [0, 0], ranks_before) == [Prefix {}, Prefix {}]
+}
+
+// McIlroy's adversary for quicksort. It makes up the ranking as it's asked, so that whichever item
+// looks like the pivot comes out ahead of all those that it hasn't ranked yet.
+type Adversary { ranks: List<Int>, ranked_count: Int = 0, suspect: Int = 0 }
+
+const unranked = Int.max_value()
+
+fn Adversary.is_ahead(edit self, a: Int, b: Int) -> Bool {
+  if @ranks[a] == unranked and @ranks[b] == unranked {
+    @ranks[if a == @suspect { a } else { b }] = @ranked_count
+    @ranked_count += 1
+  }
+
+  if @ranks[a] == unranked { @suspect = a } else if @ranks[b] == unranked { @suspect = b }
+  @ranks[a] < @ranks[b]
+}
+
+test "an adversary can't make the work grow faster than the list" {
+  size = each(1000, 10_000, 100_000)
+  is_mirrored = each(false, true)
+  var items = List.filled_by(size, number => Item { number, value: 1 })
+  var adversary = Adversary { ranks: List.filled(size, unranked) }, comparisons = 0
+
+  // The boundary is at the far end from the pivots.
+  threshold = if is_mirrored { 1 } else { size }
+  found = find_boundaries(edit items, size, [threshold], (a, b) => {
+    comparisons += 1
+    if is_mirrored {
+      adversary.is_ahead(b.number, a.number)
+    } else {
+      adversary.is_ahead(a.number, b.number)
+    }
+  })
+
+  expect found == [Prefix { size: threshold, total: threshold }]
+  expect comparisons <= 15 * size
+}
+
+test "no shape of stock takes more than 15 comparisons for each item" {
+  var items = stock(each(Shape.all), 20_000, 1), comparisons = 0
+  total = worth(items)
+  _ = find_boundaries(edit items, total, [total * 4 / 5], (a, b) => {
+    comparisons += 1
+    ranks_before(a, b)
+  })
+
+  expect comparisons <= 15 * items.size
 }

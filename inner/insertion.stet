@@ -1,5 +1,8 @@
 import ./item { Item }
 
+// A piece of up to this many items is sorted, since that's quicker than splitting it.
+pub const max_few = 16
+
 // An insertion sort, which takes quadratic time, and is the fastest way for a handful of items.
 pub fn sort_few(edit items: [Item], before: fn(Item, Item) -> Bool) {
   claim is_permutation(items, old items)

@@ -35,6 +35,7 @@ inline fn Strays.collect(edit self, is_stray: fn(Int) -> Bool) {
 // Moves the items that `leads` accepts to the front, and returns that prefix.
 pub fn partition(edit items: [Item], leads: fn(Item) -> Bool) -> Prefix {
   claim is_permutation(items, old items)
+  claim result.size <= items.size
 
   // The items before `low` lead, and those from `high` on don't.
   var low = 0, high = items.size, total: i128 = 0
@@ -70,6 +71,7 @@ pub fn partition(edit items: [Item], leads: fn(Item) -> Bool) -> Prefix {
 // Does the same for less than two blocks. It moves every item, which spares it a branch.
 fn partition_few(edit items: [Item], leads: fn(Item) -> Bool) -> Prefix {
   claim is_permutation(items, old items)
+  claim result.size <= items.size
 
   var size = 0
   for at in 0..items.size {

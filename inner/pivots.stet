@@ -1,0 +1,69 @@
+// Splits a piece around a pivot: either the caller's, or one that's sure to be near the middle.
+
+import ./insertion { max_few, sort_few }
+import ./item { Item }
+import ./partition { Prefix, partition }
+
+// A piece after a split. The items that rank ahead of the pivot come first, then one or more copies
+// of the pivot, and then the rest.
+pub data Parts { higher: Prefix, pivots: Prefix }
+
+pub fn Parts.lower_start(self) -> Int { @higher.size + @pivots.size }
+
+// Takes one pass. If the pivot has copies, they're left among the lower items.
+pub fn split_around(edit items: [Item], pivot_at: Size, before: fn(Item, Item) -> Bool) -> Parts {
+  claim is_permutation(items, old items)
+  claim result.higher.size < result.lower_start() <= items.size
+
+  last = items.size - 1
+  items.swap(pivot_at, last)
+  pivot = items[last]
+  higher = partition(edit items[..last], item => before(item, pivot))
+  items.swap(higher.size, last)
+  Parts { higher, pivots: Prefix { size: 1, total: pivot.value } }
+}
+
+// Splits around the median of the medians of groups of five. That takes linear time, and leaves
+// little more than 70% of the items on either side, whatever they are.
+pub fn split_evenly(edit items: [Item], before: fn(Item, Item) -> Bool) -> Parts {
+  require items.size >= 5
+  decreases (items.size, 0)
+
+  claim is_permutation(items, old items)
+  claim result.higher.size < result.lower_start() <= items.size
+
+  groups = items.size / 5
+  for group in 0..groups {
+    sort_few(edit items[5 * group..5 * group + 5], before)
+    items.swap(group, 5 * group + 2)
+  }
+
+  // allow(deep-input): each level has at most about 70% of the items of the one above.
+  select(edit items[..groups], groups / 2, before)
+  pivot = items[groups / 2]
+  parts = split_around(edit items, groups / 2, before)
+
+  // Without this, a piece of identical items would only shrink by one.
+  copies = partition(edit items[parts.lower_start()..], item => not before(pivot, item))
+  Parts { higher: parts.higher, pivots: parts.pivots.plus(copies) }
+}
+
+// Puts at `rank` the item that a sort would put there.
+fn select(edit items: [Item], rank: Size, before: fn(Item, Item) -> Bool) {
+  decreases (items.size, 1)
+
+  claim is_permutation(items, old items)
+
+  if items.size <= max_few {
+    sort_few(edit items, before)
+    return
+  }
+
+  parts = split_evenly(edit items, before)
+  lower_start = parts.lower_start()
+  if rank < parts.higher.size {
+    select(edit items[..parts.higher.size], rank, before)
+  } else if rank >= lower_start {
+    select(edit items[lower_start..], rank - lower_start, before)
+  }
+}

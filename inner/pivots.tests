@@ -1,0 +1,31 @@
+import ./item { ranks_before }
+import ./stock { Shape, ranked, stock, worth }
+
+type PieceSize = Int where 5 <= it <= 1000
+
+test "an even split has at most 70% and a few more on each side" (
+  shape: Shape,
+  size: PieceSize,
+  seed: Int,
+) {
+  var items = stock(shape, size, seed)
+  parts = split_evenly(edit items, ranks_before)
+
+  pivot = items[parts.higher.size]
+  higher = items[..parts.higher.size]
+  pivots = items[parts.higher.size..parts.lower_start()]
+  lower = items[parts.lower_start()..]
+  expect higher.all(item => ranks_before(item, pivot)) and parts.higher.total == worth(higher)
+  expect pivots.all(item => item == pivot) and parts.pivots.total == worth(pivots)
+  expect lower.all(item => ranks_before(pivot, item))
+  expect max(higher.size, lower.size) <= size * 7 / 10 + 2
+}
+
+test "select finds the item of every rank" {
+  given = stock(each(Shape.all), 100, 1)
+  for rank, expected in ranked(given) {
+    var items = copy given
+    select(edit items, rank, ranks_before)
+    expect items[rank] == expected
+  }
+}
