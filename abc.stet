@@ -65,6 +65,72 @@ pub fn Split.into_items(take self) -> List<Item> {
   take @items
 }
 
+// One warehouse's classes. Its shares are of its own total.
+pub data Warehouse { number: Int, total: i128, classes: List<Class> }
+
+// A list that has been classified within each warehouse.
+pub type WarehouseSplit { items: List<Item>, groups: List<Group>, pub readonly total: i128 }
+  claim @total == total_of(@items)
+  claim @groups.sum(group => group.total) == @total
+
+// A warehouse, without its items. It has the next `size` items after the groups before it.
+type Group { warehouse: Int, size: Size, total: i128, extents: List<Extent> }
+  claim @extents.sum(extent => extent.total) == @total
+
+// Gives each warehouse the classes that `classify` would give its items alone.
+pub fn classify_by_warehouse(take items: List<Item>, shares: [Share]) -> WarehouseSplit
+    fails Refusal {
+  claim fails == ((old items).any(each => each.value < 0) or not shares.is_sorted())
+  claim if succeeds { is_permutation(result.items, old items) }
+
+  whole = check(items, shares)
+  items.sort_by_int(each => each.warehouse)
+
+  var groups = List<Group>(), start = 0
+  while start < items.size {
+    invariant is_permutation(items, old items)
+    invariant groups.sum(group => group.total) == total_of(items[..start])
+
+    warehouse = items[start].warehouse
+    size = items[start..].partition_point(each => each.warehouse == warehouse)
+    end = start + size
+    spec before = items
+    own = survey(items[start..end])
+    extents = divide(edit items[start..end], own, shares)
+    prove items[..start] == before[..start]
+    prove total_of(items[start..end]) == own.total
+    prove total_of(items[..end]) == total_of(items[..start]) + own.total
+    groups.push(Group { warehouse, size, total: own.total, extents })
+    start = end
+  }
+
+  WarehouseSplit { items, groups, total: whole.total }
+}
+
+// Returns each warehouse that has any items, lowest number first.
+pub fn WarehouseSplit.warehouses(self) -> List<Warehouse> {
+  claim result.sum(warehouse => warehouse.total) == total_of(@items)
+  claim every warehouse in result {
+    warehouse.classes.sum(class => class.total) == warehouse.total
+  }
+
+  var sliced = List<Warehouse>(), start = 0
+  for group in @groups {
+    classes = slice_classes(@items[start..start + group.size], group.extents)
+    sliced.push(Warehouse { number: group.warehouse, total: group.total, classes })
+    start += group.size
+  }
+
+  sliced
+}
+
+// Gives the list back, in the order of its warehouses and then of their classes.
+pub fn WarehouseSplit.into_items(take self) -> List<Item> {
+  claim result == old @items
+
+  take @items
+}
+
 // Refuses bad input. The one pass that looks for a negative value also adds up the values.
 fn check(items: [Item], shares: [Share]) -> Survey fails Refusal {
   if not shares.is_sorted() { fail :shares_out_of_order }

@@ -123,3 +123,47 @@ test "a few thousand items of every shape get the plain version's classes" {
   shares: List<Share> = [0.0001, 50, 80, 80, 95, 99.9999, 100]
   expect_plain_classes(classify(items, shares).classes(), items, shares)
 }
+
+test "an item that's minor overall can be in its own warehouse's top class" {
+  items = [
+    Item { number: 1, value: 900, warehouse: 7 },
+    Item { number: 1, value: 9, warehouse: -2 },
+    Item { number: 2, value: 100, warehouse: 7 },
+    Item { number: 2, value: 1, warehouse: -2 },
+  ]
+
+  split = classify_by_warehouse(items, [80])
+  expect split.total == 1010
+  expect split.warehouses().map(each => (each.number, each.total)) == [(-2, 10), (7, 1000)]
+  expect split.warehouses().map(each => each.classes[0].cutoff) == [9, 900]
+  expect split.into_items() == [items[1], items[3], items[0], items[2]]
+}
+
+test "classifying by warehouse refuses the same input" {
+  expect classify_by_warehouse(valued([9, -1]), [80]) fails :negative_value(Item { number: 2, .. })
+  expect classify_by_warehouse([], [95, 80]) fails :shares_out_of_order
+}
+
+fn expect_plain_warehouses(items: [Item], shares: [Share]) {
+  split = classify_by_warehouse(copy items, shares)
+  numbers = Set.of(items.map(each => each.warehouse)).keys().sorted()
+  expect split.warehouses().map(each => each.number) == numbers
+  for warehouse in split.warehouses() {
+    own = items.filter(each => each.warehouse == warehouse.number)
+    expect warehouse.total == worth(own)
+    expect_plain_classes(warehouse.classes, own, shares)
+  }
+}
+
+test "any warehouse gets the plain version's classes" (items: List<Item>, shares: List<Share>) {
+  expect_plain_warehouses(items.filter(each => each.value >= 0), shares.sorted())
+}
+
+test "each warehouse of made-up stock gets the plain version's classes" (
+  shape: Shape,
+  size: StockSize,
+  seed: Int,
+  shares: List<Share>,
+) {
+  expect_plain_warehouses(stock(shape, size, seed), shares.sorted())
+}

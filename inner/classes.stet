@@ -28,6 +28,7 @@ pub fn survey(items: [Item]) -> Survey {
 // classes. `whole` is the items' survey. No value is negative, and the shares never fall.
 pub fn divide(edit items: [Item], whole: Survey, shares: [Share]) -> List<Extent> {
   claim is_permutation(items, old items)
+  claim total_of(items) == total_of(old items)
   claim result.sum(extent => extent.total) == whole.total
   claim result.sum(extent => extent.size) == items.size
 
