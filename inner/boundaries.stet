@@ -3,10 +3,11 @@
 // Each round splits a piece around a pivot. The parts' totals show which of them hold a boundary,
 // and the others are never looked at again.
 //
-// A quick pivot can be a poor one. After two poor splits in a row the median of medians takes over
-// for a round, so a piece loses a quarter of its items at least every third round. That keeps the
-// work for each boundary linear.
+// A sample's pivot can be a poor one. After two poor splits in a row the median of medians takes
+// over for a round, so a piece loses a quarter of its items at least every third round. That keeps
+// the work for each boundary linear.
 
+import ./aim { aim }
 import ./insertion { max_few, sort_few }
 import ./item { Item }
 import ./partition { Prefix }
@@ -65,7 +66,9 @@ fn search(
   parts = if piece.poor_splits >= max_poor_splits {
     split_evenly(edit items, before)
   } else {
-    split_around(edit items, items.size / 2, before)
+    end = piece.ahead.total + piece.total
+    pivot_at = aim(edit items, end - thresholds[0], end - thresholds[thresholds.size - 1], before)
+    split_around(edit items, pivot_at, before)
   }
 
   higher_end = parts.higher.size

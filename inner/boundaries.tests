@@ -78,3 +78,15 @@ test "no shape of stock takes more than 15 comparisons for each item" {
 
   expect comparisons <= 15 * items.size
 }
+
+// Pivots that were exact medians would take two comparisons for each item.
+test "an aimed pivot finds the top class of typical stock in little more than one pass" {
+  var items = stock(each(Shape.long_tail, :one_giant), 100_000, each(1..4)), comparisons = 0
+  total = worth(items)
+  _ = find_boundaries(edit items, total, [total * 4 / 5], (a, b) => {
+    comparisons += 1
+    ranks_before(a, b)
+  })
+
+  expect comparisons <= items.size * 3 / 2
+}

@@ -1,0 +1,49 @@
+// Chooses a pivot from a sample, as Floyd and Rivest's selection does, but by value and not by
+// count.
+//
+// A median only halves a piece. A pivot just past the boundaries drops everything beyond them at
+// once. A bad guess costs time, and never changes the answer.
+
+import ./insertion { sort_few }
+import ./item { Item }
+
+// Returns the position of a pivot. `after_first` and `after_last` are how much of the piece's value
+// lies beyond its first and last thresholds.
+pub fn aim(
+  edit items: [Item],
+  after_first: i128,
+  after_last: i128,
+  before: fn(Item, Item) -> Bool,
+) -> Size {
+  require items.size >= 3
+
+  claim is_permutation(items, old items)
+  claim result < items.size
+
+  // Sorting the sample takes quadratic time, so the square root keeps this linear.
+  count = max(items.size.isqrt() / 2, 3)
+  stride = items.size / count
+  for at in 0..count { items.swap(at, at * stride + stride / 2) }
+  sort_few(edit items[..count], before)
+
+  // This is at least two standard errors of a position in the sample.
+  margin = count.isqrt() + 1
+  first = estimate_boundary(items[..count], stride, after_first)
+  last = estimate_boundary(items[..count], stride, after_last)
+  max(first - margin, min(count / 2, last + margin))
+}
+
+// Returns the position in a ranked sample that has about `after` of value beyond it, if each of its
+// items stands for `stride` others. It adds from the cheap end, since a sample usually misses the
+// few giants that decide the total at the other.
+fn estimate_boundary(sample: [Item], stride: Size, after: i128) -> Size {
+  claim result <= sample.size
+
+  var beyond: i128 = 0
+  for at, item in reverse sample {
+    beyond += i128(item.value) * stride
+    if beyond > after { return at + 1 }
+  }
+
+  0
+}
