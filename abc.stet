@@ -9,6 +9,7 @@ pub module
 import ./inner/classes { Extent, Survey, divide, survey }
 import ./inner/item { total_of }
 import ./inner/share
+import ./inner/warehouses { group_by_warehouse }
 
 pub type Item = item.Item
 pub type Share = share.Share
@@ -84,7 +85,7 @@ pub fn classify_by_warehouse(take items: List<Item>, shares: [Share]) -> Warehou
   claim if succeeds { is_permutation(result.items, old items) }
 
   whole = check(items, shares)
-  items.sort_by_int(each => each.warehouse)
+  group_by_warehouse(edit items)
 
   var groups = List<Group>(), start = 0
   while start < items.size {
