@@ -7,7 +7,7 @@
 pub module
 
 import ./inner/classes { Extent, Survey, divide, survey }
-import ./inner/item { total_of }
+import ./inner/item { ranks_before, total_of }
 import ./inner/share
 import ./inner/warehouses { group_by_warehouse }
 
@@ -45,6 +45,17 @@ pub type Split { items: List<Item>, extents: List<Extent>, pub readonly total: i
 pub fn classify(take items: List<Item>, shares: [Share]) -> Split fails Refusal {
   claim fails == ((old items).any(each => each.value < 0) or not shares.is_sorted())
   claim if succeeds { is_permutation(result.items, old items) }
+  tested claim if succeeds {
+    every at, wanted in shares {
+      is_boundary(result.items, result.extents[..=at].sum(extent => extent.size), wanted)
+    }
+  }
+
+  tested claim if succeeds {
+    every class in result.classes() { describes_its_items(class) }
+  }
+
+  tested claim if succeeds { hides_nothing_costly(result.classes()) }
 
   whole = check(items, shares)
   extents = divide(edit items, whole, shares)
@@ -161,4 +172,32 @@ fn slice_classes(items: [Item], extents: [Extent]) -> List<Class> {
   }
 
   sliced
+}
+
+// The claims above are written in terms of these definitions, which are never compiled.
+
+// Whether `items[..end]` is the shortest leading set of the ranked items that reaches the share,
+// with its lowest-ranked item last.
+spec fn is_boundary(items: [Item], end: Int, wanted: Share) -> Bool {
+  goal = total_of(items) * wanted.units
+  if end == 0 { return goal == 0 }
+
+  last = items[end - 1]
+  reached = total_of(items[..end])
+  (reached - last.value) * 1_000_000 < goal <= reached * 1_000_000
+    and (every each in items[..end] { not ranks_before(last, each) })
+    and every each in items[end..] { not ranks_before(each, last) }
+}
+
+spec fn describes_its_items(class: Class) -> Bool {
+  class.total == total_of(class.items) and class.cutoff == class.items.map(each => each.value).min()
+}
+
+// The harm to avoid: staff watch a class closely, while a costlier item sits in a later one.
+spec fn hides_nothing_costly(ordered: [Class]) -> Bool {
+  every at, class in ordered {
+    if class.cutoff is some(cutoff) {
+      every later in ordered[at + 1..] { later.items.all(each => each.value <= cutoff) }
+    }
+  }
 }
