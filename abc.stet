@@ -65,7 +65,7 @@ pub fn classify(take items: List<Item>, shares: [Share]) -> Split fails Refusal 
 // Returns the classes, most valuable first. There's one more than there were shares.
 pub fn Split.classes(self) -> List<Class> {
   claim result.sum(class => class.total) == total_of(@items)
-  claim result.flat_map(class => class.items.list()) == @items
+  claim members_of(result) == @items
 
   slice_classes(@items, @extents)
 }
@@ -84,10 +84,12 @@ pub data Warehouse { number: Int, total: i128, classes: List<Class> }
 pub type WarehouseSplit { items: List<Item>, groups: List<Group>, pub readonly total: i128 }
   claim @total == total_of(@items)
   claim @groups.sum(group => group.total) == @total
+  claim @groups.sum(group => group.size) == @items.size
 
 // A warehouse, without its items. It has the next `size` items after the groups before it.
 type Group { warehouse: Int, size: Size, total: i128, extents: List<Extent> }
   claim @extents.sum(extent => extent.total) == @total
+  claim @extents.sum(extent => extent.size) == @size
 
 // Gives each warehouse the classes that `classify` would give its items alone.
 pub fn classify_by_warehouse(take items: List<Item>, shares: [Share]) -> WarehouseSplit
@@ -102,6 +104,7 @@ pub fn classify_by_warehouse(take items: List<Item>, shares: [Share]) -> Warehou
   while start < items.size {
     invariant is_permutation(items, old items)
     invariant groups.sum(group => group.total) == total_of(items[..start])
+    invariant groups.sum(group => group.size) == start and start <= items.size
 
     warehouse = items[start].warehouse
     size = items[start..].partition_point(each => each.warehouse == warehouse)
@@ -126,8 +129,14 @@ pub fn WarehouseSplit.warehouses(self) -> List<Warehouse> {
     warehouse.classes.sum(class => class.total) == warehouse.total
   }
 
+  claim result.flat_map(warehouse => members_of(warehouse.classes)) == @items
+
   var sliced = List<Warehouse>(), start = 0
-  for group in @groups {
+  for done, group in @groups {
+    invariant start == @groups[..done].sum(each => each.size) and start <= @items.size
+    invariant sliced.sum(warehouse => warehouse.total) == @groups[..done].sum(each => each.total)
+    invariant sliced.flat_map(warehouse => members_of(warehouse.classes)) == @items[..start]
+
     classes = slice_classes(@items[start..start + group.size], group.extents)
     sliced.push(Warehouse { number: group.warehouse, total: group.total, classes })
     start += group.size
@@ -158,13 +167,13 @@ fn slice_classes(items: [Item], extents: [Extent]) -> List<Class> {
   from items
 
   claim result.sum(class => class.total) == extents.sum(extent => extent.total)
-  claim result.flat_map(class => class.items.list()) == items[..extents.sum(extent => extent.size)]
+  claim members_of(result) == items[..extents.sum(extent => extent.size)]
 
   var sliced = List<Class>(), start = 0
   for done, extent in extents {
     invariant start == extents[..done].sum(each => each.size) and start <= items.size
     invariant sliced.sum(class => class.total) == extents[..done].sum(each => each.total)
-    invariant sliced.flat_map(class => class.items.list()) == items[..start]
+    invariant members_of(sliced) == items[..start]
 
     end = start + extent.size
     sliced.push(Class { items: items[start..end], total: extent.total, cutoff: extent.cutoff })
@@ -175,6 +184,8 @@ fn slice_classes(items: [Item], extents: [Extent]) -> List<Class> {
 }
 
 // The claims above are written in terms of these definitions, which are never compiled.
+
+spec fn members_of(ordered: [Class]) -> [Item] { ordered.flat_map(class => class.items.list()) }
 
 // Whether `items[..end]` is the shortest leading set of the ranked items that reaches the share,
 // with its lowest-ranked item last.

@@ -12,6 +12,8 @@ pub fn Parts.lower_start(self) -> Int { @higher.size + @pivots.size }
 
 // Takes one pass. If the pivot has copies, they're left among the lower items.
 pub fn split_around(edit items: [Item], pivot_at: Size, before: fn(Item, Item) -> Bool) -> Parts {
+  require pivot_at < items.size
+
   claim is_permutation(items, old items)
   claim result.higher.size < result.lower_start() <= items.size
 
