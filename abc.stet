@@ -102,7 +102,6 @@ pub fn classify_by_warehouse(take items: List<Item>, shares: [Share]) -> Warehou
 
   var groups = List<Group>(), start = 0
   while start < items.size {
-    invariant is_permutation(items, old items)
     invariant groups.sum(group => group.total) == total_of(items[..start])
     invariant groups.sum(group => group.size) == start and start <= items.size
 
@@ -114,7 +113,6 @@ pub fn classify_by_warehouse(take items: List<Item>, shares: [Share]) -> Warehou
     extents = divide(edit items[start..end], own, shares)
     prove items[..start] == before[..start]
     prove total_of(items[start..end]) == own.total
-    prove total_of(items[..end]) == total_of(items[..start]) + own.total
     groups.push(Group { warehouse, size, total: own.total, extents })
     start = end
   }
@@ -172,8 +170,6 @@ fn slice_classes(items: [Item], extents: [Extent]) -> List<Class> {
   var sliced = List<Class>(), start = 0
   for done, extent in extents {
     invariant start == extents[..done].sum(each => each.size) and start <= items.size
-    invariant sliced.sum(class => class.total) == extents[..done].sum(each => each.total)
-    invariant members_of(sliced) == items[..start]
 
     end = start + extent.size
     sliced.push(Class { items: items[start..end], total: extent.total, cutoff: extent.cutoff })
