@@ -15,6 +15,10 @@ pub type Item = item.Item
 pub type Share = share.Share
 pub type Percent = share.Percent
 
+// Reads a percentage such as "80" or "99.5". Returns none for anything else, or if it's outside 0
+// to 100 or has more than four decimal places.
+pub fn read_share(text: Str) -> Share? { Share.of(try Percent.read(text)) }
+
 pub type Refusal =
   | negative_value(Item)  // This is the first such item in the list.
   | shares_out_of_order
