@@ -12,3 +12,10 @@
 5. A class's cutoff is the lowest value in it.
 6. When I classify by warehouse, each warehouse gets the classes that it would get alone.
 7. No order of the items makes the work for a boundary more than linear.
+
+## Other rules
+- Items that are worth nothing are always in the last class, even with a share of 100. If the total is 0, all the other classes are empty.
+- A share of 0, or one that repeats the share before it, gives an empty class.
+- A negative value refuses the whole list, in every warehouse, and the refusal names the first such item. If the shares also fall, that's what is reported.
+- Item and warehouse numbers may be any Int. A warehouse with no items isn't listed.
+- Whether an item is in a class never depends on the order of the list, but its place within the class may.
