@@ -1,0 +1,156 @@
+// Sorts a list into buckets of known sizes, in place and on several cores, by the plan that
+// routes.stet makes. An item's bucket is looked up from its cell, which a caller works out.
+
+import hint
+import parallel
+import ./item { Item }
+import ./routes { Run, Swap, lane_count, plan_routes }
+
+// Cells are worked out for up to this many items at a time, so that vectors can do it.
+pub const window_size = 128
+
+// Each bucket's next places are fetched this many items ahead. The processor can't follow hundreds
+// of buckets by itself.
+const lookahead = 8
+
+// A trade is halved among the cores until its parts have at most this many items.
+const max_trade_size = 32_768
+
+// `sizes[bucket]` is how many of a lane's items belong in a bucket, and `buckets[cell]` is the
+// bucket of those in a cell. The lanes' items follow each other in the list.
+pub data Lane { sizes: List<Size>, buckets: List<u32> }
+
+// `find_cells(lane, window, cells)` gives the cell of each item in a window of that lane.
+pub fn sort_into_buckets(
+  edit items: [Item],
+  lanes: [Lane],
+  find_cells: pure fn(Int, [Item], edit [u32; window_size]),
+) {
+  require lanes.size == lane_count
+
+  tested claim is_permutation(items, old items)
+
+  var bounds: List<Int> = [0]
+  for at, lane in lanes { bounds.push(bounds[at] + lane.sizes.sum()) }
+
+  routes = plan_routes(lanes.map(lane => lane.sizes))
+  parallel.parts(edit items, bounds, (at, edit own) => {
+    lane = lanes[at]
+    var places = Places.new(routes.stages[at], bounds[at], lane.sizes.size)
+    stage(edit own, edit places, lane.buckets, (window, edit cells) => {
+      find_cells(at, window, edit cells)
+    })
+  })
+
+  for swaps in routes.trades {
+    middle = swaps[0].back
+    items.edit_split(middle, (front, back) => trade(edit front, 0, edit back, middle, swaps))
+  }
+}
+
+// Neighboring places that are still to be filled.
+data Gap { at: Size = 0, end: Size = 0 }
+
+// The places that each bucket still has to fill: its gap in `current`, and then those in `later`.
+// A bucket's current gap is only empty when it's finished.
+type Places { current: List<Gap>, later: List<List<Gap>> }
+
+fn Places.new(runs: [Run], lane_start: Int, bucket_count: Size) -> Places {
+  var later = List.filled(bucket_count, List<Gap>())
+  for run in reverse runs {
+    at = run.at - lane_start
+    later[run.bucket].push(Gap { at, end: at + run.size })
+  }
+
+  Places { current: List.filled_by(bucket_count, bucket => later[bucket].pop() else Gap {}), later }
+}
+
+// Moves each of a lane's items to one of its bucket's places.
+//
+// It works through a window at the front of some bucket's gap. Each swap puts one item in its place
+// for good, and brings back another for the next sweep. So the window stays in the cache, no swap
+// waits for the one before it, and the rest of the lane is read and written just once.
+fn stage(
+  edit items: [Item],
+  edit places: Places,
+  buckets: [u32],
+  find_cells: fn([Item], edit [u32; window_size]),
+) {
+  claim is_permutation(items, old items)
+
+  var cells = [u32(0); window_size], unplaced = items.size
+  while unplaced > 0 {
+    for bucket in 0..places.current.size {
+      // A short window is slow, so move on after one. Other buckets' sweeps will fill the gap.
+      // allow(may-not-terminate): each full window is that many fewer items to place.
+      loop {
+        gap = places.current[bucket]
+        size = min(gap.end - gap.at, window_size)
+        if size == 0 { break }
+
+        find_cells(items[gap.at..gap.at + size], edit cells)
+        sweep(edit items, gap.at, cells[..size], buckets, edit places.current, edit places.later)
+        unplaced -= size
+        if size < window_size { break }
+      }
+    }
+  }
+}
+
+// Places the window's items. If one belongs in the window's own gap, it goes no further forward
+// than it is, so the cells of the items after it stay right.
+fn sweep(
+  edit items: [Item],
+  start: Size,
+  cells: [u32],
+  buckets: [u32],
+  edit current: [Gap],
+  edit later: [List<Gap>],
+) {
+  claim is_permutation(items, old items)
+
+  hint.no_inline()
+  for offset, cell in cells {
+    bucket = buckets[cell]
+    edit gap = current[bucket]
+    at = gap.at
+    items.swap(start + offset, at)
+    items.prefetch(at + lookahead)
+    gap.at = at + 1
+    if gap.at == gap.end {
+      hint.cold_path()
+      gap = later[bucket].pop() else Gap {}
+    }
+  }
+}
+
+// Makes the swaps between two parts of the list, which start at the given positions in it.
+fn trade(edit front: [Item], front_start: Int, edit back: [Item], back_start: Int, swaps: [Swap]) {
+  decreases swaps.size
+
+  if swaps.size < 2 or swaps.sum(each => each.size) <= max_trade_size {
+    for each in swaps {
+      (a, b) = (each.front - front_start, each.back - back_start)
+      swap_items(edit front[a..a + each.size], edit back[b..b + each.size])
+    }
+
+    return
+  }
+
+  half = swaps.size / 2
+  cut = swaps[half]
+  front.edit_split(cut.front - front_start, (early_front, late_front) => {
+    back.edit_split(cut.back - back_start, (early_back, late_back) => {
+      _ = parallel.both_complete(
+        () => trade(edit early_front, front_start, edit early_back, back_start, swaps[..half]),
+        () => trade(edit late_front, cut.front, edit late_back, cut.back, swaps[half..]),
+      )
+    })
+  })
+}
+
+simd fn swap_items(edit these: [Item], edit those: [Item]) {
+  require these.size == those.size
+
+  for at in 0..these.size { swap(edit these[at], edit those[at]) }
+}
