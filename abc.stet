@@ -10,6 +10,7 @@ import ./inner/classes { Extent, Survey, divide, survey }
 import ./inner/item { ranks_before, total_of }
 import ./inner/share
 import ./inner/warehouses { group_by_warehouse }
+import ./inner/wide { divide_widely, min_wide_size }
 
 pub type Item = item.Item
 pub type Share = share.Share
@@ -60,6 +61,12 @@ pub fn classify(take items: List<Item>, shares: [Share]) -> Split fails Refusal 
   }
 
   tested claim if succeeds { hides_nothing_costly(result.classes()) }
+
+  if items.size >= min_wide_size
+      and shares.is_sorted()
+      and divide_widely(edit items, shares, min_wide_size) is some(division) {
+    return Split { items, extents: division.extents, total: division.total }
+  }
 
   whole = check(items, shares)
   extents = divide(edit items, whole, shares)

@@ -79,6 +79,8 @@ fn stage(
   claim is_permutation(items, old items)
 
   var cells = [u32(0); window_size], unplaced = items.size
+
+  // allow(may-not-terminate): the gaps have a place for each item, so each pass places some.
   while unplaced > 0 {
     for bucket in 0..places.current.size {
       // A short window is slow, so move on after one. Other buckets' sweeps will fill the gap.

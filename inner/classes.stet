@@ -33,8 +33,17 @@ pub fn divide(edit items: [Item], whole: Survey, shares: [Share]) -> List<Extent
   claim result.sum(extent => extent.size) == items.size
 
   thresholds = shares.map(share => threshold(share, whole.total))
+  found = find_boundaries(edit items, whole.total, thresholds, ranks_before)
+  extents_of(items, whole, found)
+}
+
+// Returns the classes that these boundaries make. Each boundary ends with its lowest-ranked item.
+pub fn extents_of(items: [Item], whole: Survey, boundaries: [Prefix]) -> List<Extent> {
+  claim result.sum(extent => extent.total) == whole.total
+  claim result.sum(extent => extent.size) == items.size
+
   var extents = List<Extent>(), start = Prefix {}
-  for end in find_boundaries(edit items, whole.total, thresholds, ranks_before) {
+  for end in boundaries {
     cutoff = if end.size > start.size { items[end.size - 1].value } else { none }
     extents.push(Extent { size: end.size - start.size, total: end.total - start.total, cutoff })
     start = end

@@ -28,7 +28,8 @@ pub fn plan_routes(sizes: [List<Size>]) -> Routes {
   var flows = assign_places(sizes)
   var routes = Routes { stages: List.filled(lane_count, List<Run>()), trades: [] }
   for lane in 0..lane_count {
-    while flows[lane][lane].pop_front() is some(run) { routes.stages[lane].push(run) }
+    for run in flows[lane][lane] { routes.stages[lane].push(run) }
+    flows[lane][lane] = Deque()
   }
 
   // allow(may-not-terminate): each rotation uses up one of the flows.
