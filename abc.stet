@@ -6,7 +6,8 @@
 
 pub module
 
-import ./inner/classes { Extent, Survey, divide, survey }
+import ./inner/census { Scope }
+import ./inner/classes { Extent, Group, Survey, divide, survey }
 import ./inner/item { ranks_before, total_of }
 import ./inner/share
 import ./inner/warehouses { group_by_warehouse }
@@ -62,15 +63,13 @@ pub fn classify(take items: List<Item>, shares: [Share]) -> Split fails Refusal 
 
   tested claim if succeeds { hides_nothing_costly(result.classes()) }
 
-  if items.size >= min_wide_size
-      and shares.is_sorted()
-      and divide_widely(edit items, shares, min_wide_size) is some(division) {
-    return Split { items, extents: division.extents, total: division.total }
+  if divide_large(edit items, :whole, shares) is some([only]) {
+    return Split { items, extents: only.division.extents, total: only.division.total }
   }
 
   whole = check(items, shares)
-  extents = divide(edit items, whole, shares)
-  Split { items, extents, total: whole.total }
+  division = divide(edit items, whole, shares)
+  Split { items, extents: division.extents, total: whole.total }
 }
 
 // Returns the classes, most valuable first. There's one more than there were shares.
@@ -94,13 +93,8 @@ pub data Warehouse { number: Int, total: i128, classes: List<Class> }
 // A list that has been classified within each warehouse.
 pub type WarehouseSplit { items: List<Item>, groups: List<Group>, pub readonly total: i128 }
   claim @total == total_of(@items)
-  claim @groups.sum(group => group.total) == @total
-  claim @groups.sum(group => group.size) == @items.size
-
-// A warehouse, without its items. It has the next `size` items after the groups before it.
-type Group { warehouse: Int, size: Size, total: i128, extents: List<Extent> }
-  claim @extents.sum(extent => extent.total) == @total
-  claim @extents.sum(extent => extent.size) == @size
+  claim @groups.sum(group => group.division.total) == @total
+  claim @groups.sum(group => group.division.size) == @items.size
 
 // Gives each warehouse the classes that `classify` would give its items alone.
 pub fn classify_by_warehouse(take items: List<Item>, shares: [Share]) -> WarehouseSplit
@@ -108,23 +102,27 @@ pub fn classify_by_warehouse(take items: List<Item>, shares: [Share]) -> Warehou
   claim fails == ((old items).any(each => each.value < 0) or not shares.is_sorted())
   claim if succeeds { is_permutation(result.items, old items) }
 
+  if divide_large(edit items, :by_warehouse, shares) is some(groups) {
+    return WarehouseSplit { items, groups, total: groups.sum(group => group.division.total) }
+  }
+
   whole = check(items, shares)
   group_by_warehouse(edit items)
 
   var groups = List<Group>(), start = 0
   while start < items.size {
-    invariant groups.sum(group => group.total) == total_of(items[..start])
-    invariant groups.sum(group => group.size) == start and start <= items.size
+    invariant groups.sum(group => group.division.total) == total_of(items[..start])
+    invariant groups.sum(group => group.division.size) == start and start <= items.size
 
     warehouse = items[start].warehouse
     size = items[start..].partition_point(each => each.warehouse == warehouse)
     end = start + size
     spec before = items
     own = survey(items[start..end])
-    extents = divide(edit items[start..end], own, shares)
+    division = divide(edit items[start..end], own, shares)
     prove items[..start] == before[..start]
     prove total_of(items[start..end]) == own.total
-    groups.push(Group { warehouse, size, total: own.total, extents })
+    groups.push(Group { warehouse, division })
     start = end
   }
 
@@ -142,13 +140,15 @@ pub fn WarehouseSplit.warehouses(self) -> List<Warehouse> {
 
   var sliced = List<Warehouse>(), start = 0
   for done, group in @groups {
-    invariant start == @groups[..done].sum(each => each.size) and start <= @items.size
-    invariant sliced.sum(warehouse => warehouse.total) == @groups[..done].sum(each => each.total)
+    invariant start == @groups[..done].sum(each => each.division.size) and start <= @items.size
+    invariant sliced.sum(warehouse => warehouse.total)
+      == @groups[..done].sum(each => each.division.total)
     invariant sliced.flat_map(warehouse => members_of(warehouse.classes)) == @items[..start]
 
-    classes = slice_classes(@items[start..start + group.size], group.extents)
-    sliced.push(Warehouse { number: group.warehouse, total: group.total, classes })
-    start += group.size
+    division = group.division
+    classes = slice_classes(@items[start..start + division.size], division.extents)
+    sliced.push(Warehouse { number: group.warehouse, total: division.total, classes })
+    start += division.size
   }
 
   sliced
@@ -159,6 +159,13 @@ pub fn WarehouseSplit.into_items(take self) -> List<Item> {
   claim result == old @items
 
   take @items
+}
+
+// Classifies a large list on several cores. It leaves the rest to the one-core code, by returning
+// none: a short list, one with hundreds of warehouses, and bad input.
+fn divide_large(edit items: [Item], scope: Scope, shares: [Share]) -> List<Group>? {
+  if items.size < min_wide_size or not shares.is_sorted() { return none }
+  divide_widely(edit items, scope, shares, min_wide_size)
 }
 
 // Refuses bad input. The one pass that looks for a negative value also adds up the values.

@@ -26,7 +26,7 @@ pub fn sort_into_buckets(
   lanes: [Lane],
   find_cells: pure fn(Int, [Item], edit [u32; window_size]),
 ) {
-  require lanes.size == lane_count
+  require lanes.size == lane_count, lanes.all(lane => lane.sizes.size == lanes[0].sizes.size)
 
   tested claim is_permutation(items, old items)
 

@@ -1,26 +1,40 @@
-// The first pass over a large list: how many items each cell has, and what they're worth. Each lane
-// counts its own items, on its own core.
+// The first pass over a large list: how many items each cell of each warehouse has, and what
+// they're worth. Each lane counts its own items, on its own core.
 
 import hint
 import parallel
 import ./buckets { window_size }
+import ./directory { Directory }
 import ./item { Item }
 import ./partition { Prefix }
 import ./routes { lane_count }
-import ./scale { CellCount, Scale, row_size }
+import ./scale { Scale, row_size }
 
 const sample_size = 1024
+const max_cells = 4096
 
 // Items are fetched this far ahead, so that memory stays busy while a window is added up.
 const lookahead = 2 * window_size
 
+// A list that's taken as a whole counts as the one warehouse 0.
+pub type Scope = whole | by_warehouse
+
 pub data Census { scale: Scale, lanes: List<Count> }
 
-// Returns none if a value is negative.
-pub fn take_census(items: [Item], cell_count: CellCount) -> Census? {
-  scale = Scale.fit(sample_of(items), cell_count)
+// Returns none if a value is negative, or there are too many warehouses.
+pub fn take_census(items: [Item], scope: Scope) -> Census? {
+  sample = sample_of(items)
+  directory = match scope {
+    :whole => none
+    :by_warehouse => try Directory.of(sample)
+  }
+
+  // More cells take longer to set up, but leave smaller pieces. The square root balances the two.
+  typical_size = items.size / max(directory?.numbers.size else 1, 1)
+  scale = Scale.fit(sample, typical_size.isqrt().clamp(4, max_cells))
   counts = parallel.filled_by(lane_count, lane => {
-    count_lane(items[items.size * lane / lane_count..items.size * (lane + 1) / lane_count], scale)
+    own = items[items.size * lane / lane_count..items.size * (lane + 1) / lane_count]
+    count_lane(own, scale, directory)
   })
 
   var lanes = List<Count>()
@@ -33,32 +47,64 @@ fn sample_of(items: [Item]) -> List<Item> {
   List.filled_by(size, at => items[items.size / size * at])
 }
 
-// Returns the size and the total of each cell, over all the lanes.
-pub fn Census.cells(self) -> List<Prefix> {
+// Returns the warehouses that were counted, lowest first. Some may have no items.
+pub fn Census.warehouses(self) -> List<Int> {
+  var numbers = @lanes.flat_map(lane => lane.directory?.numbers else [0])
+  numbers.sort()
+  numbers.dedup()
+  numbers
+}
+
+// Returns the size and the total of each of a warehouse's cells, over all the lanes.
+pub fn Census.cells(self, warehouse: Int) -> List<Prefix> {
   var cells = List.filled(@scale.cell_count, Prefix {})
   for lane in @lanes {
-    for at, edit cell in cells { cell = cell.plus(lane.cell(at)) }
+    start = lane.start_of(warehouse, @scale) else continue
+    for at, edit cell in cells { cell = cell.plus(lane.cell(start + at)) }
   }
 
   cells
 }
 
-// Narrow totals are quicker to add to. One that would overflow is first moved to `spilled`, which
-// is only as long as it needs to be.
-pub type Count { tallies: List<Tally>, spilled: List<i128> = [] }
+// One lane's table, with the cells of each warehouse in its directory. Narrow totals are quicker to
+// add to. One that would overflow is first moved to `spilled`, which only grows if that happens.
+pub type Count { directory: Directory?, tallies: List<Tally>, spilled: List<i128> = [] }
 data Tally { size: Size = 0, total: Int = 0 }
+
+pub fn Count.table_size(self) -> Size { @tallies.size }
+
+// Returns where a warehouse's cells start in the table, or none if this lane has none of its items.
+pub fn Count.start_of(self, warehouse: Int, scale: Scale) -> Int? {
+  directory = @directory else return 0
+  (try directory.index_of(warehouse)) * scale.cell_count
+}
 
 pub fn Count.cell(self, at: Size) -> Prefix {
   Prefix { size: @tallies[at].size, total: (@spilled.get(at) else 0) + @tallies[at].total }
 }
 
-fn count_lane(items: [Item], scale: Scale) -> Count? {
-  var count = Count { tallies: List.filled(scale.cell_count, Tally {}) }
-  var cells = [u32(0); window_size]
+// Works out where in the table each item of the window counts. Returns false if a value is negative
+// or a warehouse is new.
+pub fn Count.locate(self, scale: Scale, window: [Item], edit cells: [u32; window_size]) -> Bool {
+  if not find_cells(scale, window, edit cells) { return false }
+  directory = @directory else return true
+  directory.place_cells(window, scale.cell_count, edit cells)
+}
+
+fn count_lane(items: [Item], scale: Scale, take directory: Directory?) -> Count? {
+  tallies = List.filled((directory?.numbers.size else 1) * scale.cell_count, Tally {})
+  var count = Count { directory, tallies }, cells = [u32(0); window_size]
   for start in 0..items.size by window_size {
-    size = min(window_size, items.size - start)
-    if not find_cells(scale, items[start..start + size], edit cells) { return none }
-    add_up(items[start..], cells[..size], edit count.tallies, edit count.spilled)
+    window = items[start..min(start + window_size, items.size)]
+    if not count.locate(scale, window, edit cells) {
+      // The sample may have missed a warehouse.
+      edit known = try count.directory
+      if not known.add_all(window) { return none }
+      count.tallies.grow_to(known.numbers.size * scale.cell_count, Tally {})
+      if not count.locate(scale, window, edit cells) { return none }
+    }
+
+    add_up(items[start..], cells[..window.size], edit count.tallies, edit count.spilled)
   }
 
   count
@@ -85,7 +131,7 @@ fn add_up(items: [Item], cells: [u32], edit tallies: [Tally], edit spilled: List
 }
 
 // Works out the cell of each item in the window. Returns false if a value is negative.
-pub simd fn find_cells(scale: Scale, window: [Item], edit cells: [u32; window_size]) -> Bool {
+simd fn find_cells(scale: Scale, window: [Item], edit cells: [u32; window_size]) -> Bool {
   require window.size <= window_size
 
   var signs = 0, start: Size = 0

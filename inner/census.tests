@@ -1,24 +1,40 @@
 import ./stock { Shape, stock, worth }
 
-fn expect_counts(items: [Item]) {
-  census = take_census(items, 8) else panic("no value is negative")
-  expect census.cells() == List.filled_by(8, cell => {
-    members = items.filter(item => census.scale.cell_of(item) == cell)
-    Prefix { size: members.size, total: worth(members) }
-  })
+fn expect_counts(items: [Item], scope: Scope) {
+  census = take_census(items, scope) else panic("no value is negative")
+  for warehouse in census.warehouses() {
+    own = items.filter(item => scope is :whole or item.warehouse == warehouse)
+    expect census.cells(warehouse) == List.filled_by(census.scale.cell_count, cell => {
+      members = own.filter(item => census.scale.cell_of(item) == cell)
+      Prefix { size: members.size, total: worth(members) }
+    })
+  }
+
+  expect scope is :whole or items.all(item => census.warehouses().has(item.warehouse))
 }
 
-test "any items are counted in their cells" (items: List<Item>) {
-  expect_counts(items.filter(item => item.value >= 0))
+test "any items are counted in their cells" (items: List<Item>, scope: Scope) {
+  expect_counts(items.filter(item => item.value >= 0), scope)
 }
 
 test "every shape of stock is counted, at sizes around the edges of rows and windows" {
   size = each(row_size - 1, row_size, window_size, window_size + row_size + 1)
-  expect_counts(stock(each(Shape.all), lane_count * size + 1, 1))
+  expect_counts(stock(each(Shape.all), lane_count * size + 1, 1), each(Scope.all))
 }
 
 test "a negative value is noticed wherever it is" {
   var items = stock(:uniform, lane_count * (row_size + 2), 1)
   items[each(0..items.size)].value = each(-1, Int.min_value())
-  expect take_census(items, 8) is none
+  expect take_census(items, each(Scope.all)) is none
+}
+
+test "a warehouse that the sample missed is counted, if there's room for it" {
+  var items = stock(:huge, 600, 1)
+  items[each(1, 301, 599)].warehouse = each(-1, 3, Int.min_value())
+  expect_counts(items, :by_warehouse)
+}
+
+test "a lane with too many warehouses gives up" {
+  items = List.filled_by(2000, at => Item { number: at, value: 1, warehouse: at % 16 * at })
+  expect take_census(items, :by_warehouse) is none
 }

@@ -10,90 +10,105 @@
 import parallel
 import ./boundaries { find_boundaries }
 import ./buckets { Lane, sort_into_buckets }
-import ./census { Census, Count, find_cells, take_census }
-import ./classes { Extent, Survey, extents_of }
+import ./census { Census, Count, Scope, take_census }
+import ./classes { Division, Group, Survey }
 import ./item { Item, ranks_before }
 import ./partition { Prefix }
-import ./scale { CellCount }
+import ./scale { Scale }
 import ./share { Share, threshold }
 
 // A shorter list doesn't repay its tables, or the waking of other cores.
 pub const min_wide_size = 100_000
 
-pub data Division { total: i128, extents: List<Extent> }
+// Brings each warehouse's items together, lowest number first, and does the job of `divide` for
+// each. It returns none, and moves nothing, if a value is negative or there are too many
+// warehouses. A piece of at least `min_size` items is partitioned in the same way as the list.
+pub fn divide_widely(
+  edit items: [Item],
+  scope: Scope,
+  shares: [Share],
+  min_size: Size,
+) -> List<Group>? {
+  require shares.is_sorted()
 
-// Does the job of `divide`. If a value is negative, it returns none and moves nothing. A piece of
-// at least `min_size` items is partitioned in the same way as the list.
-pub fn divide_widely(edit items: [Item], shares: [Share], min_size: Size) -> Division? {
   tested claim is_permutation(items, old items)
 
-  census = try take_census(items, cell_count_for(items.size))
-  cells = census.cells()
-  total = cells.sum(cell => cell.total)
-  pieces = cut_pieces(cells, shares.map(share => threshold(share, total)))
-  found = follow(edit items, census, pieces, min_size)
+  census = try take_census(items, scope)
+  var cuts = parallel.map(census.warehouses(), warehouse => {
+    cells = census.cells(warehouse)
+    total = cells.sum(cell => cell.total)
+    cut_pieces(warehouse, cells, shares.map(share => threshold(share, total)))
+  })
 
-  last_size = pieces.last()?.size else 0
-  whole = Survey { total, lowest: lowest_value(items.last_items(last_size)) }
-  Division { total, extents: extents_of(items, whole, found) }
+  cuts.retain(cut => cut.whole.size > 0)
+  found = follow(edit items, census, cuts, min_size)
+
+  var groups = List<Group>(), start = 0
+  for at, cut in cuts {
+    own = items[start..start + cut.whole.size]
+    lowest = lowest_value(own[cut.pieces[cut.pieces.size - 1].ahead.size..])
+    division = Division.new(own, Survey { total: cut.whole.total, lowest }, found[at])
+    groups.push(Group { warehouse: cut.warehouse, division })
+    start += own.size
+  }
+
+  groups
 }
 
-// More cells leave smaller pieces to follow, but take longer to set up.
-fn cell_count_for(size: Size) -> CellCount { (size / 2048).clamp(32, 4096) }
+// A warehouse's items, as pieces in rank order.
+data Cut { warehouse: Int, whole: Prefix, pieces: List<Piece> }
 
 // The items of the cells from `first_cell` up to the next piece's. `thresholds` are those whose
 // boundaries it holds, less the total of what's ahead of it.
-data Piece { first_cell: Size, ahead: Prefix, size: Size, total: i128, thresholds: List<i128> }
+data Piece { first_cell: Size, ahead: Prefix, own: Prefix, thresholds: List<i128> }
 
 // Gives a piece of its own to each cell that holds a boundary, and to the last that has any items,
 // so that the lowest value is easy to find.
-fn cut_pieces(cells: [Prefix], thresholds: [i128]) -> List<Piece> {
+fn cut_pieces(warehouse: Int, cells: [Prefix], thresholds: [i128]) -> Cut {
   last = cells.find_last_where(cell => cell.size > 0) else 0
   var pieces = List<Piece>(), ahead = Prefix {}, done = 0
-  for at, cell in cells[..=last] {
-    if cell.size == 0 and at < last { continue }
+  for at, cell in cells {
+    if cell.size == 0 { continue }
 
     after = ahead.plus(cell)
-    var own = List<i128>()
+    var held = List<i128>()
     while thresholds.get(done) is some(next) and next <= after.total {
-      own.push(next - ahead.total)
+      held.push(next - ahead.total)
       done += 1
     }
 
-    if own.is_empty()
+    if held.is_empty()
         and at < last
         and edit pieces.last() is some(stretch)
         and stretch.thresholds.is_empty() {
-      stretch.size += cell.size
-      stretch.total += cell.total
+      stretch.own = stretch.own.plus(cell)
     } else {
-      pieces.push(Piece {
-        first_cell: at,
-        ahead,
-        size: cell.size,
-        total: cell.total,
-        thresholds: own,
-      })
+      pieces.push(Piece { first_cell: at, ahead, own: cell, thresholds: held })
     }
 
     ahead = after
   }
 
-  pieces
+  Cut { warehouse, whole: ahead, pieces }
 }
 
-// Partitions the items into the pieces, and returns the boundary of each of their thresholds.
-fn follow(edit items: [Item], census: Census, pieces: [Piece], min_size: Size) -> List<Prefix> {
+// Partitions the items into the pieces, and returns each cut's boundaries.
+fn follow(edit items: [Item], census: Census, cuts: [Cut], min_size: Size) -> List<List<Prefix>> {
+  pieces = cuts.flat_map(cut => cut.pieces)
   if pieces.size > 1 {
-    lanes = parallel.map(census.lanes, count => lane_of(count, census.scale.cell_count, pieces))
-    sort_into_buckets(edit items, lanes, (_, window, edit cells) => {
-      _ = find_cells(census.scale, window, edit cells)
+    lanes = parallel.map(census.lanes, count => lane_of(count, census.scale, cuts))
+    sort_into_buckets(edit items, lanes, (lane, window, edit cells) => {
+      if not census.lanes[lane].locate(census.scale, window, edit cells) {
+        panic("a lane has the items that it counted")
+      }
     })
   }
 
+  var bounds: List<Int> = [0]
+  for at, piece in pieces { bounds.push(bounds[at] + piece.own.size) }
+
   size = items.size
-  bounds = pieces.map(piece => piece.ahead.size) + [size]
-  found = parallel.map_parts(edit items, bounds, (at, edit part) => {
+  in_pieces = parallel.map_parts(edit items, bounds, (at, edit part) => {
     piece = pieces[at]
     is_wide = min_size <= part.size and part.size * 4 < size * 3
 
@@ -101,16 +116,28 @@ fn follow(edit items: [Item], census: Census, pieces: [Piece], min_size: Size) -
     search(edit part, piece, is_wide, min_size).map(end => piece.ahead.plus(end))
   })
 
-  found.flatten()
+  var in_cuts = List<List<Prefix>>(), start = 0
+  for cut in cuts {
+    in_cuts.push(in_pieces[start..start + cut.pieces.size].flatten())
+    start += cut.pieces.size
+  }
+
+  in_cuts
 }
 
-fn lane_of(count: Count, cell_count: Size, pieces: [Piece]) -> Lane {
-  var lane = Lane { sizes: List.filled(pieces.size, 0), buckets: List.filled(cell_count, 0) }
-  for bucket, piece in pieces {
-    end = pieces.get(bucket + 1)?.first_cell else cell_count
-    for cell in piece.first_cell..end {
-      lane.sizes[bucket] += count.cell(cell).size
-      lane.buckets[cell] = u32(bucket)
+// Makes a bucket of each piece.
+fn lane_of(count: Count, scale: Scale, cuts: [Cut]) -> Lane {
+  var lane = Lane { sizes: [], buckets: List.filled(count.table_size(), 0) }
+  for cut in cuts {
+    first_bucket = lane.sizes.size
+    lane.sizes.grow_by(cut.pieces.size, 0)
+    start = count.start_of(cut.warehouse, scale) else continue
+    for at, piece in cut.pieces {
+      end = cut.pieces.get(at + 1)?.first_cell else scale.cell_count
+      for cell in start + piece.first_cell..start + end {
+        lane.sizes[first_bucket + at] += count.cell(cell).size
+        lane.buckets[cell] = u32(first_bucket + at)
+      }
     }
   }
 
@@ -122,11 +149,11 @@ fn search(edit items: [Item], piece: Piece, is_wide: Bool, min_size: Size) -> Li
   // A share of 0, or of nothing, needs no items.
   if piece.thresholds.all(each => each == 0) { return piece.thresholds.map(_ => Prefix {}) }
   if not is_wide {
-    return find_boundaries(edit items, piece.total, piece.thresholds, ranks_before)
+    return find_boundaries(edit items, piece.own.total, piece.thresholds, ranks_before)
   }
 
-  census = take_census(items, cell_count_for(items.size)) else panic("no value is negative")
-  follow(edit items, census, cut_pieces(census.cells(), piece.thresholds), min_size)
+  census = take_census(items, :whole) else panic("no value is negative")
+  follow(edit items, census, [cut_pieces(0, census.cells(0), piece.thresholds)], min_size)[0]
 }
 
 // No value is negative, so it can stop at a zero.

@@ -3,22 +3,30 @@ import ./stock { Shape, ranked, stock }
 
 // Compares with the one-core version, which abc.tests compares with a sort. The small limit makes
 // pieces take further rounds, as they would in a list of millions.
-fn expect_same_classes(given: [Item], shares: [Share]) {
-  var plain = copy given, items = copy given
-  extents = divide(edit plain, survey(given), shares)
-  division = divide_widely(edit items, shares, 8) else panic("no value is negative")
-  expect division == Division { total: survey(given).total, extents }
+fn expect_same_classes(given: [Item], scope: Scope, shares: [Share]) {
+  var items = copy given
+  groups = divide_widely(edit items, scope, shares, 8) else panic("the input is good")
+  members = given.group_by(item => if scope is :whole { 0 } else { item.warehouse })
+  expect groups.map(group => group.warehouse) == members.keys().sorted()
 
   var start = 0
-  for extent in extents {
-    end = start + extent.size
-    expect ranked(items[start..end]) == ranked(plain[start..end])
-    start = end
+  for group in groups {
+    var plain = copy members[group.warehouse], end = 0
+    expect group.division == divide(edit plain, survey(plain), shares)
+    for extent in group.division.extents {
+      expect ranked(items[start..start + extent.size]) == ranked(plain[end..end + extent.size])
+      start += extent.size
+      end += extent.size
+    }
   }
 }
 
-test "any items get the same classes as on one core" (items: List<Item>, shares: List<Share>) {
-  expect_same_classes(items.filter(item => item.value >= 0), shares.sorted())
+test "any items get the same classes as on one core" (
+  items: List<Item>,
+  scope: Scope,
+  shares: List<Share>,
+) {
+  expect_same_classes(items.filter(item => item.value >= 0), scope, shares.sorted())
 }
 
 type StockSize = Int where 0 <= it <= 1500
@@ -27,18 +35,28 @@ test "made-up stock gets the same classes as on one core" (
   shape: Shape,
   size: StockSize,
   seed: Int,
+  scope: Scope,
   shares: List<Share>,
 ) {
-  expect_same_classes(stock(shape, size, seed), shares.sorted())
+  expect_same_classes(stock(shape, size, seed), scope, shares.sorted())
 }
 
 test "every shape gets the same classes, with shares at both ends and repeated" {
-  expect_same_classes(stock(each(Shape.all), 3000, 1), [0, 0.0001, 50, 80, 80, 95, 99.9999, 100])
+  shares: List<Share> = [0, 0.0001, 50, 80, 80, 95, 99.9999, 100]
+  expect_same_classes(stock(each(Shape.all), 3000, 1), each(Scope.all), shares)
+}
+
+test "warehouses of very unequal size get the same classes, however they're numbered and mixed" {
+  step = each(1, -7, 1 << 50)
+  var items = stock(:long_tail, 2000, 1)
+  for at, edit item in items { item.warehouse = step * (60 / (1 + at * 7919 % 600)) }
+  if each(false, true) { items.sort_by(item => -item.warehouse) }
+  expect_same_classes(items, :by_warehouse, [80, 95])
 }
 
 test "a list with a negative value is left as it was" {
   given = stock(:uniform, 100, 1) + [Item { number: 0, value: -1 }]
   var items = copy given
-  expect divide_widely(edit items, [80], 8) is none
+  expect divide_widely(edit items, each(Scope.all), [80], 8) is none
   expect items == given
 }
