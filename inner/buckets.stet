@@ -91,7 +91,8 @@ fn stage(
         if size == 0 { break }
 
         find_cells(items[gap.at..gap.at + size], edit cells)
-        sweep(edit items, gap.at, cells[..size], buckets, edit places.current, edit places.later)
+        look_up(edit cells[..size], buckets)
+        sweep(edit items, gap.at, cells[..size], edit places)
         unplaced -= size
         if size < window_size { break }
       }
@@ -99,31 +100,41 @@ fn stage(
   }
 }
 
-// Places the window's items. If one belongs in the window's own gap, it goes no further forward
-// than it is, so the cells of the items after it stay right.
-fn sweep(
-  edit items: [Item],
-  start: Size,
-  cells: [u32],
-  buckets: [u32],
-  edit current: [Gap],
-  edit later: [List<Gap>],
-) {
+// Replaces each cell with its bucket. A sweep is quicker if it doesn't have to wait for these.
+fn look_up(edit cells: [u32], buckets: [u32]) {
+  for edit cell in cells { cell = buckets[cell] }
+}
+
+// Places the items of the window at `start`, whose buckets are `homes`. If one belongs in the
+// window's own gap, it stays or moves toward the start, so the later items' homes stay right.
+fn sweep(edit items: [Item], start: Size, homes: [u32], edit places: Places) {
+  claim is_permutation(items, old items)
+
+  var done = 0
+  while fill_gaps(edit items, start + done, homes[done..], edit places.current) is some(last) {
+    bucket = homes[done + last]
+    places.current[bucket] = places.later[bucket].pop() else Gap {}
+    done += last + 1
+  }
+}
+
+// The inner loop. It stops at an item that takes a gap's last place, and returns its offset.
+fn fill_gaps(edit items: [Item], start: Size, homes: [u32], edit gaps: [Gap]) -> Size? {
+  require start + homes.size <= items.size
+
   claim is_permutation(items, old items)
 
   hint.no_inline()
-  for offset, cell in cells {
-    bucket = buckets[cell]
-    edit gap = current[bucket]
+  for offset, home in homes {
+    edit gap = gaps[home]
     at = gap.at
     items.swap(start + offset, at)
     items.prefetch(at + lookahead)
     gap.at = at + 1
-    if gap.at == gap.end {
-      hint.cold_path()
-      gap = later[bucket].pop() else Gap {}
-    }
+    if at + 1 == gap.end { return offset }
   }
+
+  none
 }
 
 // Makes the swaps between two parts of the list, which start at the given positions in it.

@@ -4,11 +4,11 @@
 import hint
 import parallel
 import ./buckets { window_size }
-import ./directory { Directory }
+import ./directory { Directory, Index }
 import ./item { Item }
 import ./partition { Prefix }
 import ./routes { lane_count }
-import ./scale { Scale, row_size }
+import ./scale { Scale }
 
 const sample_size = 1024
 const max_cells = 4096
@@ -69,7 +69,7 @@ pub fn Census.cells(self, warehouse: Int) -> List<Prefix> {
 // One lane's table, with the cells of each warehouse in its directory. Narrow totals are quicker to
 // add to. One that would overflow is first moved to `spilled`, which only grows if that happens.
 pub type Count { directory: Directory?, tallies: List<Tally>, spilled: List<i128> = [] }
-data Tally { size: Size = 0, total: Int = 0 }
+data Tally { size: Int = 0, total: Int = 0 }
 
 pub fn Count.table_size(self) -> Size { @tallies.size }
 
@@ -86,9 +86,21 @@ pub fn Count.cell(self, at: Size) -> Prefix {
 // Works out where in the table each item of the window counts. Returns false if a value is negative
 // or a warehouse is new.
 pub fn Count.locate(self, scale: Scale, window: [Item], edit cells: [u32; window_size]) -> Bool {
-  if not find_cells(scale, window, edit cells) { return false }
-  directory = @directory else return true
-  directory.place_cells(window, scale.cell_count, edit cells)
+  require window.size <= window_size
+
+  directory = @directory else return find_cells(scale, window, _ => 0, edit cells) is not none
+  highest = find_cells(scale, window, item => directory.index_in_range(item.warehouse), edit cells)
+    else return false
+  if highest < directory.span { return true }
+
+  // Those outside the directory's range were all put just past it.
+  for at, item in window {
+    if directory.index_in_range(item.warehouse) < directory.span { continue }
+    index = directory.index_of(item.warehouse) else return false
+    cells[at] += u32((index - directory.span) * scale.cell_count)
+  }
+
+  true
 }
 
 fn count_lane(items: [Item], scale: Scale, take directory: Directory?) -> Count? {
@@ -130,27 +142,23 @@ fn add_up(items: [Item], cells: [u32], edit tallies: [Tally], edit spilled: List
   }
 }
 
-// Works out the cell of each item in the window. Returns false if a value is negative.
-simd fn find_cells(scale: Scale, window: [Item], edit cells: [u32; window_size]) -> Bool {
+// Puts each item among the cells of the warehouse index that `index_of` gives it. Returns the
+// highest of those indexes, or none if a value is negative.
+simd fn find_cells(
+  scale: Scale,
+  window: [Item],
+  index_of: fn(Item) -> Index,
+  edit cells: [u32; window_size],
+) -> Int? {
   require window.size <= window_size
 
-  var signs = 0, start: Size = 0
-  while start + row_size <= window.size {
-    row = window[start..start + row_size]
-    var found = [u32(0); row_size]
-    for at in 0..row_size {
-      found[at] = u32(scale.cell_of(row[at]))
-      signs |= row[at].value
-    }
-
-    for at in 0..row_size { cells[start + at] = found[at] }
-    start += row_size
-  }
-
-  for at in start..window.size {
-    cells[at] = u32(scale.cell_of(window[at]))
+  var signs = 0, highest: u32 = 0
+  for at in 0..window.size {
+    index = u32(index_of(window[at]))
+    cells[at] = index * u32(scale.cell_count) + scale.cell_of(window[at])
     signs |= window[at].value
+    highest = max(highest, index)
   }
 
-  signs >= 0
+  if signs < 0 { none } else { highest }
 }

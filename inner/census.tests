@@ -17,13 +17,13 @@ test "any items are counted in their cells" (items: List<Item>, scope: Scope) {
   expect_counts(items.filter(item => item.value >= 0), scope)
 }
 
-test "every shape of stock is counted, at sizes around the edges of rows and windows" {
-  size = each(row_size - 1, row_size, window_size, window_size + row_size + 1)
+test "every shape of stock is counted, at sizes around the edges of vectors and windows" {
+  size = each(63, 64, window_size, window_size + 65)
   expect_counts(stock(each(Shape.all), lane_count * size + 1, 1), each(Scope.all))
 }
 
 test "a negative value is noticed wherever it is" {
-  var items = stock(:uniform, lane_count * (row_size + 2), 1)
+  var items = stock(:uniform, lane_count * (window_size + 2), 1)
   items[each(0..items.size)].value = each(-1, Int.min_value())
   expect take_census(items, each(Scope.all)) is none
 }

@@ -3,9 +3,7 @@
 // Most firms number their warehouses closely, so a range of numbers is indexed by subtraction,
 // which vectors can do. Any others are looked up in a hash table.
 
-import ./buckets { window_size }
 import ./item { Item }
-import ./scale { CellCount }
 
 // With more warehouses than this, the tables would outgrow the cache.
 pub const max_warehouses = 256
@@ -13,13 +11,13 @@ pub const max_warehouses = 256
 const slot_bits = 11
 const slot_count = 1 << slot_bits
 
-type Index = Int where 0 <= it <= max_warehouses
+pub type Index = Int where 0 <= it <= max_warehouses
 
 // `numbers` has the warehouse of each index, and begins with the `span` numbers from `first` on.
 // A slot holds 0, or one more than the index of a warehouse outside that range.
 pub type Directory {
   first: Int = 0,
-  span: Index = 0,
+  pub readonly span: Index = 0,
   pub readonly numbers: List<Int> = [],
   slots: [u16; slot_count] = [0; slot_count],
 }
@@ -52,15 +50,18 @@ pub fn Directory.add_all(edit self, items: [Item]) -> Bool {
 }
 
 pub inline fn Directory.index_of(self, warehouse: Int) -> Int? {
-  offset = @offset_of(warehouse)
-  if offset < u64(@span) { return Int(offset) }
+  index = @index_in_range(warehouse)
+  if index < @span { return index }
 
   entry = @slots[@find_slot(warehouse)]
   if entry == 0 { none } else { entry - 1 }
 }
 
-// A number below the range wraps around to one above it.
-inline fn Directory.offset_of(self, warehouse: Int) -> u64 { u64.wrap(warehouse -% @first) }
+// Returns the index of a warehouse in the range, or else the range's size. A number below the range
+// wraps around to one above it.
+pub inline fn Directory.index_in_range(self, warehouse: Int) -> Index {
+  Int(min(u64.wrap(warehouse -% @first), u64(@span)))
+}
 
 // Returns the warehouse's slot, or the empty one where it would go.
 inline fn Directory.find_slot(self, warehouse: Int) -> Int {
@@ -69,45 +70,4 @@ inline fn Directory.find_slot(self, warehouse: Int) -> Int {
   // allow(may-not-terminate): most slots are empty.
   while @slots[at] != 0 and @numbers[@slots[at] - 1] != warehouse { at = (at + 1) % slot_count }
   at
-}
-
-// Turns each item's cell into its position in a table with `cell_count` cells for each warehouse.
-// Returns false, and leaves the cells half done, if a warehouse isn't in the directory.
-pub fn Directory.place_cells(
-  self,
-  window: [Item],
-  cell_count: CellCount,
-  edit cells: [u32; window_size],
-) -> Bool {
-  require window.size <= window_size
-
-  if @span > 0 and @place_in_range(window, cell_count, edit cells) { return true }
-
-  for at, item in window {
-    if @offset_of(item.warehouse) < u64(@span) { continue }
-    index = @index_of(item.warehouse) else return false
-    cells[at] += u32(index * cell_count)
-  }
-
-  true
-}
-
-// Does that for the items in the range, and returns whether they all were.
-simd fn Directory.place_in_range(
-  self,
-  window: [Item],
-  cell_count: CellCount,
-  edit cells: [u32; window_size],
-) -> Bool {
-  require window.size <= window_size
-
-  span = u64(@span)
-  var farthest: u64 = 0
-  for at in 0..window.size {
-    offset = @offset_of(window[at].warehouse)
-    farthest = max(farthest, offset)
-    cells[at] += u32(if offset < span { offset } else { 0 }) * u32(cell_count)
-  }
-
-  farthest < span
 }

@@ -6,9 +6,6 @@
 
 import ./item { Item }
 
-// Vectors work on this many items at a time.
-pub const row_size = 64
-
 pub type CellCount = Int where 4 <= it <= 1 << 16
 
 // Keys have bits to spare, so that their differences fit in an Int.
@@ -33,10 +30,10 @@ pub fn Scale.fit(sample: [Item], cell_count: CellCount) -> Scale {
   Scale { top, shift: ((top - bottom) / (cell_count - 1)).bit_width(), cell_count }
 }
 
-pub inline fn Scale.cell_of(self, item: Item) -> Int {
-  claim 0 <= result < @cell_count
+pub inline fn Scale.cell_of(self, item: Item) -> u32 {
+  claim result < @cell_count
 
-  ((@top - value_key(item.value)) >> @shift).clamp(0, @cell_count - 1)
+  u32(((@top - value_key(item.value)) >> @shift).clamp(0, @cell_count - 1))
 }
 
 // A float's bits rise with its logarithm, so cells of one width suit a long tail.
