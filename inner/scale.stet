@@ -13,16 +13,29 @@ type Key = Int where 0 <= it < 1 << 62
 type Shift = Int where 0 <= it <= 62
 
 // Cells go down from the key `top`, and each is `1 << shift` keys wide. The first and the last also
-// have whatever is beyond them.
-pub type Scale { top: Key, shift: Shift, pub readonly cell_count: CellCount }
+// have whatever is beyond them. If there's a `tie`, the cells divide the items of that value by
+// their numbers.
+pub type Scale { top: Key, shift: Shift, pub readonly cell_count: CellCount, tie: Int? = none }
 
-// Spreads the cells over the sample's values. It leaves out zeros, which never end a class, and the
-// few values at each end, which would stretch the cells for all the others.
+// Spreads the cells over the sample's values, or over its item numbers if most of it ties. It
+// leaves out zeros, which never end a class.
 pub fn Scale.fit(sample: [Item], cell_count: CellCount) -> Scale {
-  var keys = sample.filter(item => item.value > 0).map(item => value_key(item.value))
-  if keys.is_empty() { keys.push(value_key(1)) }
-  keys.sort()
+  var values = sample.map(item => item.value)
+  values.retain(value => value > 0)
+  values.sort()
+  median = values.get(values.size / 2) else return Scale.over([value_key(1)], cell_count)
 
+  tied = sample.filter(item => item.value == median)
+  if tied.size * 2 > sample.size {
+    keys = tied.map(item => number_key(item.number)).sorted()
+    return Scale { ..Scale.over(keys, cell_count), tie: median }
+  }
+
+  Scale.over(values.map(value => value_key(value)), cell_count)
+}
+
+// `keys` is sorted. The few at each end are left out, since they'd stretch the cells of the others.
+fn Scale.over(keys: [Key], cell_count: CellCount) -> Scale {
   top = keys[keys.size - 1 - keys.size / 512]
   bottom = keys[keys.size / 128]
 
@@ -33,8 +46,14 @@ pub fn Scale.fit(sample: [Item], cell_count: CellCount) -> Scale {
 pub inline fn Scale.cell_of(self, item: Item) -> u32 {
   claim result < @cell_count
 
-  u32(((@top - value_key(item.value)) >> @shift).clamp(0, @cell_count - 1))
+  last = @cell_count - 1
+  tie = @tie else return u32(((@top - value_key(item.value)) >> @shift).clamp(0, last))
+  among_ties = ((@top - number_key(item.number)) >> @shift).clamp(1, last - 1)
+  u32(if item.value > tie { 0 } else if item.value < tie { last } else { among_ties })
 }
 
 // A float's bits rise with its logarithm, so cells of one width suit a long tail.
 inline fn value_key(value: Int) -> Key { Int(F64(value).bits() >> 2) }
+
+// A lower number ranks first, so it has the higher key.
+inline fn number_key(number: Int) -> Key { (1 << 61) - 1 - (number >> 2) }

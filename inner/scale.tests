@@ -23,3 +23,14 @@ test "no cell has much of a long tail, or of values that are close together" {
   scale = Scale.fit(items, 512)
   expect items.group_by(item => scale.cell_of(item)).all((_, members) => members.size <= 60)
 }
+
+test "cells follow the ranking if most of the sample ties" (tie: Int, items: List<Item>) {
+  tied = items.map(item => Item { ..item, value: tie })
+  expect_cells_follow_ranks(Scale.fit(tied, 16), tied + items)
+}
+
+test "items that tie are spread over the cells by their numbers" {
+  items = stock(:same_value, 2000, 1)
+  scale = Scale.fit(items, 512)
+  expect items.group_by(item => scale.cell_of(item)).all((_, members) => members.size <= 60)
+}
