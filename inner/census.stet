@@ -31,15 +31,17 @@ pub fn take_census(items: [Item], scope: Scope) -> Census? {
 
   // More cells take longer to set up, but leave smaller pieces. The square root balances the two.
   typical_size = items.size / max(directory?.numbers.size else 1, 1)
-  scale = Scale.fit(sample, typical_size.isqrt().clamp(4, max_cells))
-  counts = parallel.filled_by(lane_count, lane => {
+  scale = Scale.fit(sample, (typical_size.isqrt() / 2).clamp(4, max_cells))
+
+  // Tables are made on this core, which frees them. Otherwise the freed memory isn't well reused.
+  var lanes = List.filled_by(lane_count, _ => Count.new(directory, scale))
+  var is_counted = [false; lane_count]
+  parallel.each_index(lane_count, lane => {
     own = items[items.size * lane / lane_count..items.size * (lane + 1) / lane_count]
-    count_lane(own, scale, directory)
+    is_counted[lane] = lanes[lane].add_all(own, scale)
   })
 
-  var lanes = List<Count>()
-  for count in take counts { lanes.push(try count) }
-  Census { scale, lanes }
+  if is_counted.has(false) { none } else { Census { scale, lanes } }
 }
 
 fn sample_of(items: [Item]) -> List<Item> {
@@ -103,23 +105,28 @@ pub fn Count.locate(self, scale: Scale, window: [Item], edit cells: [u32; window
   true
 }
 
-fn count_lane(items: [Item], scale: Scale, take directory: Directory?) -> Count? {
+fn Count.new(take directory: Directory?, scale: Scale) -> Count {
   tallies = List.filled((directory?.numbers.size else 1) * scale.cell_count, Tally {})
-  var count = Count { directory, tallies }, cells = [u32(0); window_size]
+  Count { directory, tallies }
+}
+
+// Returns false if a value is negative, or there are too many warehouses.
+fn Count.add_all(edit self, items: [Item], scale: Scale) -> Bool {
+  var cells = [u32(0); window_size]
   for start in 0..items.size by window_size {
     window = items[start..min(start + window_size, items.size)]
-    if not count.locate(scale, window, edit cells) {
+    if not @locate(scale, window, edit cells) {
       // The sample may have missed a warehouse.
-      edit known = try count.directory
-      if not known.add_all(window) { return none }
-      count.tallies.grow_to(known.numbers.size * scale.cell_count, Tally {})
-      if not count.locate(scale, window, edit cells) { return none }
+      edit directory = @directory else return false
+      if not directory.add_all(window) { return false }
+      @tallies.grow_to(directory.numbers.size * scale.cell_count, Tally {})
+      if not @locate(scale, window, edit cells) { return false }
     }
 
-    add_up(items[start..], cells[..window.size], edit count.tallies, edit count.spilled)
+    add_up(items[start..], cells[..window.size], edit @tallies, edit @spilled)
   }
 
-  count
+  true
 }
 
 // Adds as many items as there are cells.

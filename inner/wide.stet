@@ -34,7 +34,7 @@ pub fn divide_widely(
   tested claim is_permutation(items, old items)
 
   census = try take_census(items, scope)
-  var cuts = parallel.map(census.warehouses(), warehouse => {
+  var cuts = census.warehouses().map(warehouse => {
     cells = census.cells(warehouse)
     total = cells.sum(cell => cell.total)
     cut_pieces(warehouse, cells, shares.map(share => threshold(share, total)))
@@ -96,7 +96,16 @@ fn cut_pieces(warehouse: Int, cells: [Prefix], thresholds: [i128]) -> Cut {
 fn follow(edit items: [Item], census: Census, cuts: [Cut], min_size: Size) -> List<List<Prefix>> {
   pieces = cuts.flat_map(cut => cut.pieces)
   if pieces.size > 1 {
-    lanes = parallel.map(census.lanes, count => lane_of(count, census.scale, cuts))
+    // As in the census, this core makes the tables, and the lanes only fill them in.
+    var lanes = census.lanes.map(count => Lane {
+      sizes: List.filled(pieces.size, 0),
+      buckets: List.filled(count.table_size(), 0),
+    })
+
+    lanes.parallel_each((at, edit lane) => {
+      assign_buckets(edit lane, census.lanes[at], census.scale, cuts)
+    })
+
     sort_into_buckets(edit items, lanes, (lane, window, edit cells) => {
       if not census.lanes[lane].locate(census.scale, window, edit cells) {
         panic("a lane has the items that it counted")
@@ -126,22 +135,25 @@ fn follow(edit items: [Item], census: Census, cuts: [Cut], min_size: Size) -> Li
 }
 
 // Makes a bucket of each piece.
-fn lane_of(count: Count, scale: Scale, cuts: [Cut]) -> Lane {
-  var lane = Lane { sizes: [], buckets: List.filled(count.table_size(), 0) }
+fn assign_buckets(edit lane: Lane, count: Count, scale: Scale, cuts: [Cut]) {
+  var bucket = 0
   for cut in cuts {
-    first_bucket = lane.sizes.size
-    lane.sizes.grow_by(cut.pieces.size, 0)
-    start = count.start_of(cut.warehouse, scale) else continue
+    start = count.start_of(cut.warehouse, scale)
     for at, piece in cut.pieces {
-      end = cut.pieces.get(at + 1)?.first_cell else scale.cell_count
-      for cell in start + piece.first_cell..start + end {
-        lane.sizes[first_bucket + at] += count.cell(cell).size
-        lane.buckets[cell] = u32(first_bucket + at)
+      end_cell = cut.pieces.get(at + 1)?.first_cell else scale.cell_count
+      if start is some(offset) {
+        var size = 0
+        for cell in offset + piece.first_cell..offset + end_cell {
+          size += count.cell(cell).size
+          lane.buckets[cell] = u32(bucket)
+        }
+
+        lane.sizes[bucket] = size
       }
+
+      bucket += 1
     }
   }
-
-  lane
 }
 
 // Returns the boundaries in one piece, counted from its start.
@@ -156,13 +168,17 @@ fn search(edit items: [Item], piece: Piece, is_wide: Bool, min_size: Size) -> Li
   follow(edit items, census, [cut_pieces(0, census.cells(0), piece.thresholds)], min_size)[0]
 }
 
-// No value is negative, so it can stop at a zero.
+// This can be much of the list, if many items tie at the lowest price.
 fn lowest_value(items: [Item]) -> Int {
-  var lowest = Int.max_value()
-  for item in items {
-    lowest = min(lowest, item.value)
-    if lowest == 0 { break }
-  }
+  lows = parallel.map(items.chunks(min_wide_size).list(), chunk => {
+    var lowest = Int.max_value()
+    for item in chunk {
+      lowest = min(lowest, item.value)
+      if lowest == 0 { break }  // No value is negative.
+    }
 
-  lowest
+    lowest
+  })
+
+  lows.min() else Int.max_value()
 }
