@@ -172,3 +172,31 @@ test "each warehouse of made-up stock gets the plain version's classes" (
 ) {
   expect_plain_warehouses(stock(shape, size, seed), shares.sorted())
 }
+
+// The last of these is worth as much as all the others. test/millions.stet has more large lists.
+fn enough_for_several_cores() -> List<Item> {
+  List.filled_by(min_wide_size + 1, number => {
+    Item { number, value: if number == min_wide_size { number } else { 1 }, warehouse: number % 2 }
+  })
+}
+
+test "a list that's large enough for several cores gets the same rules" {
+  split = classify(enough_for_several_cores(), [50, 75])
+  expect split.total == 200_000
+  expect split.classes().map(class => class.items.size) == [1, 50_000, 50_000]
+  expect split.classes().map(class => class.cutoff) == [100_000, 1, 1]
+  expect split.classes()[1].items.all(each => each.number < 50_000)
+
+  by_warehouse = classify_by_warehouse(split.into_items(), [50])
+  expect by_warehouse.total == 200_000
+  expect by_warehouse.warehouses().map(each => each.classes[0].items.size) == [1, 25_000]
+}
+
+test "a list that's large enough for several cores is refused in the same way" {
+  var items = enough_for_several_cores()
+  expect classify(items, [95, 80]) fails :shares_out_of_order
+  items[40_000].value = -1
+  items[90_000].value = -2
+  expect classify(items, [80]) fails :negative_value(Item { number: 40_000, .. })
+  expect classify_by_warehouse(items, [80]) fails :negative_value(Item { number: 40_000, .. })
+}
