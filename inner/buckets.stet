@@ -28,7 +28,7 @@ pub fn sort_into_buckets(
 ) {
   require lanes.size == lane_count, lanes.all(lane => lane.sizes.size == lanes[0].sizes.size)
 
-  tested claim is_permutation(items, old items)
+  claim is_permutation(items, old items)
 
   var bounds: List<Int> = [0]
   for at, lane in lanes { bounds.push(bounds[at] + lane.sizes.sum()) }
@@ -141,6 +141,8 @@ fn fill_gaps(edit items: [Item], start: Size, homes: [u32], edit gaps: [Gap]) ->
 fn trade(edit front: [Item], front_start: Int, edit back: [Item], back_start: Int, swaps: [Swap]) {
   decreases swaps.size
 
+  claim is_permutation(front + back, old front + old back)
+
   if swaps.size < 2 or swaps.sum(each => each.size) <= max_trade_size {
     for each in swaps {
       (a, b) = (each.front - front_start, each.back - back_start)
@@ -164,6 +166,8 @@ fn trade(edit front: [Item], front_start: Int, edit back: [Item], back_start: In
 
 simd fn swap_items(edit these: [Item], edit those: [Item]) {
   require these.size == those.size
+
+  claim these == old those and those == old these
 
   for at in 0..these.size { swap(edit these[at], edit those[at]) }
 }

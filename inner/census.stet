@@ -5,7 +5,7 @@ import hint
 import parallel
 import ./buckets { window_size }
 import ./directory { Directory, Index }
-import ./item { Item }
+import ./item { Item, total_of }
 import ./partition { Prefix }
 import ./routes { lane_count }
 import ./scale { Scale }
@@ -19,10 +19,13 @@ const lookahead = 2 * window_size
 // A list that's taken as a whole counts as the one warehouse 0.
 pub type Scope = whole | by_warehouse
 
-pub data Census { scale: Scale, lanes: List<Count> }
+pub data Census { scale: Scale, lanes: List<Count>, total: i128 }
 
 // Returns none if a value is negative, or there are too many warehouses.
 pub fn take_census(items: [Item], scope: Scope) -> Census? {
+  claim if result is not none { items.all(item => item.value >= 0) }
+  claim if result is some(census) { census.total == total_of(items) }
+
   sample = sample_of(items)
   directory = match scope {
     :whole => none
@@ -35,13 +38,19 @@ pub fn take_census(items: [Item], scope: Scope) -> Census? {
 
   // Tables are made on this core, which frees them. Otherwise the freed memory isn't well reused.
   var lanes = List.filled_by(lane_count, _ => Count.new(directory, scale))
+  bounds = List.filled_by(lane_count + 1, lane => items.size * lane / lane_count)
   var is_counted = [false; lane_count]
   parallel.each_index(lane_count, lane => {
-    own = items[items.size * lane / lane_count..items.size * (lane + 1) / lane_count]
-    is_counted[lane] = lanes[lane].add_all(own, scale)
+    invariant lanes[lane..].all(count => count.counted() == 0)
+    invariant is_counted[..lane].has(false) or items[..bounds[lane]].all(item => item.value >= 0)
+    invariant is_counted[..lane].has(false)
+      or lanes[..lane].sum(count => count.counted()) == total_of(items[..bounds[lane]])
+
+    is_counted[lane] = lanes[lane].add_all(items[bounds[lane]..bounds[lane + 1]], scale)
   })
 
-  if is_counted.has(false) { none } else { Census { scale, lanes } }
+  if is_counted.has(false) { return none }
+  Census { scale, lanes, total: lanes.sum(count => count.total()) }
 }
 
 fn sample_of(items: [Item]) -> List<Item> {
@@ -73,6 +82,18 @@ pub fn Census.cells(self, warehouse: Int) -> List<Prefix> {
 pub type Count { directory: Directory?, tallies: List<Tally>, spilled: List<i128> = [] }
 data Tally { size: Int = 0, total: Int = 0 }
 
+fn Count.total(self) -> i128 {
+  claim result == @counted()
+
+  @tallies.sum(tally => i128(tally.total)) + @spilled.sum()
+}
+
+spec fn Count.counted(self) -> Int { table_total(@tallies, @spilled) }
+
+spec fn table_total(tallies: [Tally], spilled: [i128]) -> Int {
+  tallies.sum(tally => tally.total) + spilled.sum()
+}
+
 pub fn Count.table_size(self) -> Size { @tallies.size }
 
 // Returns where a warehouse's cells start in the table, or none if this lane has none of its items.
@@ -90,6 +111,8 @@ pub fn Count.cell(self, at: Size) -> Prefix {
 pub fn Count.locate(self, scale: Scale, window: [Item], edit cells: [u32; window_size]) -> Bool {
   require window.size <= window_size
 
+  claim if result { window.all(item => item.value >= 0) }
+
   directory = @directory else return find_cells(scale, window, _ => 0, edit cells) is not none
   highest = find_cells(scale, window, item => directory.index_in_range(item.warehouse), edit cells)
     else return false
@@ -106,14 +129,22 @@ pub fn Count.locate(self, scale: Scale, window: [Item], edit cells: [u32; window
 }
 
 fn Count.new(take directory: Directory?, scale: Scale) -> Count {
+  claim result.counted() == 0
+
   tallies = List.filled((directory?.numbers.size else 1) * scale.cell_count, Tally {})
   Count { directory, tallies }
 }
 
 // Returns false if a value is negative, or there are too many warehouses.
 fn Count.add_all(edit self, items: [Item], scale: Scale) -> Bool {
-  var cells = [u32(0); window_size]
-  for start in 0..items.size by window_size {
+  claim if result { items.all(item => item.value >= 0) }
+  claim if result { @counted() == (old self).counted() + total_of(items) }
+
+  var cells = [u32(0); window_size], start: Size = 0
+  while start < items.size {
+    invariant start <= items.size and @counted() == (old self).counted() + total_of(items[..start])
+    invariant items[..start].all(item => item.value >= 0)
+
     window = items[start..min(start + window_size, items.size)]
     if not @locate(scale, window, edit cells) {
       // The sample may have missed a warehouse.
@@ -124,6 +155,7 @@ fn Count.add_all(edit self, items: [Item], scale: Scale) -> Bool {
     }
 
     add_up(items[start..], cells[..window.size], edit @tallies, edit @spilled)
+    start += window.size
   }
 
   true
@@ -133,8 +165,14 @@ fn Count.add_all(edit self, items: [Item], scale: Scale) -> Bool {
 fn add_up(items: [Item], cells: [u32], edit tallies: [Tally], edit spilled: List<i128>) {
   require cells.size <= items.size
 
+  claim table_total(tallies, spilled)
+    == table_total(old tallies, old spilled) + total_of(items[..cells.size])
+
   hint.no_inline()
   for at, cell in cells {
+    invariant table_total(tallies, spilled)
+      == table_total(old tallies, old spilled) + total_of(items[..at])
+
     items.prefetch(at + lookahead)
     value = items[at].value
     edit tally = tallies[cell]
@@ -158,6 +196,8 @@ simd fn find_cells(
   edit cells: [u32; window_size],
 ) -> Int? {
   require window.size <= window_size
+
+  claim if result is not none { window.all(item => item.value >= 0) }
 
   var signs = 0, highest: u32 = 0
   for at in 0..window.size {

@@ -12,7 +12,7 @@ import ./boundaries { find_boundaries }
 import ./buckets { Lane, sort_into_buckets }
 import ./census { Census, Count, Scope, take_census }
 import ./classes { Division, Group, Survey }
-import ./item { Item, ranks_before }
+import ./item { Item, ranks_before, total_of }
 import ./partition { Prefix }
 import ./scale { Scale }
 import ./share { Share, threshold }
@@ -31,7 +31,13 @@ pub fn divide_widely(
 ) -> List<Group>? {
   require shares.is_sorted()
 
-  tested claim is_permutation(items, old items)
+  claim is_permutation(items, old items)
+  claim if result is none { items == old items }
+  claim if result is not none { (old items).all(item => item.value >= 0) }
+  claim if result is some(groups) {
+    groups.sum(group => group.division.total) == total_of(items)
+      and groups.sum(group => group.division.size) == items.size
+  }
 
   census = try take_census(items, scope)
   var cuts = census.warehouses().map(warehouse => {
@@ -50,6 +56,11 @@ pub fn divide_widely(
     division = Division.new(own, Survey { total: cut.whole.total, lowest }, found[at])
     groups.push(Group { warehouse: cut.warehouse, division })
     start += own.size
+  }
+
+  // The census is proved to have every value, but the cuts aren't proved to have every cell.
+  if start != items.size or groups.sum(group => group.division.total) != census.total {
+    panic("the warehouses add up to the whole")
   }
 
   groups
@@ -94,6 +105,8 @@ fn cut_pieces(warehouse: Int, cells: [Prefix], thresholds: [i128]) -> Cut {
 
 // Partitions the items into the pieces, and returns each cut's boundaries.
 fn follow(edit items: [Item], census: Census, cuts: [Cut], min_size: Size) -> List<List<Prefix>> {
+  claim is_permutation(items, old items)
+
   pieces = cuts.flat_map(cut => cut.pieces)
   if pieces.size > 1 {
     // As in the census, this core makes the tables, and the lanes only fill them in.
@@ -158,6 +171,8 @@ fn assign_buckets(edit lane: Lane, count: Count, scale: Scale, cuts: [Cut]) {
 
 // Returns the boundaries in one piece, counted from its start.
 fn search(edit items: [Item], piece: Piece, is_wide: Bool, min_size: Size) -> List<Prefix> {
+  claim is_permutation(items, old items)
+
   // A share of 0, or of nothing, needs no items.
   if piece.thresholds.all(each => each == 0) { return piece.thresholds.map(_ => Prefix {}) }
   if not is_wide {

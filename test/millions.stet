@@ -11,7 +11,7 @@ type Shape = long_tail | cheap_ties | uniform | few_values | huge | rising | fal
 // How the items are spread over the warehouses, and how those are numbered.
 type Spread = even | unequal | far_apart | in_turn
 
-data Case { shape: Shape, warehouses: Int = 1, spread: Spread = :even, shares: List<Share> }
+data Case { shape: Shape, warehouses: Int = 1, spread: Spread = :even, shares: [Share] }
 
 fn stock(case: Case, size: Size) -> List<Item> {
   (shape, warehouses) = (case.shape, case.warehouses)
