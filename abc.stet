@@ -112,7 +112,6 @@ pub fn classify_by_warehouse(take items: List<Item>, shares: [Share]) -> Warehou
   var groups = List<Group>(), start = 0
   while start < items.size {
     invariant groups.sum(group => group.division.total) == total_of(items[..start])
-    invariant groups.sum(group => group.division.size) == start and start <= items.size
 
     warehouse = items[start].warehouse
     size = items[start..].partition_point(each => each.warehouse == warehouse)

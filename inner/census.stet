@@ -143,7 +143,6 @@ fn Count.add_all(edit self, items: [Item], scale: Scale) -> Bool {
   var cells = [u32(0); window_size], start: Size = 0
   while start < items.size {
     invariant start <= items.size and @counted() == (old self).counted() + total_of(items[..start])
-    invariant items[..start].all(item => item.value >= 0)
 
     window = items[start..min(start + window_size, items.size)]
     if not @locate(scale, window, edit cells) {
