@@ -1,7 +1,6 @@
 // Sorts a list into buckets of known sizes, in place and on several cores, by the plan that
 // routes.stet makes. An item's bucket is looked up from its cell, which a caller works out.
 
-import hint
 import parallel
 import ./item { Item }
 import ./routes { Run, Swap, lane_count, plan_routes }
@@ -119,12 +118,12 @@ fn sweep(edit items: [Item], start: Size, homes: [u32], edit places: Places) {
 }
 
 // The inner loop. It stops at an item that takes a gap's last place, and returns its offset.
-fn fill_gaps(edit items: [Item], start: Size, homes: [u32], edit gaps: [Gap]) -> Size? {
+// `simd` keeps it from being inlined, which would leave it short of registers.
+simd fn fill_gaps(edit items: [Item], start: Size, homes: [u32], edit gaps: [Gap]) -> Size? {
   require start + homes.size <= items.size
 
   claim is_permutation(items, old items)
 
-  hint.no_inline()
   for offset, home in homes {
     edit gap = gaps[home]
     at = gap.at

@@ -1,7 +1,6 @@
 // The first pass over a large list: how many items each cell of each warehouse has, and what
 // they're worth. Each lane counts its own items, on its own core.
 
-import hint
 import parallel
 import ./buckets { window_size }
 import ./directory { Directory, Index }
@@ -167,7 +166,6 @@ fn add_up(items: [Item], cells: [u32], edit tallies: [Tally], edit spilled: List
   claim table_total(tallies, spilled)
     == table_total(old tallies, old spilled) + total_of(items[..cells.size])
 
-  hint.no_inline()
   for at, cell in cells {
     invariant table_total(tallies, spilled)
       == table_total(old tallies, old spilled) + total_of(items[..at])
@@ -179,7 +177,6 @@ fn add_up(items: [Item], cells: [u32], edit tallies: [Tally], edit spilled: List
     if tally.total.checked_add(value) is some(total) {
       tally.total = total
     } else {
-      hint.cold_path()
       spilled.grow_to(cell + 1, 0)
       spilled[cell] += replace(edit tally.total, value)
     }
