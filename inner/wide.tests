@@ -60,3 +60,13 @@ test "a list with a negative value is left as it was" {
   expect divide_widely(edit items, each(Scope.all), [80], 8) is none
   expect items == given
 }
+
+test "a sample that misleads doesn't change the classes" {
+  var items = stock(each(Shape.long_tail, :few_values), 1600, 1)
+  decoy = each(0, 1, 1 << 40)
+  for at in 0..items.size by 16 {
+    items[at] = Item { number: at, value: decoy, warehouse: 500 }
+  }
+
+  expect_same_classes(items, each(Scope.all), [50, 80, 99.9999, 100])
+}
