@@ -38,3 +38,10 @@ test "a lane with too many warehouses gives up" {
   items = List.filled_by(2000, at => Item { number: at, value: 1, warehouse: at % 16 * at })
   expect take_census(items, :by_warehouse) is none
 }
+
+test "the unused numbers between two warehouses don't take the room of a third" {
+  var items = List.filled(96, Item { number: 0, value: 1 })
+  items[64].warehouse = 255
+  items[65].warehouse = 256
+  expect_counts(items, :by_warehouse)
+}

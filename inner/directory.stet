@@ -5,7 +5,8 @@
 
 import ./item { Item }
 
-// With more warehouses than this, the tables would outgrow the cache.
+// There's room for this many numbers in the range, and as many outside it. With more, the tables
+// would outgrow the cache.
 pub const max_warehouses = 256
 
 const slot_bits = 11
@@ -40,7 +41,7 @@ pub fn Directory.of(sample: [Item]) -> Directory? {
 pub fn Directory.add_all(edit self, items: [Item]) -> Bool {
   for item in items {
     if @index_of(item.warehouse) is not none { continue }
-    if @numbers.size == max_warehouses { return false }
+    if @numbers.size - @span == max_warehouses { return false }
 
     @slots[@find_slot(item.warehouse)] = u16(@numbers.size + 1)
     @numbers.push(item.warehouse)

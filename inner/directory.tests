@@ -7,7 +7,7 @@ fn expect_indexes(sampled: [Int], others: [Int]) {
   for warehouse in sampled + others {
     expect directory.index_of(warehouse) == directory.numbers.find(warehouse)
     if not directory.add_all(stocked_in([warehouse])) {
-      expect directory.numbers.size == max_warehouses
+      expect directory.numbers.size == directory.span + max_warehouses
       return
     }
 
