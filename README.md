@@ -50,17 +50,25 @@ demo/main.stet is a longer example, with warehouses. Build it with `stet build d
 
 ## Speed
 
-The work for each boundary is linear. Pivots come from a small sample, and after two poor ones in a row the median of medians takes over. These times are for 10 million items and the shares `[80, 95]`, on one core of an AMD EPYC:
+The work for each boundary is linear, and the list is never copied.
 
-| Stock | Classifying | Sorting with `sort_by` |
+- **A list of 100,000 items or more uses four cores.** One pass adds up the items in narrow bands of value, for each warehouse, which shows the bands that hold a boundary. One partition then moves every item to its warehouse and class, and only those bands are followed further. The speed of memory sets the pace, and the tables take a few megabytes.
+- **One core does the rest:** a shorter list or band, and most lists with over 256 warehouses. Its pivots come from a small sample, and after two poor ones in a row the median of medians takes over.
+
+The result is the same on any number of cores. `STET_CORES=1` keeps a program to one, where a large list takes about three times as long.
+
+These times are for 10 million items and the shares `[80, 95]`, on four cores of an AMD EPYC:
+
+| Stock | Classifying | Sorting with `sort_by`, on one core |
 |-|-:|-:|
-| A fifth of the items have 80% of the value | 45 ms | 800 ms |
-| The same, in 50 warehouses | 160 ms | 850 ms |
-| The same, in 500,000 warehouses | 530 ms | 700 ms |
-| Only four different values | 120 ms | 750 ms |
-| Already in rank order | 45 ms | 25 ms |
+| A fifth of the items have 80% of the value | 18 ms | 700 ms |
+| The same, in 50 warehouses | 18 ms | 840 ms |
+| The same, in 500,000 warehouses | 510 ms | 650 ms |
+| Only four different values | 27 ms | 700 ms |
+| Already in rank order | 10 ms | 15 ms |
+| Copies of one item | 100 ms | 16 ms |
 
-To repeat them, build test/millions.stet and run it with the argument `10000000`.
+To repeat them, build test/millions.stet and run it with the argument `10000000`. bench/review.stet times a distributor's review of lists of 20 million items in 60 warehouses. Each takes about 34 ms, and the program's peak is 2% more than the list.
 
 ## What's proved, and what's tested
 
@@ -69,10 +77,12 @@ Proved for every call that returns or is refused, with or without warehouses:
 - The classes together hold exactly the items that were given, with none lost, repeated or altered.
 - The class totals add exactly to the sum of the values. By warehouse, they add to the warehouse's total, and those add to the whole.
 
+On four cores, one step of the last two is checked on every call, which would panic if it failed: that the warehouses' sizes and totals, as read from the bands, add up to the whole list's.
+
 Also proved, of two of the parts: the comparison of items is a total order by value, item number and warehouse, and a share is turned into the least whole amount that reaches it.
 
-Only tested, against a plain version that sorts, on generated lists and on two million items:
+Only tested, against a plain version that sorts, on generated lists and on two million items (the four-core code meets generated lists through a comparison with the one-core code):
 - Each item is in the right class and the right warehouse's group, so that each boundary ends the shortest leading set that reaches its share.
 - Each class's own total and cutoff are those of its items.
 
-That the work is linear is tested by counting comparisons, with an adversary that spoils every pivot. Some indexes and sums are checked at run time, and not proved safe. No test makes one of them fail through the public calls.
+That the one-core work is linear is tested by counting comparisons, with an adversary that spoils every pivot. The four-core code hands over to it when a round fails to drop a quarter of the items, but no test counts that code's work. Some indexes and sums are checked at run time, and not proved safe. No test makes one of them fail through the public calls.
