@@ -50,6 +50,7 @@ pub type Split { items: List<Item>, extents: List<Extent>, pub readonly total: i
 // caller goes on using it.
 pub fn classify(take items: List<Item>, shares: [Share]) -> Split fails Refusal {
   claim fails == ((old items).any(each => each.value < 0) or not shares.is_sorted())
+  claim if fails refusal { is_due(refusal, old items, shares) }
   claim if succeeds { is_permutation(result.items, old items) }
   tested claim if succeeds {
     every at, wanted in shares {
@@ -100,6 +101,7 @@ pub type WarehouseSplit { items: List<Item>, groups: List<Group>, pub readonly t
 pub fn classify_by_warehouse(take items: List<Item>, shares: [Share]) -> WarehouseSplit
     fails Refusal {
   claim fails == ((old items).any(each => each.value < 0) or not shares.is_sorted())
+  claim if fails refusal { is_due(refusal, old items, shares) }
   claim if succeeds { is_permutation(result.items, old items) }
 
   if divide_large(edit items, :by_warehouse, shares) is some(groups) {
@@ -197,6 +199,14 @@ fn slice_classes(items: [Item], extents: [Extent]) -> List<Class> {
 }
 
 // The claims above are written in terms of these definitions, which are never compiled.
+
+// Shares that fall are reported first, and otherwise the first item whose value is negative.
+spec fn is_due(refusal: Refusal, items: [Item], shares: [Share]) -> Bool {
+  match refusal {
+    :shares_out_of_order => not shares.is_sorted()
+    :negative_value(bad) => shares.is_sorted() and items.first_where(each => each.value < 0) == bad
+  }
+}
 
 spec fn members_of(ordered: [Class]) -> [Item] { ordered.flat_map(class => class.items.list()) }
 

@@ -65,6 +65,11 @@ test "shares that aren't cumulative are refused" {
   expect "{Refusal.shares_out_of_order}".contains("cumulative")
 }
 
+test "shares that fall are reported ahead of a negative value" {
+  expect classify(valued([-1]), [95, 80]) fails :shares_out_of_order
+  expect classify_by_warehouse(valued([-1]), [95, 80]) fails :shares_out_of_order
+}
+
 test "a share is read from text exactly, or not at all" {
   expect ["0", "99.5", "100"].map(text => read_share(text)?.units) == [0, 995_000, 1_000_000]
   expect read_share(each("100.0001", "-1", "80.00001", "80%", "")) is none
