@@ -6,11 +6,16 @@
 
 pub module
 
-import ./inner/census { Scope }
-import ./inner/classes { Extent, Group, Survey, divide, survey }
-import ./inner/item { ranks_before, total_of }
-import ./inner/share
-import ./inner/warehouses { group_by_warehouse }
+part proofs/abc
+
+import ./inner/classes {
+  Extent, Group, Survey, are_classes, are_groups, divide, is_lowest, items_in, one_more_group,
+  size_of, survey,
+}
+import ./inner/item { Scope, has_no_negative, ranks_before, total_of }
+import ./inner/share { amount_for }
+import ./inner/boundaries
+import ./inner/warehouses { group_by_warehouse, is_grouped }
 import ./inner/wide { divide_widely, min_wide_size }
 
 pub type Item = item.Item
@@ -52,17 +57,13 @@ pub fn classify(take items: List<Item>, shares: [Share]) -> Split fails Refusal 
   claim fails == ((old items).any(each => each.value < 0) or not shares.is_sorted())
   claim if fails refusal { is_due(refusal, old items, shares) }
   claim if succeeds { is_permutation(result.items, old items) }
-  tested claim if succeeds {
-    every at, wanted in shares {
-      is_boundary(result.items, result.extents[..=at].sum(extent => extent.size), wanted)
-    }
+  claim if succeeds { follow_the_rules(result.classes(), shares) } by {
+    classes_follow_the_rules(result.items, result.extents, shares, result.classes())
   }
 
-  tested claim if succeeds {
-    every class in result.classes() { describes_its_items(class) }
+  claim if succeeds { hides_nothing_costly(result.classes()) } by {
+    classes_follow_the_rules(result.items, result.extents, shares, result.classes())
   }
-
-  tested claim if succeeds { hides_nothing_costly(result.classes()) }
 
   if divide_large(edit items, :whole, shares) is some([only]) {
     return Split { items, extents: only.division.extents, total: only.division.total }
@@ -77,6 +78,7 @@ pub fn classify(take items: List<Item>, shares: [Share]) -> Split fails Refusal 
 pub fn Split.classes(self) -> List<Class> {
   claim result.sum(class => class.total) == total_of(@items)
   claim members_of(result) == @items
+  claim are_slices(result, @items, @extents)
 
   slice_classes(@items, @extents)
 }
@@ -104,6 +106,24 @@ pub fn classify_by_warehouse(take items: List<Item>, shares: [Share]) -> Warehou
   claim if fails refusal { is_due(refusal, old items, shares) }
   claim if succeeds { is_permutation(result.items, old items) }
 
+  claim if succeeds {
+    every warehouse in result.warehouses() {
+      own = (old items).filter(each => each.warehouse == warehouse.number)
+      not own.is_empty()
+        and is_permutation(members_of(warehouse.classes), own)
+        and warehouse.total == total_of(own)
+        and follow_the_rules(warehouse.classes, shares)
+        and hides_nothing_costly(warehouse.classes)
+    }
+  } by {
+    warehouses_follow_the_rules(old items, result.items, result.groups, shares, result.warehouses())
+  }
+
+  claim if succeeds {
+    listed = result.warehouses()
+    every at in 1..listed.size { listed[at - 1].number < listed[at].number }
+  }
+
   if divide_large(edit items, :by_warehouse, shares) is some(groups) {
     return WarehouseSplit { items, groups, total: groups.sum(group => group.division.total) }
   }
@@ -111,18 +131,31 @@ pub fn classify_by_warehouse(take items: List<Item>, shares: [Share]) -> Warehou
   whole = check(items, shares)
   group_by_warehouse(edit items)
 
+  spec grouped = items
   var groups = List<Group>(), start = 0
   while start < items.size {
+    invariant 0 <= start <= items.size and items[start..] == grouped[start..]
+    invariant is_permutation(items, old items) and has_no_negative(items)
+    invariant are_groups(items[..start], groups, :by_warehouse, shares)
+    invariant start == items.size
+      or every group in groups { group.warehouse < grouped[start].warehouse }
+    decreases items.size - start
     invariant groups.sum(group => group.division.total) == total_of(items[..start])
 
     warehouse = items[start].warehouse
     size = items[start..].partition_point(each => each.warehouse == warehouse)
     end = start + size
+    prove size > 0 and grouped[end - 1].warehouse == warehouse
+    prove end == items.size or grouped[end].warehouse > warehouse
+    prove every at in start..end { grouped[at].warehouse == warehouse }
     spec before = items
     own = survey(items[start..end])
     division = divide(edit items[start..end], own, shares)
     prove items[..start] == before[..start]
     prove total_of(items[start..end]) == own.total
+    prove before[start..end].all(each => each.warehouse == warehouse)
+    prove items[start..end].all(each => each.warehouse == warehouse)
+    proof one_more_group(items, start, groups, Group { warehouse, division }, :by_warehouse, shares)
     groups.push(Group { warehouse, division })
     start = end
   }
@@ -138,6 +171,9 @@ pub fn WarehouseSplit.warehouses(self) -> List<Warehouse> {
   }
 
   claim result.flat_map(warehouse => members_of(warehouse.classes)) == @items
+  claim result.size == @groups.size and every at, warehouse in result {
+    shows_group(warehouse, @items, items_in(@groups[..at]), @groups[at])
+  }
 
   var sliced = List<Warehouse>(), start = 0
   for done, group in @groups {
@@ -145,6 +181,9 @@ pub fn WarehouseSplit.warehouses(self) -> List<Warehouse> {
     invariant sliced.sum(warehouse => warehouse.total)
       == @groups[..done].sum(each => each.division.total)
     invariant sliced.flat_map(warehouse => members_of(warehouse.classes)) == @items[..start]
+    invariant sliced.size == done and every at, warehouse in sliced {
+      shows_group(warehouse, @items, items_in(@groups[..at]), @groups[at])
+    }
 
     division = group.division
     classes = slice_classes(@items[start..start + division.size], division.extents)
@@ -182,13 +221,16 @@ fn check(items: [Item], shares: [Share]) -> Survey fails Refusal {
 
 fn slice_classes(items: [Item], extents: [Extent]) -> List<Class> {
   from items
+  proved require size_of(extents) == items.size
 
+  claim are_slices(result, items, extents)
   claim result.sum(class => class.total) == extents.sum(extent => extent.total)
   claim members_of(result) == items[..extents.sum(extent => extent.size)]
 
   var sliced = List<Class>(), start = 0
   for done, extent in extents {
     invariant start == extents[..done].sum(each => each.size) and start <= items.size
+    invariant are_slices(sliced, items, extents[..done])
 
     end = start + extent.size
     sliced.push(Class { items: items[start..end], total: extent.total, cutoff: extent.cutoff })
@@ -210,11 +252,21 @@ spec fn is_due(refusal: Refusal, items: [Item], shares: [Share]) -> Bool {
 
 spec fn members_of(ordered: [Class]) -> [Item] { ordered.flat_map(class => class.items.list()) }
 
+// The rules of SPEC.md, for the classes of one list or one warehouse.
+spec fn follow_the_rules(ordered: [Class], shares: [Share]) -> Bool {
+  ordered.size == shares.size + 1
+    and (every at, wanted in shares {
+      is_boundary(members_of(ordered), members_of(ordered[..at + 1]).size, wanted)
+    })
+    and every class in ordered { describes_its_items(class) }
+}
+
 // Whether `items[..end]` is the shortest leading set of the ranked items that reaches the share,
 // with its lowest-ranked item last.
 spec fn is_boundary(items: [Item], end: Int, wanted: Share) -> Bool {
   goal = total_of(items) * wanted.units
   if end == 0 { return goal == 0 }
+  if not (0 < end <= items.size) { return false }
 
   last = items[end - 1]
   reached = total_of(items[..end])
@@ -224,7 +276,10 @@ spec fn is_boundary(items: [Item], end: Int, wanted: Share) -> Bool {
 }
 
 spec fn describes_its_items(class: Class) -> Bool {
-  class.total == total_of(class.items) and class.cutoff == class.items.map(each => each.value).min()
+  class.total == total_of(class.items) and match class.cutoff {
+    none => class.items.is_empty()
+    some(cutoff) => is_lowest(class.items, cutoff)
+  }
 }
 
 // The harm to avoid: staff watch a class closely, while a costlier item sits in a later one.

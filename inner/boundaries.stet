@@ -7,11 +7,14 @@
 // over for a round, so a piece loses a quarter of its items at least every third round. That keeps
 // the work for each boundary linear.
 
+part proofs/boundaries
+
 import ./aim { aim }
 import ./insertion { max_few, sort_few }
-import ./item { Item }
+import ./item { Item, has_no_negative, ranks_ahead, ranks_before, total_of }
 import ./partition { Prefix }
 import ./pivots { split_around, split_evenly }
+import ./share { never_fall }
 
 const max_poor_splits = 2
 
@@ -19,19 +22,46 @@ const max_poor_splits = 2
 // are rearranged so that each of those is a prefix of `items`, and ends with its lowest-ranked
 // item.
 //
-// `total` is the sum of the values, none of which is negative. The thresholds never fall, and are
-// at most `total`. The ranking is a parameter so that tests can count comparisons.
+// The ranking is a parameter so that tests can count comparisons.
 pub fn find_boundaries(
   edit items: [Item],
   total: i128,
   thresholds: [i128],
   before: fn(Item, Item) -> Bool,
 ) -> List<Prefix> {
+  proved require has_no_negative(items) and total == total_of(items) and never_fall(thresholds)
+  proved require every threshold in thresholds { threshold <= total }
+
   claim is_permutation(items, old items)
+  claim are_boundaries(items, Prefix {}, thresholds, result)
 
   var found = List<Prefix>()
   search(edit items, Piece { ahead: Prefix {}, total }, thresholds, edit found, before)
   found
+}
+
+// Whether the first `size` items are worth `total`, and are the shortest leading set of the ranking
+// that reaches the threshold, with its lowest-ranked item last.
+pub spec fn is_boundary(items: [Item], threshold: Int, size: Int, total: Int) -> Bool {
+  if threshold <= 0 { return size == 0 and total == 0 }
+
+  0 < size <= items.size
+    and total == total_of(items[..size])
+    and total - items[size - 1].value < threshold <= total
+    and (every at in 0..size { not ranks_before(items[size - 1], items[at]) })
+    and every at in size..items.size { not ranks_before(items[at], items[size - 1]) }
+}
+
+// Whether each threshold has its boundary in `found`. Both count what's ahead of these items.
+pub spec fn are_boundaries(
+  items: [Item],
+  ahead: Prefix,
+  thresholds: [Int],
+  found: [Prefix],
+) -> Bool {
+  found.size == thresholds.size and every at, end in found {
+    is_boundary(items, thresholds[at] - ahead.total, end.size - ahead.size, end.total - ahead.total)
+  }
 }
 
 // What's known about a piece of the list: what ranks ahead of it, its own total, and how many poor
@@ -52,8 +82,13 @@ fn search(
   before: fn(Item, Item) -> Bool,
 ) {
   decreases items.size
+  proved require has_no_negative(items)
+  proved require piece.total == total_of(items) and never_fall(thresholds)
+  proved require every threshold in thresholds { threshold <= piece.ahead.total + piece.total }
 
   claim is_permutation(items, old items)
+  claim found.size == old found.size + thresholds.size and found[..old found.size] == old found
+  claim are_boundaries(items, piece.ahead, thresholds, found[old found.size..])
   claim terminates
 
   if thresholds.is_empty() { return }
@@ -90,23 +125,106 @@ fn search(
   (in_higher, later) = split_after(thresholds, to_pivots.total)
   (in_pivots, in_lower) = split_after(later, to_lower.total)
 
+  spec split = items
+  prove parts.describes(split) and has_no_negative(split)
+  prove total_of(split) == piece.total
+  prove lower.total == total_of(split[lower_start..])
+
   // allow(deep-input): a piece loses a quarter of its items at least every third level.
   search(edit items[..higher_end], higher, in_higher, edit found, before)
+  prove items[higher_end..] == split[higher_end..]
+  prove items[higher_end..lower_start] == split[higher_end..lower_start]
+  prove items[lower_start..] == split[lower_start..]
   walk(items[higher_end..lower_start], to_pivots, in_pivots, edit found)
   search(edit items[lower_start..], lower, in_lower, edit found, before)
+
+  proof {
+    pivot = split[higher_end]
+    prove is_permutation(items[..higher_end], split[..higher_end])
+    prove is_permutation(items[lower_start..], split[lower_start..])
+    prove items[higher_end..lower_start] == split[higher_end..lower_start]
+    prove items[..higher_end].all(item => ranks_before(item, pivot))
+    prove items[lower_start..].all(item => not ranks_before(item, pivot))
+    prove parts.describes(items)
+    prove has_no_negative(items)
+    own = found[old found.size..]
+    prove are_boundaries(items[..higher_end], piece.ahead, in_higher, own[..in_higher.size])
+    prove are_boundaries(
+      items[higher_end..lower_start],
+      to_pivots,
+      in_pivots,
+      own[in_higher.size..in_higher.size + in_pivots.size],
+    )
+    prove are_boundaries(
+      items[lower_start..],
+      to_lower,
+      in_lower,
+      own[in_higher.size + in_pivots.size..],
+    )
+    boundaries_in_piece(
+      items,
+      0,
+      higher_end,
+      piece.ahead,
+      piece.ahead,
+      in_higher,
+      own[..in_higher.size],
+    )
+    boundaries_in_piece(
+      items,
+      higher_end,
+      lower_start,
+      piece.ahead,
+      to_pivots,
+      in_pivots,
+      own[in_higher.size..in_higher.size + in_pivots.size],
+    )
+    boundaries_in_piece(
+      items,
+      lower_start,
+      items.size,
+      piece.ahead,
+      to_lower,
+      in_lower,
+      own[in_higher.size + in_pivots.size..],
+    )
+  }
 }
 
 // Returns the thresholds that `amount` reaches, and the rest.
 fn split_after(thresholds: [i128], amount: i128) -> ([i128], [i128]) {
+  proved require never_fall(thresholds)
+
+  claim result.0 + result.1 == thresholds and never_fall(result.0) and never_fall(result.1)
+  claim result.0.all(each => each <= amount) and result.1.all(each => each > amount)
+
   reached = thresholds.partition_point(threshold => threshold <= amount)
   (thresholds[..reached], thresholds[reached..])
 }
 
 // Does the job of `search` for items that are already in rank order.
 fn walk(ranked: [Item], ahead: Prefix, thresholds: [i128], edit found: List<Prefix>) {
+  proved require every j in 0..ranked.size {
+    every i in 0..j { not ranks_before(ranked[j], ranked[i]) }
+  }
+
+  proved require never_fall(thresholds) and has_no_negative(ranked)
+  proved require every threshold in thresholds { threshold <= ahead.total + total_of(ranked) }
+
+  claim found.size == old found.size + thresholds.size and found[..old found.size] == old found
+  claim are_boundaries(ranked, ahead, thresholds, found[old found.size..])
+
   var size = 0, total = ahead.total
-  for threshold in thresholds {
+  for done, threshold in thresholds {
+    invariant found.size == old found.size + done and found[..old found.size] == old found
+    invariant are_boundaries(ranked, ahead, thresholds[..done], found[old found.size..])
+    invariant 0 <= size <= ranked.size and total == ahead.total + total_of(ranked[..size])
+    invariant size == 0 or done > 0 and total - ranked[size - 1].value < thresholds[done - 1]
+
     while total < threshold {
+      invariant 0 <= size <= ranked.size and total == ahead.total + total_of(ranked[..size])
+      invariant size == 0 or total - ranked[size - 1].value < threshold
+
       total += ranked[size].value
       size += 1
     }

@@ -4,7 +4,7 @@
 import parallel
 import ./buckets { window_size }
 import ./directory { Directory, Index }
-import ./item { Item, total_of }
+import ./item { Item, Scope, total_of }
 import ./partition { Prefix }
 import ./routes { lane_count }
 import ./scale { Scale }
@@ -14,9 +14,6 @@ const max_cells = 4096
 
 // Items are fetched this far ahead, so that memory stays busy while a window is added up.
 const lookahead = 2 * window_size
-
-// A list that's taken as a whole counts as the one warehouse 0.
-pub type Scope = whole | by_warehouse
 
 pub data Census { scale: Scale, lanes: List<Count>, total: i128 }
 

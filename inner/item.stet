@@ -3,6 +3,13 @@
 // `value` is what was spent on the item, in any whole unit, such as cents.
 pub data Item { number: Int, value: Int, warehouse: Int = 0 }
 
+// A list that's taken as a whole counts as the one warehouse 0.
+pub type Scope = whole | by_warehouse
+
+pub spec fn Scope.warehouse_of(self, item: Item) -> Int {
+  if self is :whole { 0 } else { item.warehouse }
+}
+
 // Higher values rank first, and ties go by item number. The warehouse settles the rest, so only
 // identical items tie.
 pub fn ranks_before(a: Item, b: Item) -> Bool {
@@ -24,3 +31,14 @@ pub proof fn ranking_is_a_total_order(a: Item, b: Item, c: Item) {
 }
 
 pub spec fn total_of(items: [Item]) -> Int { items.sum(item => item.value) }
+
+pub spec fn has_no_negative(items: [Item]) -> Bool {
+  every item in items { item.value >= 0 }
+}
+
+// Whether `front` is a leading set of the ranking of the two.
+pub spec fn ranks_ahead(front: [Item], back: [Item]) -> Bool {
+  every early in front {
+    every late in back { not ranks_before(late, early) }
+  }
+}

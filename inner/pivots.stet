@@ -1,7 +1,7 @@
 // Splits a piece around a pivot: either the caller's, or one that's sure to be near the middle.
 
 import ./insertion { max_few, sort_few }
-import ./item { Item }
+import ./item { Item, ranks_before, total_of }
 import ./partition { Prefix, partition }
 
 // A piece after a split. The items that rank ahead of the pivot come first, then one or more copies
@@ -10,12 +10,23 @@ pub data Parts { higher: Prefix, pivots: Prefix }
 
 pub fn Parts.lower_start(self) -> Int { @higher.size + @pivots.size }
 
+pub spec fn Parts.describes(self, items: [Item]) -> Bool {
+  (start, end) = (@higher.size, @higher.size + @pivots.size)
+  start < end <= items.size
+    and @higher.total == total_of(items[..start])
+    and @pivots.total == total_of(items[start..end])
+    and (every at in 0..start { ranks_before(items[at], items[start]) })
+    and (every at in start..end { items[at] == items[start] })
+    and every at in end..items.size { not ranks_before(items[at], items[start]) }
+}
+
 // Takes one pass. If the pivot has copies, they're left among the lower items.
 pub fn split_around(edit items: [Item], pivot_at: Size, before: fn(Item, Item) -> Bool) -> Parts {
   require pivot_at < items.size
 
   claim is_permutation(items, old items)
   claim result.higher.size < result.lower_start() <= items.size
+  claim result.describes(items) and items[result.higher.size] == old items[pivot_at]
 
   last = items.size - 1
   items.swap(pivot_at, last)
@@ -33,6 +44,7 @@ pub fn split_evenly(edit items: [Item], before: fn(Item, Item) -> Bool) -> Parts
 
   claim is_permutation(items, old items)
   claim result.higher.size < result.lower_start() <= items.size
+  claim result.describes(items)
 
   groups = items.size / 5
   for group in 0..groups {
@@ -46,7 +58,17 @@ pub fn split_evenly(edit items: [Item], before: fn(Item, Item) -> Bool) -> Parts
   parts = split_around(edit items, groups / 2, before)
 
   // Without this, a piece of identical items would only shrink by one.
+  spec split = items
   copies = partition(edit items[parts.lower_start()..], item => not before(pivot, item))
+  proof {
+    end = parts.lower_start()
+    prove items[..end] == split[..end] and is_permutation(items[end..], split[end..])
+    prove items[end..].all(item => not ranks_before(item, pivot))
+    prove parts.describes(items)
+    prove copies.total == total_of(items[end..end + copies.size])
+    prove every at in end..end + copies.size { items[at] == pivot }
+  }
+
   Parts { higher: parts.higher, pivots: parts.pivots.plus(copies) }
 }
 

@@ -14,6 +14,49 @@ pub fn threshold(share: Share, total: i128) -> i128 {
   claim result * 1_000_000 >= total * share.units
   claim (result - 1) * 1_000_000 < total * share.units
   claim 0 <= result <= total
+  claim result == amount_for(share, total)
 
   total.mul_div(share.units, units_in_whole, :ceiling) else never
+}
+
+// Returns each share's threshold.
+pub fn thresholds_for(shares: [Share], total: i128) -> List<i128> {
+  require total >= 0
+  proved require shares.is_sorted()
+
+  claim result == amounts_for(shares, total)
+  claim never_fall(result) and result.all(each => 0 <= each <= total)
+
+  proof amounts_never_fall(shares, total)
+  shares.map(share => threshold(share, total))
+}
+
+pub spec fn amount_for(share: Share, total: Int) -> Int {
+  claim (result - 1) * 1_000_000 < total * share.units <= result * 1_000_000
+
+  (total * share.units + 999_999).floor_div(1_000_000)
+}
+
+pub spec fn amounts_for(shares: [Share], total: Int) -> [Int] {
+  shares.map(share => amount_for(share, total))
+}
+
+pub spec fn never_fall(amounts: [Int]) -> Bool {
+  every late in 0..amounts.size {
+    every early in 0..late { amounts[early] <= amounts[late] }
+  }
+}
+
+pub proof fn amounts_never_fall(shares: [Share], total: Int) {
+  require shares.is_sorted(), total >= 0
+
+  claim never_fall(amounts_for(shares, total))
+
+  prove every late in 0..shares.size {
+    every early in 0..late {
+      amount_for(shares[early], total) <= amount_for(shares[late], total)
+    }
+  } by {
+    prove total * shares[early].units <= total * shares[late].units
+  }
 }

@@ -10,9 +10,9 @@
 import parallel
 import ./boundaries { find_boundaries }
 import ./buckets { Lane, sort_into_buckets }
-import ./census { Census, Count, Scope, take_census }
-import ./classes { Division, Group, Survey }
-import ./item { Item, ranks_before, total_of }
+import ./census { Census, Count, take_census }
+import ./classes { Division, Group, Survey, are_groups }
+import ./item { Item, Scope, ranks_before, total_of }
 import ./partition { Prefix }
 import ./scale { Scale }
 import ./share { Share, threshold }
@@ -39,6 +39,8 @@ pub fn divide_widely(
       and groups.sum(group => group.division.size) == items.size
   }
 
+  claim if result is some(groups) { are_groups(items, groups, scope, shares) }
+
   census = try take_census(items, scope)
   var cuts = census.warehouses().map(warehouse => {
     cells = census.cells(warehouse)
@@ -53,7 +55,8 @@ pub fn divide_widely(
   for at, cut in cuts {
     own = items[start..start + cut.whole.size]
     lowest = lowest_value(own[cut.pieces[cut.pieces.size - 1].ahead.size..])
-    division = Division.new(own, Survey { total: cut.whole.total, lowest }, found[at])
+    division =
+      Division.new(own, Survey { total: cut.whole.total, lowest }, found[at], proof_only(shares))
     groups.push(Group { warehouse: cut.warehouse, division })
     start += own.size
   }
