@@ -4,7 +4,9 @@
 // An item never has a later cell than one that it ranks ahead of. That holds for any scale, so a
 // misleading sample costs time, and never changes the answer.
 
-import ./item { Item }
+part proofs/scale
+
+import ./item { Item, ranks_before }
 
 pub type CellCount = Int where 4 <= it <= 1 << 16
 
@@ -20,6 +22,8 @@ pub type Scale { top: Key, shift: Shift, pub readonly cell_count: CellCount, tie
 // Spreads the cells over the sample's values, or over its item numbers if most of it ties. It
 // leaves out zeros, which never end a class.
 pub fn Scale.fit(sample: [Item], cell_count: CellCount) -> Scale {
+  claim result.cell_count == cell_count
+
   var values = sample.map(item => item.value)
   values.retain(value => value > 0)
   values.sort()
@@ -27,15 +31,20 @@ pub fn Scale.fit(sample: [Item], cell_count: CellCount) -> Scale {
 
   tied = sample.filter(item => item.value == median)
   if tied.size * 2 > sample.size {
-    keys = tied.map(item => number_key(item.number)).sorted()
+    keys = tied.map(item => number_key(item.number))
     return Scale { ..Scale.over(keys, cell_count), tie: median }
   }
 
   Scale.over(values.map(value => value_key(value)), cell_count)
 }
 
-// `keys` is sorted. The few at each end are left out, since they'd stretch the cells of the others.
-fn Scale.over(keys: [Key], cell_count: CellCount) -> Scale {
+// The few keys at each end are left out, since they'd stretch the cells of the others.
+fn Scale.over(take keys: List<Key>, cell_count: CellCount) -> Scale {
+  require keys.size > 0
+
+  claim result.cell_count == cell_count
+
+  keys.sort()
   top = keys[keys.size - 1 - keys.size / 512]
   bottom = keys[keys.size / 128]
 
