@@ -2,11 +2,9 @@
 // routes.stet makes. An item's bucket is looked up from its cell, which a caller works out.
 
 import parallel
+import ./grid { window_size }
 import ./item { Item }
 import ./routes { Run, Swap, lane_count, plan_routes }
-
-// Cells are worked out for up to this many items at a time, so that vectors can do it.
-pub const window_size = 128
 
 // Each bucket's next places are fetched this many items ahead. The processor can't follow hundreds
 // of buckets by itself.

@@ -1,10 +1,12 @@
 // The first pass over a large list: how many items each cell of each warehouse has, and what
 // they're worth. Each lane counts its own items, on its own core.
 
+part proofs/census
+
 import parallel
-import ./buckets { window_size }
-import ./directory { Directory, Index }
-import ./item { Item, Scope, total_of }
+import ./directory { Directory }
+import ./grid { Grid, rows_are_apart, rows_stay, window_size }
+import ./item { Item, Scope, has_no_negative, total_of }
 import ./partition { Prefix }
 import ./routes { lane_count }
 import ./scale { Scale }
@@ -15,12 +17,53 @@ const max_cells = 4096
 // Items are fetched this far ahead, so that memory stays busy while a window is added up.
 const lookahead = 2 * window_size
 
-pub data Census { scale: Scale, lanes: List<Count>, total: i128 }
+// `items` is the list as it was when it was counted.
+pub type Census {
+  pub readonly scope: Scope,
+  pub readonly scale: Scale,
+  pub readonly lanes: List<Count>,
+  pub readonly items: ProofOnly<List<Item>>,
+}
+  claim @lanes.size == lane_count and has_no_negative(@items)
+  claim every at, lane in @lanes {
+    lane.grid.scale == @scale
+      and lane.grid.scope() == @scope
+      and lane.describes(lane_of(@items, at))
+  }
+
+// The cells of one warehouse from `first` up to `end`.
+pub data Band { warehouse: Int, first: Int, end: Int }
+
+pub spec fn Band.holds(self, item: Item, scope: Scope, scale: Scale) -> Bool {
+  scope.warehouse_of(item) == @warehouse and @first <= scale.cell_of(item) < @end
+}
+
+pub spec fn Band.size_in(self, items: [Item], scope: Scope, scale: Scale) -> Int {
+  items.count(item => @holds(item, scope, scale))
+}
+
+pub spec fn Band.total_in(self, items: [Item], scope: Scope, scale: Scale) -> Int {
+  items.sum(item => if @holds(item, scope, scale) { item.value } else { 0 })
+}
+
+// Whether these are the number and the worth of the items in a band.
+pub spec fn Census.measures(self, band: Band, prefix: Prefix) -> Bool {
+  prefix.size == band.size_in(@items, @scope, @scale)
+    and prefix.total == band.total_in(@items, @scope, @scale)
+}
+
+pub spec fn lane_start(size: Int, lane: Int) -> Int {
+  size * lane.clamp(0, lane_count) / lane_count
+}
+
+pub spec fn lane_of(items: [Item], lane: Int) -> [Item] {
+  items[lane_start(items.size, lane)..lane_start(items.size, lane + 1)]
+}
 
 // Returns none if a value is negative, or there are too many warehouses.
 pub fn take_census(items: [Item], scope: Scope) -> Census? {
-  claim if result is not none { items.all(item => item.value >= 0) }
-  claim if result is some(census) { census.total == total_of(items) }
+  claim if result is some(census) { census.items == items and census.scope == scope }
+  claim if scope is :whole and has_no_negative(items) { result is not none }
 
   sample = sample_of(items)
   directory = match scope {
@@ -33,20 +76,29 @@ pub fn take_census(items: [Item], scope: Scope) -> Census? {
   scale = Scale.fit(sample, (typical_size.isqrt() / 2).clamp(4, max_cells))
 
   // Tables are made on this core, which frees them. Otherwise the freed memory isn't well reused.
-  var lanes = List.filled_by(lane_count, _ => Count.new(directory, scale))
-  bounds = List.filled_by(lane_count + 1, lane => items.size * lane / lane_count)
+  var lanes = List.filled_by(lane_count, _ => Count.new(Grid { directory, scale }))
   var is_counted = [false; lane_count]
   parallel.each_index(lane_count, lane => {
-    invariant lanes[lane..].all(count => count.counted() == 0)
-    invariant is_counted[..lane].has(false) or items[..bounds[lane]].all(item => item.value >= 0)
-    invariant is_counted[..lane].has(false)
-      or lanes[..lane].sum(count => count.counted()) == total_of(items[..bounds[lane]])
+    invariant lanes.size == lane_count
+      and every count in lanes { count.grid.scale == scale and count.grid.scope() == scope }
+    invariant every later in lane..lane_count { lanes[later].describes([]) }
+    invariant every done in 0..lane {
+      if is_counted[done] {
+        lanes[done].describes(lane_of(items, done))
+      } else {
+        scope is :by_warehouse or not has_no_negative(items)
+      }
+    }
 
-    is_counted[lane] = lanes[lane].add_all(items[bounds[lane]..bounds[lane + 1]], scale)
+    own = items[items.size * lane / lane_count..items.size * (lane + 1) / lane_count]
+    prove own == lane_of(items, lane)
+    is_counted[lane] = lanes[lane].add_all(own)
   })
 
   if is_counted.has(false) { return none }
-  Census { scale, lanes, total: lanes.sum(count => count.total()) }
+  prove every lane in 0..lane_count { has_no_negative(lane_of(items, lane)) }
+  proof lanes_cover(items)
+  Census { scope, scale, lanes, items: proof_only(items) }
 }
 
 fn sample_of(items: [Item]) -> List<Item> {
@@ -56,7 +108,23 @@ fn sample_of(items: [Item]) -> List<Item> {
 
 // Returns the warehouses that were counted, lowest first. Some may have no items.
 pub fn Census.warehouses(self) -> List<Int> {
-  var numbers = @lanes.flat_map(lane => lane.directory?.numbers else [0])
+  claim every late in 0..result.size {
+    every early in 0..late { result[early] < result[late] }
+  }
+
+  claim every item in @items { result.has(@scope.warehouse_of(item)) }
+
+  var numbers = @lanes.flat_map(lane => lane.grid.directory?.numbers else [0])
+  prove every lane in 0..lane_count {
+    every number in @lanes[lane].grid.rows() { numbers.has(number) }
+  }
+
+  prove every lane in 0..lane_count {
+    every item in lane_of(@items, lane) { numbers.has(@scope.warehouse_of(item)) }
+  }
+
+  proof lanes_cover(@items)
+  prove every item in @items { numbers.has(@scope.warehouse_of(item)) }
   numbers.sort()
   numbers.dedup()
   numbers
@@ -64,92 +132,118 @@ pub fn Census.warehouses(self) -> List<Int> {
 
 // Returns the size and the total of each of a warehouse's cells, over all the lanes.
 pub fn Census.cells(self, warehouse: Int) -> List<Prefix> {
+  claim result.size == @scale.cell_count
+  claim every at, cell in result { @measures(Band { warehouse, first: at, end: at + 1 }, cell) }
+
   var cells = List.filled(@scale.cell_count, Prefix {})
-  for lane in @lanes {
-    start = lane.start_of(warehouse, @scale) else continue
-    for at, edit cell in cells { cell = cell.plus(lane.cell(start + at)) }
+  for done, lane in @lanes {
+    spec counted = @items[..lane_start(@items.size, done)]
+
+    invariant cells.size == @scale.cell_count
+    invariant every at, cell in cells { is_cell(cell, counted, @scope, @scale, warehouse, at) }
+
+    spec own = lane_of(@items, done)
+    prove @items[..lane_start(@items.size, done + 1)] == counted + own
+    proof cells_are_counted(lane, own, warehouse)
+    start = lane.grid.start_of(warehouse) else continue
+    spec before = cells
+    for at, edit cell in cells {
+      invariant every later in at..cells.size { cells[later] == before[later] }
+      invariant every added in 0..at {
+        is_cell(cells[added], counted + own, @scope, @scale, warehouse, added)
+      }
+
+      cell = cell.plus(lane.cell(start + at))
+    }
   }
 
   cells
 }
 
-// One lane's table, with the cells of each warehouse in its directory. Narrow totals are quicker to
-// add to. One that would overflow is first moved to `spilled`, which only grows if that happens.
-pub type Count { directory: Directory?, tallies: List<Tally>, spilled: List<i128> = [] }
+// One lane's table. Narrow totals are quicker to add to. One that would overflow is first moved to
+// `spilled`, which only grows if that happens.
+pub type Count { pub readonly grid: Grid, tallies: List<Tally>, spilled: List<i128> = [] }
 data Tally { size: Int = 0, total: Int = 0 }
 
-fn Count.total(self) -> i128 {
-  claim result == @counted()
-
-  @tallies.sum(tally => i128(tally.total)) + @spilled.sum()
+pub spec fn Count.describes(self, items: [Item]) -> Bool {
+  @tallies.size == @grid.place_count()
+    and (every item in items { @grid.has(item) })
+    and are_tallies(@tallies, @spilled, @grid, items)
 }
 
-spec fn Count.counted(self) -> Int { table_total(@tallies, @spilled) }
-
-spec fn table_total(tallies: [Tally], spilled: [i128]) -> Int {
-  tallies.sum(tally => tally.total) + spilled.sum()
-}
-
-pub fn Count.table_size(self) -> Size { @tallies.size }
-
-// Returns where a warehouse's cells start in the table, or none if this lane has none of its items.
-pub fn Count.start_of(self, warehouse: Int, scale: Scale) -> Int? {
-  directory = @directory else return 0
-  (try directory.index_of(warehouse)) * scale.cell_count
-}
-
-pub fn Count.cell(self, at: Size) -> Prefix {
-  Prefix { size: @tallies[at].size, total: (@spilled.get(at) else 0) + @tallies[at].total }
-}
-
-// Works out where in the table each item of the window counts. Returns false if a value is negative
-// or a warehouse is new.
-pub fn Count.locate(self, scale: Scale, window: [Item], edit cells: [u32; window_size]) -> Bool {
-  require window.size <= window_size
-
-  claim if result { window.all(item => item.value >= 0) }
-
-  directory = @directory else return find_cells(scale, window, _ => 0, edit cells) is not none
-  highest = find_cells(scale, window, item => directory.index_in_range(item.warehouse), edit cells)
-    else return false
-  if highest < directory.span { return true }
-
-  // Those outside the directory's range were all put just past it.
-  for at, item in window {
-    if directory.index_in_range(item.warehouse) < directory.span { continue }
-    index = directory.index_of(item.warehouse) else return false
-    cells[at] += u32((index - directory.span) * scale.cell_count)
+spec fn are_tallies(tallies: [Tally], spilled: [i128], grid: Grid, items: [Item]) -> Bool {
+  spilled.size <= tallies.size and every place, tally in tallies {
+    tally.size == size_at(items, grid, place)
+      and (spilled.get(place) else 0) + tally.total == total_at(items, grid, place)
   }
-
-  true
 }
 
-fn Count.new(take directory: Directory?, scale: Scale) -> Count {
-  claim result.counted() == 0
+spec fn size_at(items: [Item], grid: Grid, place: Int) -> Int {
+  items.count(item => grid.place_of(item) == place)
+}
 
-  tallies = List.filled((directory?.numbers.size else 1) * scale.cell_count, Tally {})
-  Count { directory, tallies }
+spec fn total_at(items: [Item], grid: Grid, place: Int) -> Int {
+  items.sum(item => if grid.place_of(item) == place { item.value } else { 0 })
+}
+
+pub spec fn Count.size_of(self, place: Int) -> Int { @tallies.get(place)?.size else 0 }
+
+pub spec fn Count.total_of(self, place: Int) -> Int {
+  (@spilled.get(place) else 0) + (@tallies.get(place)?.total else 0)
+}
+
+pub fn Count.cell(self, place: Size) -> Prefix {
+  claim result.size == @size_of(place) and result.total == @total_of(place)
+
+  Prefix { size: @tallies[place].size, total: (@spilled.get(place) else 0) + @tallies[place].total }
+}
+
+fn Count.new(take grid: Grid) -> Count {
+  claim result.grid == grid and result.describes([])
+
+  Count { tallies: List.filled(grid.size(), Tally {}), grid }
 }
 
 // Returns false if a value is negative, or there are too many warehouses.
-fn Count.add_all(edit self, items: [Item], scale: Scale) -> Bool {
-  claim if result { items.all(item => item.value >= 0) }
-  claim if result { @counted() == (old self).counted() + total_of(items) }
+fn Count.add_all(edit self, items: [Item]) -> Bool {
+  proved require @describes([])
+
+  claim @grid.scale == old @grid.scale and @grid.scope() == (old self).grid.scope()
+  claim if result {
+    @describes(items)
+  } else {
+    @grid.scope() is :by_warehouse or not has_no_negative(items)
+  }
 
   var cells = [u32(0); window_size], start: Size = 0
   while start < items.size {
-    invariant start <= items.size and @counted() == (old self).counted() + total_of(items[..start])
+    invariant start <= items.size and @describes(items[..start])
+    invariant @grid.scale == old @grid.scale and @grid.scope() == (old self).grid.scope()
 
     window = items[start..min(start + window_size, items.size)]
-    if not @locate(scale, window, edit cells) {
+    if not @grid.locate(window, edit cells) {
       // The sample may have missed a warehouse.
-      edit directory = @directory else return false
+      spec before = self
+      edit directory = @grid.directory else return false
       if not directory.add_all(window) { return false }
-      @tallies.grow_to(directory.numbers.size * scale.cell_count, Tally {})
-      if not @locate(scale, window, edit cells) { return false }
+      @tallies.grow_to(@grid.size(), Tally {})
+      proof new_rows_are_empty(before, self, items[..start])
+      if not @grid.locate(window, edit cells) { return false }
     }
 
-    add_up(items[start..], cells[..window.size], edit @tallies, edit @spilled)
+    prove every item in window { 0 <= @grid.place_of(item) < @tallies.size } by {
+      rows_are_apart(@grid, @grid.scope().warehouse_of(item), @grid.scope().warehouse_of(item))
+    }
+
+    add_up(
+      items[start..],
+      cells[..window.size],
+      edit @tallies,
+      edit @spilled,
+      proof_only(@grid),
+      proof_only(items[..start]),
+    )
+    prove items[..start] + items[start..][..window.size] == items[..start + window.size]
     start += window.size
   }
 
@@ -157,16 +251,27 @@ fn Count.add_all(edit self, items: [Item], scale: Scale) -> Bool {
 }
 
 // Adds as many items as there are cells.
-fn add_up(items: [Item], cells: [u32], edit tallies: [Tally], edit spilled: List<i128>) {
+fn add_up(
+  items: [Item],
+  cells: [u32],
+  edit tallies: [Tally],
+  edit spilled: List<i128>,
+  grid: ProofOnly<Grid>,
+  counted: ProofOnly<List<Item>>,
+) {
   require cells.size <= items.size
+  proved require are_tallies(tallies, spilled, grid, counted)
+  proved require every at, cell in cells {
+    cell == grid.place_of(items[at]) and cell < tallies.size
+  }
 
-  claim table_total(tallies, spilled)
-    == table_total(old tallies, old spilled) + total_of(items[..cells.size])
+  claim are_tallies(tallies, spilled, grid, counted + items[..cells.size])
 
   for at, cell in cells {
-    invariant table_total(tallies, spilled)
-      == table_total(old tallies, old spilled) + total_of(items[..at])
+    invariant are_tallies(tallies, spilled, grid, counted + items[..at])
 
+    proof one_more_item(counted + items[..at], items[at], grid)
+    prove counted + items[..at + 1] == counted + items[..at] + [items[at]]
     items.prefetch(at + lookahead)
     value = items[at].value
     edit tally = tallies[cell]
@@ -178,27 +283,4 @@ fn add_up(items: [Item], cells: [u32], edit tallies: [Tally], edit spilled: List
       spilled[cell] += replace(edit tally.total, value)
     }
   }
-}
-
-// Puts each item among the cells of the warehouse index that `index_of` gives it. Returns the
-// highest of those indexes, or none if a value is negative.
-simd fn find_cells(
-  scale: Scale,
-  window: [Item],
-  index_of: fn(Item) -> Index,
-  edit cells: [u32; window_size],
-) -> Int? {
-  require window.size <= window_size
-
-  claim if result is not none { window.all(item => item.value >= 0) }
-
-  var signs = 0, highest: u32 = 0
-  for at in 0..window.size {
-    index = u32(index_of(window[at]))
-    cells[at] = index * u32(scale.cell_count) + scale.cell_of(window[at])
-    signs |= window[at].value
-    highest = max(highest, index)
-  }
-
-  if signs < 0 { none } else { highest }
 }

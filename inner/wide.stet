@@ -61,11 +61,6 @@ pub fn divide_widely(
     start += own.size
   }
 
-  // The census is proved to have every value, but the cuts aren't proved to have every cell.
-  if start != items.size or groups.sum(group => group.division.total) != census.total {
-    panic("the warehouses add up to the whole")
-  }
-
   groups
 }
 
@@ -115,7 +110,7 @@ fn follow(edit items: [Item], census: Census, cuts: [Cut], min_size: Size) -> Li
     // As in the census, this core makes the tables, and the lanes only fill them in.
     var lanes = census.lanes.map(count => Lane {
       sizes: List.filled(pieces.size, 0),
-      buckets: List.filled(count.table_size(), 0),
+      buckets: List.filled(count.grid.size(), 0),
     })
 
     lanes.parallel_each((at, edit lane) => {
@@ -123,7 +118,7 @@ fn follow(edit items: [Item], census: Census, cuts: [Cut], min_size: Size) -> Li
     })
 
     sort_into_buckets(edit items, lanes, (lane, window, edit cells) => {
-      if not census.lanes[lane].locate(census.scale, window, edit cells) {
+      if not census.lanes[lane].grid.locate(window, edit cells) {
         panic("a lane has the items that it counted")
       }
     })
@@ -154,7 +149,7 @@ fn follow(edit items: [Item], census: Census, cuts: [Cut], min_size: Size) -> Li
 fn assign_buckets(edit lane: Lane, count: Count, scale: Scale, cuts: [Cut]) {
   var bucket = 0
   for cut in cuts {
-    start = count.start_of(cut.warehouse, scale)
+    start = count.grid.start_of(cut.warehouse)
     for at, piece in cut.pieces {
       end_cell = cut.pieces.get(at + 1)?.first_cell else scale.cell_count
       if start is some(offset) {
