@@ -4,14 +4,12 @@
 import parallel
 import ./grid { window_size }
 import ./item { Item }
-import ./routes { Run, Swap, lane_count, plan_routes }
+import ./routes { Run, lane_count, plan_routes }
+import ./trades { make_swaps }
 
 // Each bucket's next places are fetched this many items ahead. The processor can't follow hundreds
 // of buckets by itself.
 const lookahead = 8
-
-// A trade is halved among the cores until its parts have at most this many items.
-const max_trade_size = 32_768
 
 // `sizes[bucket]` is how many of a lane's items belong in a bucket, and `buckets[cell]` is the
 // bucket of those in a cell. The lanes' items follow each other in the list.
@@ -33,16 +31,17 @@ pub fn sort_into_buckets(
   routes = plan_routes(lanes.map(lane => lane.sizes))
   parallel.parts(edit items, bounds, (at, edit own) => {
     lane = lanes[at]
-    var places = Places.new(routes.stages[at], bounds[at], lane.sizes.size)
+    var places = Places.new(
+      routes.runs.filter(run => run.to == at and run.size > 0),
+      bounds[at],
+      lane.sizes.size,
+    )
     stage(edit own, edit places, lane.buckets, (window, edit cells) => {
       find_cells(at, window, edit cells)
     })
   })
 
-  for swaps in routes.trades {
-    middle = swaps[0].back
-    items.edit_split(middle, (front, back) => trade(edit front, 0, edit back, middle, swaps))
-  }
+  make_swaps(edit items, routes.swaps)
 }
 
 // Neighboring places that are still to be filled.
@@ -132,39 +131,4 @@ simd fn fill_gaps(edit items: [Item], start: Size, homes: [u32], edit gaps: [Gap
   }
 
   none
-}
-
-// Makes the swaps between two parts of the list, which start at the given positions in it.
-fn trade(edit front: [Item], front_start: Int, edit back: [Item], back_start: Int, swaps: [Swap]) {
-  decreases swaps.size
-
-  claim is_permutation(front + back, old front + old back)
-
-  if swaps.size < 2 or swaps.sum(each => each.size) <= max_trade_size {
-    for each in swaps {
-      (a, b) = (each.front - front_start, each.back - back_start)
-      swap_items(edit front[a..a + each.size], edit back[b..b + each.size])
-    }
-
-    return
-  }
-
-  half = swaps.size / 2
-  cut = swaps[half]
-  front.edit_split(cut.front - front_start, (early_front, late_front) => {
-    back.edit_split(cut.back - back_start, (early_back, late_back) => {
-      _ = parallel.both_complete(
-        () => trade(edit early_front, front_start, edit early_back, back_start, swaps[..half]),
-        () => trade(edit late_front, cut.front, edit late_back, cut.back, swaps[half..]),
-      )
-    })
-  })
-}
-
-simd fn swap_items(edit these: [Item], edit those: [Item]) {
-  require these.size == those.size
-
-  claim these == old those and those == old these
-
-  for at in 0..these.size { swap(edit these[at], edit those[at]) }
 }

@@ -1,4 +1,5 @@
 import random
+import ./trades { max_trade_size }
 
 // An item's value is its cell here, and each bucket has two cells.
 fn expect_sorts(values: [Int], bucket_count: Size) {

@@ -3,18 +3,15 @@ fn follow(sizes: [List<Size>]) -> List<Int> {
   routes = plan_routes(sizes)
   var places = List.filled(sizes.sum(own => own.sum()), -1), start = 0
   for lane, own in sizes {
-    for run in routes.stages[lane] { places[run.at..run.at + run.size].fill(run.bucket) }
-    expect routes.stages[lane].sum(run => run.size) == own.sum()
+    staged = routes.runs.filter(run => run.from == lane)
+    for run in staged { places[run.at..run.at + run.size].fill(run.bucket) }
+    expect staged.sum(run => run.size) == own.sum()
     expect places[start..start + own.sum()].sorted() == in_order([own])
     start += own.sum()
   }
 
-  for trade in routes.trades {
-    expect trade.is_sorted_by(each => each.front) and trade.is_sorted_by(each => each.back)
-    for each in trade {
-      expect each.front + each.size <= trade[0].back
-      for offset in 0..each.size { places.swap(each.front + offset, each.back + offset) }
-    }
+  for each in reverse routes.swaps {
+    for offset in 0..each.size { places.swap(each.front + offset, each.back + offset) }
   }
 
   places
@@ -26,9 +23,7 @@ fn in_order(sizes: [List<Size>]) -> List<Int> {
   places
 }
 
-fn swapped(sizes: [List<Size>]) -> Int {
-  plan_routes(sizes).trades.flatten().sum(each => each.size)
-}
+fn swapped(sizes: [List<Size>]) -> Int { plan_routes(sizes).swaps.sum(each => each.size) }
 
 test "the routes sort lanes of any sizes and contents" (buckets: List<[u8; lane_count]>) {
   sizes = List.filled_by(lane_count, lane => buckets.map(bucket => Size(bucket[lane])))
@@ -43,11 +38,12 @@ test "whole lanes are moved to any others, in cycles of every length" {
 
 test "a long run is swapped in pieces" {
   sizes: List<List<Size>> = [[0, max_swap_size + 1], [max_swap_size + 1, 0], [0, 0], [0, 0]]
-  expect plan_routes(sizes).trades[0].map(each => each.size) == [max_swap_size, 1]
+  expect plan_routes(sizes).swaps.map(each => each.size) == [max_swap_size, 1]
   expect follow(sizes) == in_order(sizes)
 }
 
 test "an item only leaves its lane if its bucket has no room there" {
   expect swapped([[8, 0], [4, 4], [0, 8], [0, 8]]) == 0
   expect swapped([[4, 4], [4, 4], [4, 4], [4, 4]]) == 8
+  expect swapped([[0, 4, 0], [0, 0, 4], [4, 0, 0], [0, 0, 0]]) == 8
 }

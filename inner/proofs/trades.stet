@@ -1,0 +1,177 @@
+// Why a trade, in whatever order its swaps are made, takes each item where the plan says.
+
+part of trades
+
+spec fn are_rising(swaps: [Swap]) -> Bool {
+  every late in 0..swaps.size {
+    every early in 0..late { swaps[early].is_before(swaps[late]) }
+  }
+}
+
+// Whether each swap has been made between two parts of the list, and nothing else has moved.
+spec fn is_traded(
+  front: [Item],
+  back: [Item],
+  front_was: [Item],
+  back_was: [Item],
+  front_start: Int,
+  back_start: Int,
+  swaps: [Swap],
+) -> Bool {
+  front.size == front_was.size
+    and back.size == back_was.size
+    and (every at, item in front {
+      every each in swaps {
+        if each.front <= front_start + at < each.front + each.size {
+          back_was.get(front_start + at - each.front + each.back - back_start) == item
+        }
+      }
+    })
+    and (every at, item in back {
+      every each in swaps {
+        if each.back <= back_start + at < each.back + each.size {
+          front_was.get(back_start + at - each.back + each.front - front_start) == item
+        }
+      }
+    })
+    and (every at, item in front {
+      item == front_was[at]
+        or any each in swaps { each.front <= front_start + at < each.front + each.size }
+    })
+    and every at, item in back {
+      item == back_was[at]
+        or any each in swaps { each.back <= back_start + at < each.back + each.size }
+    }
+}
+
+proof fn swap_keeps_items(
+  front: [Item],
+  back: [Item],
+  front_was: [Item],
+  back_was: [Item],
+  a: Int,
+  b: Int,
+  size: Int,
+) {
+  require 0 <= a <= a + size <= front_was.size, 0 <= b <= b + size <= back_was.size
+  require front == front_was[..a] + back_was[b..b + size] + front_was[a + size..]
+  require back == back_was[..b] + front_was[a..a + size] + back_was[b + size..]
+
+  claim is_permutation(front + back, front_was + back_was)
+
+  prove front_was == front_was[..a] + front_was[a..a + size] + front_was[a + size..]
+  prove back_was == back_was[..b] + back_was[b..b + size] + back_was[b + size..]
+}
+
+proof fn halves_join(
+  front: [Item],
+  back: [Item],
+  front_was: [Item],
+  back_was: [Item],
+  front_start: Int,
+  back_start: Int,
+  swaps: [Swap],
+  half: Int,
+) {
+  require 0 <= half < swaps.size,
+    are_rising(swaps),
+    front.size == front_was.size,
+    back.size == back_was.size
+
+  spec a = swaps[half].front - front_start
+  spec b = swaps[half].back - back_start
+
+  require 0 <= a <= front.size, 0 <= b <= back.size
+  require is_traded(
+    front[..a],
+    back[..b],
+    front_was[..a],
+    back_was[..b],
+    front_start,
+    back_start,
+    swaps[..half],
+  )
+  require is_traded(
+    front[a..],
+    back[b..],
+    front_was[a..],
+    back_was[b..],
+    front_start + a,
+    back_start + b,
+    swaps[half..],
+  )
+  require is_permutation(front[..a] + back[..b], front_was[..a] + back_was[..b])
+  require is_permutation(front[a..] + back[b..], front_was[a..] + back_was[b..])
+
+  claim is_traded(front, back, front_was, back_was, front_start, back_start, swaps)
+  claim is_permutation(front + back, front_was + back_was)
+
+  prove front == front[..a] + front[a..] and back == back[..b] + back[b..]
+  prove front_was == front_was[..a] + front_was[a..] and back_was == back_was[..b] + back_was[b..]
+}
+
+proof fn destinations_join(later: [Swap], sooner: [Swap], place: Int) {
+  decreases sooner.size
+
+  claim destination(later + sooner, place) == destination(later, destination(sooner, place))
+
+  if sooner.last() is some(first) {
+    destinations_join(later, sooner[..sooner.size - 1], first.partner_of(place))
+    prove (later + sooner)[..later.size + sooner.size - 1] == later + sooner[..sooner.size - 1]
+  }
+}
+
+// In a trade, at most one swap touches a place.
+proof fn trade_moves_once(swaps: [Swap], middle: Int, place: Int) {
+  require are_rising(swaps), every each in swaps { each.front + each.size <= middle <= each.back }
+  decreases swaps.size
+
+  claim every each in swaps {
+    if each.partner_of(place) != place { destination(swaps, place) == each.partner_of(place) }
+  }
+
+  claim destination(swaps, place) == place or any each in swaps { each.partner_of(place) != place }
+
+  if swaps.last() is some(first) {
+    rest = swaps[..swaps.size - 1]
+    trade_moves_once(rest, middle, first.partner_of(place))
+    prove destination(swaps, place) == destination(rest, first.partner_of(place))
+    if first.partner_of(place) != place {
+      prove every each in rest {
+        each.partner_of(place) == place
+          and each.partner_of(first.partner_of(place)) == first.partner_of(place)
+      }
+    }
+  }
+}
+
+proof fn trade_follows_plan(items: [Item], before: [Item], middle: Int, swaps: [Swap]) {
+  require 0 <= middle <= items.size, items.size == before.size, are_rising(swaps)
+  require every each in swaps { each.front + each.size <= middle <= each.back }
+  require is_traded(
+    items[..middle],
+    items[middle..],
+    before[..middle],
+    before[middle..],
+    0,
+    middle,
+    swaps,
+  )
+
+  claim every at, item in items {
+    before.get(destination(swaps, at)) == item and destination(swaps, destination(swaps, at)) == at
+  } by {
+    trade_moves_once(swaps, middle, at)
+    trade_moves_once(swaps, middle, destination(swaps, at))
+    if at < middle {
+      prove item == items[..middle][at]
+    } else {
+      prove item == items[middle..][at - middle]
+    }
+
+    if swaps.first_where(each => each.partner_of(at) != at) is some(own) {
+      prove destination(swaps, at) == own.partner_of(at)
+        and own.partner_of(own.partner_of(at)) == at
+    }
+  }
+}

@@ -1,0 +1,144 @@
+// Makes the swaps between lanes that routes.stet plans, on several cores.
+
+part proofs/trades
+
+import parallel
+import ./item { Item }
+import ./routes { Swap, destination }
+
+// A trade is halved among the cores until its parts have at most this many items.
+pub const max_trade_size = 32_768
+
+// Makes the swaps from the last to the first. Those that are in rising order don't touch each
+// other's items, so they're made together, as one trade.
+pub fn make_swaps(edit items: [Item], swaps: [Swap]) {
+  proved require every each in swaps { each.fits(items.size) }
+
+  claim is_permutation(items, old items)
+  claim every at, item in items {
+    any from, given in old items { item == given and destination(swaps, from) == at }
+  }
+
+  var end = swaps.size
+  while end > 0 {
+    invariant is_permutation(items, old items) and end <= swaps.size
+    invariant every at, item in items {
+      any from, given in old items {
+        item == given and destination(swaps, from) == destination(swaps[..end], at)
+      }
+    }
+
+    decreases end
+
+    start = last_trade(swaps[..end])
+    middle = swaps[start].back
+    spec before = items
+    items.edit_split(
+      middle,
+      (front, back) => trade(edit front, 0, edit back, middle, swaps[start..end]),
+    )
+    proof {
+      made = swaps[start..end]
+      prove is_traded(
+        items[..middle],
+        items[middle..],
+        before[..middle],
+        before[middle..],
+        0,
+        middle,
+        made,
+      )
+      trade_follows_plan(items, before, middle, made)
+      prove swaps[..end] == swaps[..start] + made
+      prove every at, item in items {
+        any from, given in before {
+          item == given and destination(swaps[..end], from) == destination(swaps[..start], at)
+        }
+      } by {
+        destinations_join(swaps[..start], made, destination(made, at))
+      }
+    }
+
+    end = start
+  }
+}
+
+// Returns where the last trade starts.
+fn last_trade(swaps: [Swap]) -> Size {
+  require swaps.size > 0
+  proved require every each in swaps { each.front + each.size <= each.back }
+
+  claim result < swaps.size and are_rising(swaps[result..])
+  claim every each in swaps[result..] { each.front + each.size <= swaps[result].back <= each.back }
+
+  var start = swaps.size - 1
+  front_end = swaps[start].front + swaps[start].size
+  while start > 0
+      and swaps[start - 1].is_before(swaps[start])
+      and front_end <= swaps[start - 1].back {
+    invariant 0 <= start < swaps.size and front_end <= swaps[start].back
+    invariant every late in start..swaps.size {
+      every early in start..late { swaps[early].is_before(swaps[late]) }
+    }
+
+    start -= 1
+  }
+
+  start
+}
+
+// Makes the swaps between two parts of the list, which start at the given positions in it.
+fn trade(
+  edit front: [Item],
+  front_start: Size,
+  edit back: [Item],
+  back_start: Size,
+  swaps: [Swap],
+) {
+  decreases swaps.size
+  proved require are_rising(swaps)
+  proved require every each in swaps {
+    front_start <= each.front
+      and each.front + each.size <= front_start + front.size
+      and back_start <= each.back
+      and each.back + each.size <= back_start + back.size
+  }
+
+  claim is_permutation(front + back, old front + old back)
+  claim is_traded(front, back, old front, old back, front_start, back_start, swaps)
+
+  if swaps.size < 2 or swaps.sum(each => i128(each.size)) <= max_trade_size {
+    for done, each in swaps {
+      invariant is_permutation(front + back, old front + old back)
+      invariant is_traded(front, back, old front, old back, front_start, back_start, swaps[..done])
+
+      (a, b) = (each.front - front_start, each.back - back_start)
+      spec (front_was, back_was) = (front, back)
+      swap_items(edit front[a..a + each.size], edit back[b..b + each.size])
+      proof swap_keeps_items(front, back, front_was, back_was, a, b, each.size)
+    }
+
+    return
+  }
+
+  half = swaps.size / 2
+  cut = swaps[half]
+  front.edit_split(cut.front - front_start, (early_front, late_front) => {
+    back.edit_split(cut.back - back_start, (early_back, late_back) => {
+      _ = parallel.both_complete(
+        () => trade(edit early_front, front_start, edit early_back, back_start, swaps[..half]),
+        () => trade(edit late_front, cut.front, edit late_back, cut.back, swaps[half..]),
+      )
+    })
+  })
+
+  proof halves_join(front, back, old front, old back, front_start, back_start, swaps, half)
+}
+
+simd fn swap_items(edit these: [Item], edit those: [Item]) {
+  require these.size == those.size
+
+  claim these == old those and those == old these
+
+  for at in 0..these.size { swap(edit these[at], edit those[at]) }
+}
