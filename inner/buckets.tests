@@ -1,24 +1,28 @@
 import random
+import ./directory { Directory }
+import ./grid { Grid, window_size }
+import ./scale { Scale }
 import ./trades { max_trade_size }
 
-// An item's value is its cell here, and each bucket has two cells.
+// `values` are the items' warehouses, and each bucket has the rows of two of those.
 fn expect_sorts(values: [Int], bucket_count: Size) {
-  given = List.filled_by(values.size, number => Item { number, value: values[number] })
+  given =
+    List.filled_by(values.size, number => Item { number, value: number, warehouse: values[number] })
+  ends = [0, 2 * bucket_count - 1].map(warehouse => Item { number: 0, value: 1, warehouse })
+  grid = Grid { directory: Directory.of(ends), scale: Scale.fit(given.first_items(20), 4) }
   lanes = List.filled_by(lane_count, lane => {
     var sizes = List<Size>.filled(bucket_count, 0)
     for value in values.chunk_up_to(min(lane, values.size), values.size.ceil_div(lane_count)) {
       sizes[value / 2] += 1
     }
 
-    Lane { sizes, buckets: List.filled_by(2 * bucket_count, cell => u32(cell / 2)) }
+    Lane { grid, sizes, buckets: List.filled_by(grid.size(), cell => u32(cell / 8)) }
   })
 
   var items = copy given
-  sort_into_buckets(edit items, lanes, (_, window, edit cells) => {
-    for at, item in window { cells[at] = u32(item.value) }
-  })
+  sort_into_buckets(edit items, lanes)
 
-  expect items.is_sorted_by(item => item.value / 2)
+  expect items.is_sorted_by(item => item.warehouse / 2)
   expect items.all(item => given[item.number] == item)
   expect Set.of(items.map(item => item.number)).size == given.size
 }

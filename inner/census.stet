@@ -35,7 +35,7 @@ pub type Census {
 pub data Band { warehouse: Int, first: Int, end: Int }
 
 pub spec fn Band.holds(self, item: Item, scope: Scope, scale: Scale) -> Bool {
-  scope.warehouse_of(item) == @warehouse and @first <= scale.cell_of(item) < @end
+  scope.warehouse_of(item) == @warehouse and @first <= scale.cell(item) < @end
 }
 
 pub spec fn Band.size_in(self, items: [Item], scope: Scope, scale: Scale) -> Int {

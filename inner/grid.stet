@@ -30,7 +30,7 @@ pub spec fn Grid.row_start(self, warehouse: Int) -> Int {
 }
 
 pub spec fn Grid.place_of(self, item: Item) -> Int {
-  @row_start(@scope().warehouse_of(item)) + @scale.cell_of(item)
+  @row_start(@scope().warehouse_of(item)) + @scale.cell(item)
 }
 
 pub spec fn Grid.place_count(self) -> Int { @rows().size * @scale.cell_count }
@@ -111,7 +111,7 @@ simd fn find_cells(
   }
 
   claim every at, item in window {
-    cells[at] == index_of(item) * scale.cell_count + scale.cell_of(item)
+    cells[at] == index_of(item) * scale.cell_count + scale.cell(item)
   }
 
   var signs = 0, highest: u32 = 0

@@ -42,3 +42,8 @@ pub spec fn ranks_ahead(front: [Item], back: [Item]) -> Bool {
     every late in back { not ranks_before(late, early) }
   }
 }
+
+// Returns `items[start..end]`, or no items if that's out of range.
+pub spec fn slice_of(items: [Item], start: Int, end: Int) -> [Item] {
+  if 0 <= start <= end <= items.size { items[start..end] } else { [] }
+}

@@ -107,6 +107,8 @@ pub spec fn are_apart(runs: [Run]) -> Bool {
   }
 }
 
+pub spec fn Run.covers(self, place: Int) -> Bool { @at <= place < @at + @size }
+
 pub spec fn Run.overlaps(self, other: Run) -> Bool {
   max(@at, other.at) < min(@at + @size, other.at + other.size)
 }

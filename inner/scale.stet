@@ -53,12 +53,27 @@ fn Scale.over(take keys: List<Key>, cell_count: CellCount) -> Scale {
 }
 
 pub inline fn Scale.cell_of(self, item: Item) -> u32 {
-  claim result < @cell_count
+  claim result < @cell_count and result == @cell(item)
 
   last = @cell_count - 1
   tie = @tie else return u32(((@top - value_key(item.value)) >> @shift).clamp(0, last))
   among_ties = ((@top - number_key(item.number)) >> @shift).clamp(1, last - 1)
   u32(if item.value > tie { 0 } else if item.value < tie { last } else { among_ties })
+}
+
+// The same, for claims, which can't count on code to return.
+pub spec fn Scale.cell(self, item: Item) -> Int {
+  opaque
+
+  claim 0 <= result < @cell_count
+
+  last = @cell_count - 1
+  tie = @tie else return ((@top - Int(F64(item.value).bits() >> 2)) >> @shift).clamp(0, last)
+  if item.value != tie {
+    return if item.value > tie { 0 } else { last }
+  }
+
+  ((@top - (1 << 61) + 1 + (item.number >> 2)) >> @shift).clamp(1, last - 1)
 }
 
 // A float's bits rise with its logarithm, so cells of one width suit a long tail.

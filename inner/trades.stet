@@ -15,51 +15,41 @@ pub fn make_swaps(edit items: [Item], swaps: [Swap]) {
   proved require every each in swaps { each.fits(items.size) }
 
   claim is_permutation(items, old items)
-  claim every at, item in items {
-    any from, given in old items { item == given and destination(swaps, from) == at }
-  }
+  claim are_moved(items, old items, swaps)
 
   var end = swaps.size
   while end > 0 {
     invariant is_permutation(items, old items) and end <= swaps.size
-    invariant every at, item in items {
-      any from, given in old items {
-        item == given and destination(swaps, from) == destination(swaps[..end], at)
-      }
-    }
-
+    invariant are_on_their_way(items, old items, swaps, end)
     decreases end
 
     start = last_trade(swaps[..end])
-    middle = swaps[start].back
     spec before = items
-    items.edit_split(
-      middle,
-      (front, back) => trade(edit front, 0, edit back, middle, swaps[start..end]),
-    )
-    proof {
-      made = swaps[start..end]
-      prove is_traded(
-        items[..middle],
-        items[middle..],
-        before[..middle],
-        before[middle..],
-        0,
-        middle,
-        made,
-      )
-      trade_follows_plan(items, before, middle, made)
-      prove swaps[..end] == swaps[..start] + made
-      prove every at, item in items {
-        any from, given in before {
-          item == given and destination(swaps[..end], from) == destination(swaps[..start], at)
-        }
-      } by {
-        destinations_join(swaps[..start], made, destination(made, at))
-      }
-    }
-
+    make_trade(edit items, swaps[start..end])
+    proof one_more_trade(items, before, old items, swaps, start, end)
     end = start
+  }
+}
+
+fn make_trade(edit items: [Item], swaps: [Swap]) {
+  require swaps.size > 0
+  proved require are_rising(swaps)
+  proved require every each in swaps {
+    each.fits(items.size) and each.front + each.size <= swaps[0].back <= each.back
+  }
+
+  claim is_permutation(items, old items)
+  claim are_moved(items, old items, swaps)
+
+  middle = swaps[0].back
+  trade(edit items[..middle], 0, edit items[middle..], middle, swaps)
+  proof trade_follows_plan(items, old items, middle, swaps)
+}
+
+// Whether each item is at its destination.
+pub spec fn are_moved(items: [Item], before: [Item], swaps: [Swap]) -> Bool {
+  every at, item in items {
+    any from, given in before { item == given and destination(swaps, from) == at }
   }
 }
 
@@ -96,8 +86,11 @@ fn trade(
   swaps: [Swap],
 ) {
   decreases swaps.size
-  proved require are_rising(swaps)
-  proved require every each in swaps {
+
+  // The prover can't follow a `proved require` through a recursion on several cores, so these are
+  // tested as they run. That takes one step for each swap.
+  require every at in 1..swaps.size { swaps[at - 1].is_before(swaps[at]) }
+  require every each in swaps {
     front_start <= each.front
       and each.front + each.size <= front_start + front.size
       and back_start <= each.back
@@ -107,6 +100,7 @@ fn trade(
   claim is_permutation(front + back, old front + old back)
   claim is_traded(front, back, old front, old back, front_start, back_start, swaps)
 
+  prove are_rising(swaps)
   if swaps.size < 2 or swaps.sum(each => i128(each.size)) <= max_trade_size {
     for done, each in swaps {
       invariant is_permutation(front + back, old front + old back)

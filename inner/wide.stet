@@ -9,12 +9,13 @@
 
 import parallel
 import ./boundaries { find_boundaries }
-import ./buckets { Lane, sort_into_buckets }
+import ./buckets { sort_into_buckets }
 import ./census { Census, Count, take_census }
 import ./classes { Division, Group, Survey, are_groups }
 import ./item { Item, Scope, ranks_before, total_of }
 import ./partition { Prefix }
 import ./scale { Scale }
+import ./staging { Lane }
 import ./share { Share, threshold }
 
 // A shorter list doesn't repay its tables, or the waking of other cores.
@@ -109,6 +110,7 @@ fn follow(edit items: [Item], census: Census, cuts: [Cut], min_size: Size) -> Li
   if pieces.size > 1 {
     // As in the census, this core makes the tables, and the lanes only fill them in.
     var lanes = census.lanes.map(count => Lane {
+      grid: count.grid,
       sizes: List.filled(pieces.size, 0),
       buckets: List.filled(count.grid.size(), 0),
     })
@@ -117,11 +119,7 @@ fn follow(edit items: [Item], census: Census, cuts: [Cut], min_size: Size) -> Li
       assign_buckets(edit lane, census.lanes[at], census.scale, cuts)
     })
 
-    sort_into_buckets(edit items, lanes, (lane, window, edit cells) => {
-      if not census.lanes[lane].grid.locate(window, edit cells) {
-        panic("a lane has the items that it counted")
-      }
-    })
+    sort_into_buckets(edit items, lanes)
   }
 
   var bounds: List<Int> = [0]

@@ -5,7 +5,7 @@ part of scale
 pub proof fn cells_follow_ranks(scale: Scale, a: Item, b: Item) {
   require a.value >= 0, b.value >= 0
 
-  claim if ranks_before(a, b) { scale.cell_of(a) <= scale.cell_of(b) }
+  claim if ranks_before(a, b) { scale.cell(a) <= scale.cell_of(b) }
 
   if ranks_before(a, b) {
     keys_follow_values(b.value, a.value)

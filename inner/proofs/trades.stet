@@ -4,7 +4,10 @@ part of trades
 
 spec fn are_rising(swaps: [Swap]) -> Bool {
   every late in 0..swaps.size {
-    every early in 0..late { swaps[early].is_before(swaps[late]) }
+    every early in 0..late {
+      swaps[early].front + swaps[early].size <= swaps[late].front
+        and swaps[early].back + swaps[early].size <= swaps[late].back
+    }
   }
 }
 
@@ -173,5 +176,37 @@ proof fn trade_follows_plan(items: [Item], before: [Item], middle: Int, swaps: [
       prove destination(swaps, at) == own.partner_of(at)
         and own.partner_of(own.partner_of(at)) == at
     }
+  }
+}
+
+// Whether the first `left` swaps will take each item where all of them would have.
+spec fn are_on_their_way(items: [Item], before: [Item], swaps: [Swap], left: Int) -> Bool {
+  0 <= left <= swaps.size and every at, item in items {
+    any from, given in before {
+      item == given and destination(swaps, from) == destination(swaps[..left], at)
+    }
+  }
+}
+
+proof fn one_more_trade(
+  items: [Item],
+  before: [Item],
+  given: [Item],
+  swaps: [Swap],
+  start: Int,
+  end: Int,
+) {
+  require 0 <= start <= end,
+    are_on_their_way(before, given, swaps, end),
+    are_moved(items, before, swaps[start..end])
+
+  claim are_on_their_way(items, given, swaps, start)
+
+  prove swaps[..end] == swaps[..start] + swaps[start..end]
+  prove every from in 0..before.size {
+    destination(swaps[..end], from)
+      == destination(swaps[..start], destination(swaps[start..end], from))
+  } by {
+    destinations_join(swaps[..start], swaps[start..end], from)
   }
 }
