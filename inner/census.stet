@@ -4,7 +4,7 @@
 part proofs/census
 
 import parallel
-import ./directory { Directory }
+import ./directory { Directory, max_warehouses }
 import ./grid { Grid, rows_are_apart, rows_stay, window_size }
 import ./item { Item, Scope, has_no_negative, total_of }
 import ./partition { Prefix }
@@ -24,7 +24,7 @@ pub type Census {
   pub readonly lanes: List<Count>,
   pub readonly items: ProofOnly<List<Item>>,
 }
-  claim @lanes.size == lane_count and has_no_negative(@items)
+  claim @lanes.size == lane_count and @items.size <= 1 << 48 and has_no_negative(@items)
   claim every at, lane in @lanes {
     lane.grid.scale == @scale
       and lane.grid.scope() == @scope
@@ -46,10 +46,17 @@ pub spec fn Band.total_in(self, items: [Item], scope: Scope, scale: Scale) -> In
   items.sum(item => if @holds(item, scope, scale) { item.value } else { 0 })
 }
 
-// Whether these are the number and the worth of the items in a band.
+pub spec fn Census.size_of(self, band: Band) -> Int { band.size_in(@items, @scope, @scale) }
+
+pub spec fn Census.total_of(self, band: Band) -> Int { band.total_in(@items, @scope, @scale) }
+
 pub spec fn Census.measures(self, band: Band, prefix: Prefix) -> Bool {
-  prefix.size == band.size_in(@items, @scope, @scale)
-    and prefix.total == band.total_in(@items, @scope, @scale)
+  prefix.size == @size_of(band) and prefix.total == @total_of(band)
+}
+
+pub spec fn Census.are_cells(self, warehouse: Int, cells: [Prefix]) -> Bool {
+  cells.size == @scale.cell_count
+    and every at, cell in cells { @measures(Band { warehouse, first: at, end: at + 1 }, cell) }
 }
 
 pub spec fn lane_start(size: Int, lane: Int) -> Int {
@@ -112,6 +119,7 @@ pub fn Census.warehouses(self) -> List<Int> {
     every early in 0..late { result[early] < result[late] }
   }
 
+  claim result.size <= lane_count * 2 * max_warehouses
   claim every item in @items { result.has(@scope.warehouse_of(item)) }
 
   var numbers = @lanes.flat_map(lane => lane.grid.directory?.numbers else [0])
@@ -132,8 +140,7 @@ pub fn Census.warehouses(self) -> List<Int> {
 
 // Returns the size and the total of each of a warehouse's cells, over all the lanes.
 pub fn Census.cells(self, warehouse: Int) -> List<Prefix> {
-  claim result.size == @scale.cell_count
-  claim every at, cell in result { @measures(Band { warehouse, first: at, end: at + 1 }, cell) }
+  claim @are_cells(warehouse, result)
 
   var cells = List.filled(@scale.cell_count, Prefix {})
   for done, lane in @lanes {
@@ -196,6 +203,32 @@ pub fn Count.cell(self, place: Size) -> Prefix {
   claim result.size == @size_of(place) and result.total == @total_of(place)
 
   Prefix { size: @tallies[place].size, total: (@spilled.get(place) else 0) + @tallies[place].total }
+}
+
+// Returns how many of the lane's items are in a band, whose row starts at `start`.
+pub fn Count.size_of_band(self, band: Band, start: Size, items: ProofOnly<List<Item>>) -> Size {
+  proved require @describes(items)
+    and items.size <= 1 << 48
+    and 0 <= band.first <= band.end <= @grid.scale.cell_count
+  proved require @grid.rows().has(band.warehouse) and start == @grid.row_start(band.warehouse)
+
+  claim result == band.size_in(items, @grid.scope(), @grid.scale)
+
+  proof cells_are_counted(self, items, band.warehouse)
+  proof rows_are_apart(@grid, band.warehouse, band.warehouse)
+  var size = 0
+  for cell in band.first..band.end {
+    invariant size == Band { ..band, end: cell }.size_in(items, @grid.scope(), @grid.scale)
+
+    prove @tallies[start + cell].size
+      == Band { ..band, first: cell, end: cell + 1 }.size_in(items, @grid.scope(), @grid.scale)
+    prove Band { ..band, end: cell + 1 }.size_in(items, @grid.scope(), @grid.scale)
+      == size
+        + Band { ..band, first: cell, end: cell + 1 }.size_in(items, @grid.scope(), @grid.scale)
+    size += @tallies[start + cell].size
+  }
+
+  size
 }
 
 fn Count.new(take grid: Grid) -> Count {

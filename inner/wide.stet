@@ -7,16 +7,21 @@
 // A piece only gets another such round if it has lost a quarter of the items. Otherwise
 // boundaries.stet takes over, with its median of medians, so the work stays linear.
 
+part proofs/wide
+
 import parallel
-import ./boundaries { find_boundaries }
-import ./buckets { sort_into_buckets }
-import ./census { Census, Count, take_census }
-import ./classes { Division, Group, Survey, are_groups }
-import ./item { Item, Scope, ranks_before, total_of }
+import ./boundaries { are_boundaries, boundaries_in_piece, find_boundaries, is_boundary }
+import ./census { Band, Census, take_census }
+import ./classes { Division, Group, Survey, are_groups, is_lowest, one_more_group }
+import ./cuts {
+  Cut, Piece, are_in_order, band_is_worth_its_items, bands_join, cut_pieces, is_held, size_in,
+  thresholds_of, total_in,
+}
+import ./item { Item, Scope, has_no_negative, ranks_ahead, ranks_before, total_of }
 import ./partition { Prefix }
-import ./scale { Scale }
-import ./staging { Lane }
-import ./share { Share, threshold }
+import ./pieces { are_arranged, arrange, part_of, parts_follow_each_other, share_out }
+import ./scale { cells_follow_ranks }
+import ./share { Share, amounts_for, never_fall, thresholds_for }
 
 // A shorter list doesn't repay its tables, or the waking of other cores.
 pub const min_wide_size = 100_000
@@ -30,166 +35,293 @@ pub fn divide_widely(
   shares: [Share],
   min_size: Size,
 ) -> List<Group>? {
-  require shares.is_sorted()
+  proved require shares.is_sorted()
 
   claim is_permutation(items, old items)
   claim if result is none { items == old items }
-  claim if result is not none { (old items).all(item => item.value >= 0) }
+  claim if result is not none { has_no_negative(old items) }
+  claim if scope is :whole and has_no_negative(old items) { result is not none }
   claim if result is some(groups) {
     groups.sum(group => group.division.total) == total_of(items)
-      and groups.sum(group => group.division.size) == items.size
+      and are_groups(items, groups, scope, shares)
   }
 
-  claim if result is some(groups) { are_groups(items, groups, scope, shares) }
-
   census = try take_census(items, scope)
-  var cuts = census.warehouses().map(warehouse => {
-    cells = census.cells(warehouse)
-    total = cells.sum(cell => cell.total)
-    cut_pieces(warehouse, cells, shares.map(share => threshold(share, total)))
-  })
+  cuts = cut_warehouses(census, shares)
+  pieces = cuts.flat_map(cut => cut.pieces)
+  found = follow(edit items, census, pieces, min_size)
 
-  cuts.retain(cut => cut.whole.size > 0)
-  found = follow(edit items, census, cuts, min_size)
+  var groups = List<Group>(), first: Size = 0, start: Size = 0
+  for done, cut in cuts {
+    invariant first <= pieces.size and pieces[..first] == pieces_of(cuts[..done])
+    invariant start == size_in(pieces[..first]) and start <= items.size
+    invariant are_groups(items[..start], groups, scope, shares)
+    invariant groups.sum(group => group.division.total) == total_of(items[..start])
+    invariant groups.size == done
+      and every at, group in groups { group.warehouse == cuts[at].warehouse }
 
-  var groups = List<Group>(), start = 0
-  for at, cut in cuts {
+    end = first + cut.pieces.size
+    proof cut_in_pieces(cuts, done)
+    prove pieces[first..end] == cut.pieces
+    proof some_are_solved(items, pieces, found, census, first, end)
+    prove is_cut_for(cut, census, shares)
     own = items[start..start + cut.whole.size]
-    lowest = lowest_value(own[cut.pieces[cut.pieces.size - 1].ahead.size..])
-    division =
-      Division.new(own, Survey { total: cut.whole.total, lowest }, found[at], proof_only(shares))
-    groups.push(Group { warehouse: cut.warehouse, division })
+    group = Group {
+      warehouse: cut.warehouse,
+      division: join_pieces(own, cut, found[first..end], proof_only(census), proof_only(shares)),
+    }
+
+    proof one_more_group(items, start, groups, group, scope, shares)
+    groups.push(group)
+    first = end
     start += own.size
   }
 
   groups
 }
 
-// A warehouse's items, as pieces in rank order.
-data Cut { warehouse: Int, whole: Prefix, pieces: List<Piece> }
+// Returns a cut of each warehouse that has any items, lowest number first.
+fn cut_warehouses(census: Census, shares: [Share]) -> List<Cut> {
+  proved require shares.is_sorted()
 
-// The items of the cells from `first_cell` up to the next piece's. `thresholds` are those whose
-// boundaries it holds, less the total of what's ahead of it.
-data Piece { first_cell: Size, ahead: Prefix, own: Prefix, thresholds: List<i128> }
-
-// Gives a piece of its own to each cell that holds a boundary, and to the last that has any items,
-// so that the lowest value is easy to find.
-fn cut_pieces(warehouse: Int, cells: [Prefix], thresholds: [i128]) -> Cut {
-  last = cells.find_last_where(cell => cell.size > 0) else 0
-  var pieces = List<Piece>(), ahead = Prefix {}, done = 0
-  for at, cell in cells {
-    if cell.size == 0 { continue }
-
-    after = ahead.plus(cell)
-    var held = List<i128>()
-    while thresholds.get(done) is some(next) and next <= after.total {
-      held.push(next - ahead.total)
-      done += 1
-    }
-
-    if held.is_empty()
-        and at < last
-        and edit pieces.last() is some(stretch)
-        and stretch.thresholds.is_empty() {
-      stretch.own = stretch.own.plus(cell)
-    } else {
-      pieces.push(Piece { first_cell: at, ahead, own: cell, thresholds: held })
-    }
-
-    ahead = after
+  claim every cut in result { is_cut_for(cut, census, shares) }
+  claim every late in 0..result.size {
+    every early in 0..late { result[early].warehouse < result[late].warehouse }
   }
 
-  Cut { warehouse, whole: ahead, pieces }
+  claim share_out(pieces_of(result), census)
+
+  warehouses = census.warehouses()
+  var cuts = List<Cut>()
+  for done, warehouse in warehouses {
+    invariant every cut in cuts {
+      is_cut_for(cut, census, shares)
+        and (done == warehouses.size or cut.warehouse < warehouses[done])
+    }
+
+    invariant every late in 0..cuts.size {
+      every early in 0..late { cuts[early].warehouse < cuts[late].warehouse }
+    }
+
+    invariant pieces_of(cuts).size <= done * (1 << 16) and are_in_order(pieces_of(cuts))
+    invariant every piece in pieces_of(cuts) {
+      piece.describes(census)
+        and (done == warehouses.size or piece.band.warehouse < warehouses[done])
+    }
+
+    invariant every item in census.items {
+      if warehouses[..done].has(census.scope.warehouse_of(item)) {
+        is_held(item, pieces_of(cuts), census)
+      }
+    }
+
+    cells = census.cells(warehouse)
+    proof cells_add_up(census, warehouse, cells)
+    total = cells.sum(cell => cell.total)
+    cut = cut_pieces(warehouse, cells, thresholds_for(shares, total), proof_only(census))
+    prove pieces_of(cuts + [cut]) == pieces_of(cuts) + cut.pieces
+    if not cut.pieces.is_empty() { cuts.push(cut) }
+  }
+
+  cuts
 }
 
-// Partitions the items into the pieces, and returns each cut's boundaries.
-fn follow(edit items: [Item], census: Census, cuts: [Cut], min_size: Size) -> List<List<Prefix>> {
+// Returns a warehouse's classes, given the boundaries in each of its pieces.
+fn join_pieces(
+  items: [Item],
+  cut: Cut,
+  found: [List<Prefix>],
+  census: ProofOnly<Census>,
+  shares: ProofOnly<List<Share>>,
+) -> Division {
+  proved require shares.is_sorted()
+    and is_cut_for(cut, census, shares)
+    and are_solved(items, cut.pieces, found, census)
+
+  claim result.describes(items, shares) and result.size > 0
+  claim every item in items { census.scope.warehouse_of(item) == cut.warehouse }
+
+  proof cut_is_solved(items, cut, amounts_for(shares, cut.whole.total), found, census)
+  last = cut.pieces[cut.pieces.size - 1]
+  lowest = lowest_value(items[last.ahead.size..])
+  prove is_lowest(items, lowest)
+  Division.new(items, Survey { total: cut.whole.total, lowest }, found.flatten(), shares)
+}
+
+// Partitions the items into the pieces, and returns the boundaries in each, counted from the start
+// of its warehouse.
+fn follow(
+  edit items: [Item],
+  census: Census,
+  pieces: [Piece],
+  min_size: Size,
+) -> List<List<Prefix>> {
+  decreases (items.size, 0)
+  proved require items == census.items and share_out(pieces, census)
+
   claim is_permutation(items, old items)
+  claim are_solved(items, pieces, result, census)
 
-  pieces = cuts.flat_map(cut => cut.pieces)
-  if pieces.size > 1 {
-    // As in the census, this core makes the tables, and the lanes only fill them in.
-    var lanes = census.lanes.map(count => Lane {
-      grid: count.grid,
-      sizes: List.filled(pieces.size, 0),
-      buckets: List.filled(count.grid.size(), 0),
-    })
+  arrange(edit items, census, pieces)
+  bounds = bounds_of(pieces)
+  wide = pieces.map(piece => piece.is_wide(items.size, min_size))
+  counted: ProofOnly<Census> = proof_only(census)
+  spec arranged = items
+  var found = parallel.map_parts(edit items, bounds, (at, edit part) => {
+    invariant is_permutation(items, arranged) and are_arranged(items, pieces, census)
 
-    lanes.parallel_each((at, edit lane) => {
-      assign_buckets(edit lane, census.lanes[at], census.scale, cuts)
-    })
+    prove part == part_of(items, pieces, at)
+    if wide[at] { List<Prefix>() } else { search(edit part, pieces[at], counted) }
+  })
 
-    sort_into_buckets(edit items, lanes)
+  prove every at, ends in found {
+    wide[at] or is_solved(items[bounds[at]..bounds[at + 1]], pieces[at], ends)
+  }
+
+  // Each of these keeps all the cores busy by itself.
+  for at, piece in pieces {
+    invariant is_permutation(items, arranged)
+      and are_arranged(items, pieces, census)
+      and found.size == pieces.size
+    invariant every each in 0..pieces.size {
+      if each < at or not wide[each] {
+        is_solved(part_of(items, pieces, each), pieces[each], found[each])
+      }
+    }
+
+    if not wide[at] { continue }
+
+    spec before = items
+
+    // allow(deep-input): each level has less than 3/4 of the items of the one above.
+    found[at] = search_widely(edit items[bounds[at]..bounds[at + 1]], piece, min_size, counted)
+    proof other_parts_stay(items, before, pieces, at)
+  }
+
+  found
+}
+
+// Returns where each piece starts, and where the last one ends.
+fn bounds_of(pieces: [Piece]) -> List<Int> {
+  proved require size_in(pieces) <= 1 << 48
+
+  claim result.size == pieces.size + 1
+    and every at, bound in result { bound == size_in(pieces[..at]) }
+  claim every at, piece in pieces {
+    0 <= result[at]
+      and result[at + 1] == result[at] + piece.own.size
+      and result[at + 1] <= size_in(pieces)
+  }
+
+  claim every late in 0..result.size {
+    every early in 0..late { result[early] <= result[late] }
   }
 
   var bounds: List<Int> = [0]
-  for at, piece in pieces { bounds.push(bounds[at] + piece.own.size) }
+  for at, piece in pieces {
+    invariant bounds.size == at + 1
+      and every done, bound in bounds { bound == size_in(pieces[..done]) }
 
-  size = items.size
-  in_pieces = parallel.map_parts(edit items, bounds, (at, edit part) => {
-    piece = pieces[at]
-    is_wide = min_size <= part.size and part.size * 4 < size * 3
-
-    // allow(may-not-terminate): each level has less than 3/4 of the items of the one above.
-    search(edit part, piece, is_wide, min_size).map(end => piece.ahead.plus(end))
-  })
-
-  var in_cuts = List<List<Prefix>>(), start = 0
-  for cut in cuts {
-    in_cuts.push(in_pieces[start..start + cut.pieces.size].flatten())
-    start += cut.pieces.size
+    proof parts_follow_each_other(pieces, at, at)
+    bounds.push(bounds[at] + piece.own.size)
   }
 
-  in_cuts
+  prove every at, piece in pieces {
+    bounds[at + 1] == bounds[at] + piece.own.size and bounds[at + 1] <= size_in(pieces)
+  } by {
+    parts_follow_each_other(pieces, at, at)
+  }
+
+  bounds
 }
 
-// Makes a bucket of each piece.
-fn assign_buckets(edit lane: Lane, count: Count, scale: Scale, cuts: [Cut]) {
-  var bucket = 0
-  for cut in cuts {
-    start = count.grid.start_of(cut.warehouse)
-    for at, piece in cut.pieces {
-      end_cell = cut.pieces.get(at + 1)?.first_cell else scale.cell_count
-      if start is some(offset) {
-        var size = 0
-        for cell in offset + piece.first_cell..offset + end_cell {
-          size += count.cell(cell).size
-          lane.buckets[cell] = u32(bucket)
-        }
+// Returns the boundaries in one piece, using one core.
+fn search(edit items: [Item], piece: Piece, census: ProofOnly<Census>) -> List<Prefix> {
+  proved require piece.describes(census) and piece.is_made_of(items, census)
 
-        lane.sizes[bucket] = size
-      }
+  claim is_permutation(items, old items) and piece.is_made_of(items, census)
+  claim is_solved(items, piece, result)
 
-      bucket += 1
-    }
-  }
+  if not piece.needs_items() { return piece.thresholds.map(_ => piece.ahead) }
+  found = find_boundaries(edit items, piece.own.total, piece.thresholds, ranks_before)
+  from_warehouse_start(found, piece, proof_only(items), census)
 }
 
-// Returns the boundaries in one piece, counted from its start.
-fn search(edit items: [Item], piece: Piece, is_wide: Bool, min_size: Size) -> List<Prefix> {
-  claim is_permutation(items, old items)
+// Does the same on all the cores.
+fn search_widely(
+  edit items: [Item],
+  piece: Piece,
+  min_size: Size,
+  outer: ProofOnly<Census>,
+) -> List<Prefix> {
+  decreases (items.size, 1)
+  proved require piece.describes(outer) and piece.is_made_of(items, outer)
 
-  // A share of 0, or of nothing, needs no items.
-  if piece.thresholds.all(each => each == 0) { return piece.thresholds.map(_ => Prefix {}) }
-  if not is_wide {
-    return find_boundaries(edit items, piece.own.total, piece.thresholds, ranks_before)
+  claim is_permutation(items, old items) and piece.is_made_of(items, outer)
+  claim is_solved(items, piece, result)
+
+  census = take_census(items, :whole) else never
+  cells = census.cells(0)
+  proof cells_add_up(census, 0, cells)
+  prove census.total_of(Band { warehouse: 0, first: 0, end: census.scale.cell_count })
+    == total_of(items)
+  cut = cut_pieces(0, cells, piece.thresholds, proof_only(census))
+  prove is_held(items[0], cut.pieces, census)
+  found = follow(edit items, census, cut.pieces, min_size)
+  proof cut_is_solved(items, cut, piece.thresholds, found, census)
+  from_warehouse_start(found.flatten(), piece, proof_only(items), outer)
+}
+
+fn from_warehouse_start(
+  found: [Prefix],
+  piece: Piece,
+  items: ProofOnly<List<Item>>,
+  census: ProofOnly<Census>,
+) -> List<Prefix> {
+  proved require piece.describes(census)
+    and piece.is_made_of(items, census)
+    and are_boundaries(items, Prefix {}, piece.thresholds, found)
+
+  claim is_solved(items, piece, result)
+
+  prove every at, end in found {
+    end.size <= piece.own.size and 0 <= end.total <= piece.own.total
+  } by {
+    prove is_boundary(items, piece.thresholds[at], end.size, end.total)
+    prove total_of(items[end.size..]) >= 0
   }
 
-  census = take_census(items, :whole) else panic("no value is negative")
-  follow(edit items, census, [cut_pieces(0, census.cells(0), piece.thresholds)], min_size)[0]
+  found.map(end => piece.ahead.plus(end))
 }
 
 // This can be much of the list, if many items tie at the lowest price.
 fn lowest_value(items: [Item]) -> Int {
-  lows = parallel.map(items.chunks(min_wide_size).list(), chunk => {
-    var lowest = Int.max_value()
-    for item in chunk {
-      lowest = min(lowest, item.value)
-      if lowest == 0 { break }  // No value is negative.
-    }
+  proved require items.size > 0 and has_no_negative(items)
 
-    lowest
+  claim is_lowest(items, result)
+
+  lows = parallel.filled_by(items.size.ceil_div(min_wide_size), chunk => {
+    lowest_of_few(items[chunk * min_wide_size..min((chunk + 1) * min_wide_size, items.size)])
   })
 
-  lows.min() else Int.max_value()
+  prove every at, item in items { lows[at / min_wide_size] <= item.value }
+  prove every low in lows {
+    any item in items { item.value == low }
+  }
+
+  lows.min() else never
+}
+
+fn lowest_of_few(items: [Item]) -> Int {
+  claim if items.size > 0 and has_no_negative(items) { is_lowest(items, result) }
+
+  var lowest = Int.max_value()
+  for at, item in items {
+    invariant if at == 0 { lowest == Int.max_value() } else { is_lowest(items[..at], lowest) }
+
+    lowest = min(lowest, item.value)
+    if lowest == 0 { break }  // No value is negative.
+  }
+
+  lowest
 }
