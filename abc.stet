@@ -24,7 +24,12 @@ pub type Percent = share.Percent
 
 // Reads a percentage such as "80" or "99.5". Returns none for anything else, or if it's outside 0
 // to 100 or has more than four decimal places.
-pub fn read_share(text: Str) -> Share? { Share.of(try Percent.read(text)) }
+pub fn read_share(text: Str) -> Share? {
+  claim never panics
+  claim terminates
+
+  Share.of(try Percent.read(text))
+}
 
 pub type Refusal =
   | negative_value(Item)  // This is the first such item in the list.
@@ -57,6 +62,8 @@ pub fn classify(take items: List<Item>, shares: [Share]) -> Split fails Refusal 
   claim fails == ((old items).any(each => each.value < 0) or not shares.is_sorted())
   claim if fails refusal { is_due(refusal, old items, shares) }
   claim if succeeds { is_permutation(result.items, old items) }
+  claim never panics except ["deep recursion"]
+  claim terminates
   claim if succeeds { follow_the_rules(result.classes(), shares) } by {
     classes_follow_the_rules(result.items, result.extents, shares, result.classes())
   }
@@ -79,6 +86,8 @@ pub fn Split.classes(self) -> List<Class> {
   claim result.sum(class => class.total) == total_of(@items)
   claim members_of(result) == @items
   claim are_slices(result, @items, @extents)
+  claim never panics
+  claim terminates
 
   slice_classes(@items, @extents)
 }
@@ -105,6 +114,8 @@ pub fn classify_by_warehouse(take items: List<Item>, shares: [Share]) -> Warehou
   claim fails == ((old items).any(each => each.value < 0) or not shares.is_sorted())
   claim if fails refusal { is_due(refusal, old items, shares) }
   claim if succeeds { is_permutation(result.items, old items) }
+  claim never panics except ["deep recursion"]
+  claim terminates
 
   claim if succeeds {
     every warehouse in result.warehouses() {
@@ -125,6 +136,10 @@ pub fn classify_by_warehouse(take items: List<Item>, shares: [Share]) -> Warehou
   }
 
   if divide_large(edit items, :by_warehouse, shares) is some(groups) {
+    prove every end in 0..groups.size + 1 {
+      0 <= groups[..end].sum(group => group.division.total) <= total_of(items)
+    }
+
     return WarehouseSplit { items, groups, total: groups.sum(group => group.division.total) }
   }
 
@@ -171,6 +186,8 @@ pub fn WarehouseSplit.warehouses(self) -> List<Warehouse> {
   }
 
   claim result.flat_map(warehouse => members_of(warehouse.classes)) == @items
+  claim never panics
+  claim terminates
   claim result.size == @groups.size and every at, warehouse in result {
     shows_group(warehouse, @items, items_in(@groups[..at]), @groups[at])
   }

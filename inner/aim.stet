@@ -5,7 +5,7 @@
 // once. A bad guess costs time, and never changes the answer.
 
 import ./insertion { sort_few }
-import ./item { Item }
+import ./item { Item, has_no_negative }
 
 // Returns the position of a pivot. `after_first` and `after_last` are how much of the piece's value
 // lies beyond its first and last thresholds.
@@ -16,6 +16,7 @@ pub fn aim(
   before: fn(Item, Item) -> Bool,
 ) -> Size {
   require items.size >= 3
+  proved require has_no_negative(items) and max(after_first, after_last) <= 1 << 112
 
   claim is_permutation(items, old items)
   claim result < items.size
@@ -37,10 +38,14 @@ pub fn aim(
 // items stands for `stride` others. It adds from the cheap end, since a sample usually misses the
 // few giants that decide the total at the other.
 fn estimate_boundary(sample: [Item], stride: Size, after: i128) -> Size {
+  proved require has_no_negative(sample) and after <= 1 << 112
+
   claim result <= sample.size
 
   var beyond: i128 = 0
   for at, item in reverse sample {
+    invariant 0 <= beyond <= 1 << 112
+
     beyond += i128(item.value) * stride
     if beyond > after { return at + 1 }
   }

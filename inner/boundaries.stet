@@ -30,8 +30,10 @@ pub fn find_boundaries(
   before: fn(Item, Item) -> Bool,
 ) -> List<Prefix> {
   proved require has_no_negative(items) and total == total_of(items) and never_fall(thresholds)
-  proved require every threshold in thresholds { threshold <= total }
+  proved require every threshold in thresholds { 0 <= threshold <= total }
 
+  claim never panics except ["deep recursion"]
+  claim terminates
   claim is_permutation(items, old items)
   claim are_boundaries(items, Prefix {}, thresholds, result)
 
@@ -68,6 +70,11 @@ pub spec fn are_boundaries(
 // splits in a row have led to it.
 data Piece { ahead: Prefix, total: i128, poor_splits: Int = 0 }
 
+// Whether one list could hold both, so that their sums can't overflow.
+spec fn leaves_room(ahead: Prefix, items: [Item]) -> Bool {
+  ahead.size + items.size <= 1 << 48 and 0 <= ahead.total <= ahead.size * (1 << 63)
+}
+
 // A split was poor for a part that kept more than three quarters of the items.
 fn Piece.poor_splits_after(self, size: Size, part_size: Size) -> Int {
   if part_size * 4 > size * 3 { @poor_splits + 1 } else { 0 }
@@ -84,7 +91,9 @@ fn search(
   decreases items.size
   proved require has_no_negative(items)
   proved require piece.total == total_of(items) and never_fall(thresholds)
-  proved require every threshold in thresholds { threshold <= piece.ahead.total + piece.total }
+  proved require every threshold in thresholds { 0 <= threshold <= piece.ahead.total + piece.total }
+  proved require leaves_room(piece.ahead, items)
+    and 0 <= piece.poor_splits <= (1 << 48) - items.size
 
   claim is_permutation(items, old items)
   claim found.size == old found.size + thresholds.size and found[..old found.size] == old found
@@ -208,7 +217,7 @@ fn walk(ranked: [Item], ahead: Prefix, thresholds: [i128], edit found: List<Pref
     every i in 0..j { not ranks_before(ranked[j], ranked[i]) }
   }
 
-  proved require never_fall(thresholds) and has_no_negative(ranked)
+  proved require never_fall(thresholds) and has_no_negative(ranked) and leaves_room(ahead, ranked)
   proved require every threshold in thresholds { threshold <= ahead.total + total_of(ranked) }
 
   claim found.size == old found.size + thresholds.size and found[..old found.size] == old found

@@ -43,6 +43,15 @@ pub spec fn Band.size_in(self, items: [Item], scope: Scope, scale: Scale) -> Int
 }
 
 pub spec fn Band.total_in(self, items: [Item], scope: Scope, scale: Scale) -> Int {
+  claim -items.size * (1 << 63) <= result <= items.size * (1 << 63) by {
+    sum_bounds(
+      items,
+      item => if @holds(item, scope, scale) { item.value } else { 0 },
+      -(1 << 63),
+      1 << 63,
+    )
+  }
+
   items.sum(item => if @holds(item, scope, scale) { item.value } else { 0 })
 }
 
@@ -71,6 +80,8 @@ pub spec fn lane_of(items: [Item], lane: Int) -> [Item] {
 pub fn take_census(items: [Item], scope: Scope) -> Census? {
   claim if result is some(census) { census.items == items and census.scope == scope }
   claim if scope is :whole and has_no_negative(items) { result is not none }
+  claim never panics
+  claim terminates
 
   sample = sample_of(items)
   directory = match scope {
@@ -141,6 +152,7 @@ pub fn Census.warehouses(self) -> List<Int> {
 // Returns the size and the total of each of a warehouse's cells, over all the lanes.
 pub fn Census.cells(self, warehouse: Int) -> List<Prefix> {
   claim @are_cells(warehouse, result)
+  claim never panics
 
   var cells = List.filled(@scale.cell_count, Prefix {})
   for done, lane in @lanes {
@@ -190,6 +202,15 @@ spec fn size_at(items: [Item], grid: Grid, place: Int) -> Int {
 }
 
 spec fn total_at(items: [Item], grid: Grid, place: Int) -> Int {
+  claim -items.size * (1 << 63) <= result <= items.size * (1 << 63) by {
+    sum_bounds(
+      items,
+      item => if grid.place_of(item) == place { item.value } else { 0 },
+      -(1 << 63),
+      1 << 63,
+    )
+  }
+
   items.sum(item => if grid.place_of(item) == place { item.value } else { 0 })
 }
 
@@ -200,6 +221,10 @@ pub spec fn Count.total_of(self, place: Int) -> Int {
 }
 
 pub fn Count.cell(self, place: Size) -> Prefix {
+  proved require place < @tallies.size
+    and 0 <= @size_of(place) <= 1 << 48
+    and -(1 << 111) <= @total_of(place) <= 1 << 111
+
   claim result.size == @size_of(place) and result.total == @total_of(place)
 
   Prefix { size: @tallies[place].size, total: (@spilled.get(place) else 0) + @tallies[place].total }
@@ -293,6 +318,7 @@ fn add_up(
   counted: ProofOnly<List<Item>>,
 ) {
   require cells.size <= items.size
+  proved require counted.size + cells.size <= 1 << 48
   proved require are_tallies(tallies, spilled, grid, counted)
   proved require every at, cell in cells {
     cell == grid.place_of(items[at]) and cell < tallies.size

@@ -30,7 +30,14 @@ pub proof fn ranking_is_a_total_order(a: Item, b: Item, c: Item) {
   claim if ranks_before(a, b) and ranks_before(b, c) { ranks_before(a, c) }
 }
 
-pub spec fn total_of(items: [Item]) -> Int { items.sum(item => item.value) }
+pub spec fn total_of(items: [Item]) -> Int {
+  // So an i128 holds the total of any list.
+  claim -items.size * (1 << 63) <= result <= items.size * (1 << 63) by {
+    sum_bounds(items, item => item.value, -(1 << 63), 1 << 63)
+  }
+
+  items.sum(item => item.value)
+}
 
 pub spec fn has_no_negative(items: [Item]) -> Bool {
   every item in items { item.value >= 0 }

@@ -35,6 +35,8 @@ pub data Routes { runs: List<Run>, swaps: List<Swap> }
 pub fn plan_routes(sizes: [List<Size>]) -> Routes {
   proved require are_sizes(sizes)
 
+  claim never panics
+  claim terminates
   claim result.sorts(sizes)
   claim every run in result.runs { run.size == 0 or run.from == run.to }
 
@@ -350,6 +352,8 @@ fn Routes.swap_starts(
     and every at, run in old @runs { at == front_at or at == back_at or @runs[at] == run }
 
   (front, back) = (@runs[front_at], @runs[back_at])
+  proof lanes_follow_each_other(sizes)
+  prove front.is_in_lane(sizes) and back.is_in_lane(sizes)
   size = min(min(front.size, back.size), max_swap_size)
   @runs[front_at] = Run { ..front, at: front.at + size, size: front.size - size }
   @runs[back_at] = Run { ..back, at: back.at + size, size: back.size - size }
@@ -358,7 +362,6 @@ fn Routes.swap_starts(
   @swaps.push(Swap { front: front.at, back: back.at, size })
 
   proof {
-    lanes_follow_each_other(sizes)
     made = @swaps[@swaps.size - 1]
     prove front.is_in_lane(sizes) and back.is_in_lane(sizes) and front.at + front.size <= back.at
     prove every at, run in old @runs {

@@ -42,6 +42,8 @@ fn make_trade(edit items: [Item], swaps: [Swap]) {
   claim are_moved(items, old items, swaps)
 
   middle = swaps[0].back
+
+  // allow(slow-guard): it takes less time than the swaps do.
   trade(edit items[..middle], 0, edit items[middle..], middle, swaps)
   proof trade_follows_plan(items, old items, middle, swaps)
 }

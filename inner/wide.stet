@@ -43,6 +43,7 @@ pub fn divide_widely(
   claim if scope is :whole and has_no_negative(old items) { result is not none }
   claim if result is some(groups) {
     groups.sum(group => group.division.total) == total_of(items)
+      and groups.all(group => group.division.total >= 0)
       and are_groups(items, groups, scope, shares)
   }
 
@@ -57,6 +58,7 @@ pub fn divide_widely(
     invariant start == size_in(pieces[..first]) and start <= items.size
     invariant are_groups(items[..start], groups, scope, shares)
     invariant groups.sum(group => group.division.total) == total_of(items[..start])
+    invariant groups.all(group => group.division.total >= 0)
     invariant groups.size == done
       and every at, group in groups { group.warehouse == cuts[at].warehouse }
 
@@ -138,7 +140,7 @@ fn join_pieces(
     and is_cut_for(cut, census, shares)
     and are_solved(items, cut.pieces, found, census)
 
-  claim result.describes(items, shares) and result.size > 0
+  claim result.describes(items, shares) and result.size > 0 and result.total >= 0
   claim every item in items { census.scope.warehouse_of(item) == cut.warehouse }
 
   proof cut_is_solved(items, cut, amounts_for(shares, cut.whole.total), found, census)
@@ -161,6 +163,7 @@ fn follow(
 
   claim is_permutation(items, old items)
   claim are_solved(items, pieces, result, census)
+  claim terminates
 
   arrange(edit items, census, pieces)
   bounds = bounds_of(pieces)
