@@ -6,7 +6,7 @@
 
 pub module
 
-part proofs/abc
+part laws, proofs/abc, proofs/laws
 
 import ./inner/classes {
   Extent, Group, Survey, are_classes, are_groups, divide, is_lowest, items_in, one_more_group,
