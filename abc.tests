@@ -1,3 +1,4 @@
+import ./inner/grid { Grid, window_size }
 import ./inner/stock { Shape, ranked, stock, worth }
 
 // Numbers the items from 1.
@@ -204,4 +205,42 @@ test "a list that's large enough for several cores is refused in the same way" {
   items[90_000].value = -2
   expect classify(items, [80]) fails :negative_value(Item { number: 40_000, .. })
   expect classify_by_warehouse(items, [80]) fails :negative_value(Item { number: 40_000, .. })
+}
+
+test "every shape gets the plain version's classes, at the size where four cores take over" {
+  set_time_limit(120s)
+  items = stock(each(Shape.all), min_wide_size, 1)
+  shares: List<Share> = [0, 0.0001, 50, 80, 80, 95, 99.9999, 100]
+  expect_plain_classes(classify(items, shares).classes(), items, shares)
+  expect_plain_warehouses(items, shares)
+}
+
+// The one-core code compares each item at least once, so few comparisons show that the four cores
+// did the work. A round locates each item twice, to count it and to move it, and a window that's
+// cut short counts as a whole one.
+fn classify_on_four_cores(take items: List<Item>, scope: Scope) {
+  tested claim divide never called and group_by_warehouse never called
+  tested claim ranks_before.calls.size <= old items.size / 4
+  tested claim Grid.locate.calls.size * window_size <= 3 * old items.size
+
+  match scope {
+    :whole => _ = classify(items, [80, 95])
+    :by_warehouse => _ = classify_by_warehouse(items, [80, 95])
+  }
+}
+
+test "an ordinary large list leaves little to the one-core code" {
+  set_time_limit(120s)
+  shape =
+    each(Shape.uniform, :long_tail, :one_giant, :same_value, :rising, :falling, :peak, :sawtooth)
+  classify_on_four_cores(stock(shape, min_wide_size, 1), each(Scope.all))
+}
+
+test "so does one with warehouses that are far apart, or too small to be in a sample" {
+  set_time_limit(120s)
+  step = each(1, 1 << 40)
+  var items = stock(:long_tail, min_wide_size, 1)
+  for edit item in items { item.warehouse *= step }
+  for at in 1..=50 { items[at].warehouse = -at * step }
+  classify_on_four_cores(items, :by_warehouse)
 }

@@ -1,4 +1,6 @@
 import ./classes { divide, survey }
+import ./grid { Grid, window_size }
+import ./routes { Run }
 import ./stock { Shape, ranked, stock }
 
 // Compares with the one-core version, which abc.tests compares with a sort. The small limit makes
@@ -69,4 +71,31 @@ test "a sample that misleads doesn't change the classes" {
   }
 
   expect_same_classes(items, each(Scope.all), [50, 80, 99.9999, 100])
+}
+
+// Counts all the kinds of work that finding one boundary takes. A round locates each item twice,
+// and the rounds shrink by a quarter, so together they take at most eight passes.
+fn divide_linearly(edit items: [Item], scope: Scope, share: Share) {
+  spec size = old items.size
+  tested claim before take_census(piece) { piece.size == size or piece.size * 4 < size * 3 }
+  tested claim Grid.locate.calls.size * window_size <= 8 * size
+  tested claim ranks_before.calls.size <= 15 * size
+  tested claim Run.goes.calls.size <= size / 2
+
+  _ = divide_widely(edit items, scope, [share], 1000) else panic("the input is good")
+}
+
+test "the work grows no faster than the list, for any shape of stock" {
+  set_time_limit(120s)
+  var items = stock(each(Shape.all), each(5000, 50_000), 1)
+  divide_linearly(edit items, each(Scope.all), each(80, 100))
+}
+
+// Each sample sees only decoys, and so puts all the other items in one cell.
+test "a sample that misleads can't make the work grow faster than the list" {
+  set_time_limit(120s)
+  size = each(4096, 65_536)
+  var items = stock(each(Shape.uniform, :few_values, :identical), size, 1)
+  for at in 0..size by 16 { items[at] = Item { number: at, value: 1 << 21 } }
+  divide_linearly(edit items, :whole, 100)
 }
