@@ -53,7 +53,7 @@ demo/main.stet is a longer example, with warehouses. Build it with `stet build d
 The work for each boundary is linear, and the list is never copied.
 
 - **A list of 100,000 items or more uses four cores.** One pass adds up the items in narrow bands of value, for each warehouse, which shows the bands that hold a boundary. One partition then moves every item to its warehouse and class, and only those bands are followed further. The speed of memory sets the pace, and the tables take a few megabytes.
-- **One core does the rest:** a shorter list or band, and most lists with over 256 warehouses. Its pivots come from a small sample, and after two poor ones in a row the median of medians takes over.
+- **One core does the rest:** a shorter list or band, most lists with over 256 warehouses, and a band that can't be cut finer, as when its items are identical, or have values above 10^15 that differ only in their last digits. Its pivots come from a small sample, and after two poor ones in a row the median of medians takes over.
 
 The result is the same on any number of cores. `STET_CORES=1` keeps a program to one, where a large list takes about three times as long.
 
@@ -72,17 +72,22 @@ To repeat them, build test/millions.stet and run it with the argument `10000000`
 
 ## What's proved, and what's tested
 
-Proved for every call that returns or is refused, with or without warehouses:
-- Input is refused exactly when a value is negative or the shares fall.
-- The classes together hold exactly the items that were given, with none lost, repeated or altered.
-- The class totals add exactly to the sum of the values. By warehouse, they add to the warehouse's total, and those add to the whole.
+These are proved for any list and any shares, on one core and on four, with or without warehouses. None of them rests on a check of the answer at run time.
+- **Boundaries.** There's a class for each share and one for the rest. The classes up to each share are the shortest leading set of the ranked items that reaches it, with ties going by item number and then by warehouse.
+- **Totals and cutoffs.** A class's total is the sum of its own items, and its cutoff is their lowest value, or none if it's empty. No later class has an item worth more than that cutoff. The class totals add exactly to the whole.
+- **Items.** The classes together hold exactly the items that were given, with none lost, repeated or altered. The order of the list never changes which items a class has.
+- **Warehouses.** Each warehouse that has items is listed once, lowest number first, with exactly its own items and their total. It gets the classes that `classify` would give those items alone.
+- **Refusals.** Input is refused exactly when a value is negative or the shares fall. Shares that fall are reported first, and otherwise the refusal names the first negative item.
+- **No panic or hang.** `classify`, `classify_by_warehouse`, `classes`, `warehouses` and `read_share` always end, and no index, sum or other guard in them fails.
 
-On four cores, one step of the last two is checked on every call, which would panic if it failed: that the warehouses' sizes and totals, as read from the bands, add up to the whole list's.
+The claims are in abc.stet and laws.stet. They stop short of these:
+- Running out of memory or stack isn't ruled out. The recursions are proved to end. That they're shallow is only argued, in their comments.
+- The proofs take the claims of Stet's own libraries as given, and that its parallel loops give the results of plain ones.
+- `stet add` still lists about 100 unproved guards and 4 loops that may not end. It counts what a quick check leaves in the compiled code, without the claims that rule those out. `stet prove deps` proves the claims in your project.
 
-Also proved, of two of the parts: the comparison of items is a total order by value, item number and warehouse, and a share is turned into the least whole amount that reaches it.
+Only tested:
+- **That the work is linear.** On one core, tests count comparisons, with an adversary that spoils every pivot. On four, they count the passes over the items, the comparisons and the steps of planning, for every shape of made-up stock and for a sample that misleads. Nothing counts the work of grouping by warehouse on one core.
+- **That an ordinary large list uses four cores.** Through the public calls, it has to take at most three passes, and a quarter of a comparison for each item.
+- That `read_share` reads the right number, and the wording of a refusal.
 
-Only tested, against a plain version that sorts, on generated lists and on two million items (the four-core code meets generated lists through a comparison with the one-core code):
-- Each item is in the right class and the right warehouse's group, so that each boundary ends the shortest leading set that reaches its share.
-- Each class's own total and cutoff are those of its items.
-
-That the one-core work is linear is tested by counting comparisons, with an adversary that spoils every pivot. The four-core code hands over to it when a round fails to drop a quarter of the items, but no test counts that code's work. Some indexes and sums are checked at run time, and not proved safe. No test makes one of them fail through the public calls.
+Tests also compare the classes with those of a plain version that sorts: on generated lists, on every shape at 100,000 items, and on two million items in an optimized build. Times and memory are only measured by hand.

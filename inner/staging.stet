@@ -53,6 +53,7 @@ pub fn stage(edit items: [Item], lane: Lane, runs: [Run], number: Int, start: Si
 
   proved require every bucket, size in lane.sizes { room_for(runs, number, bucket) == size }
 
+  claim terminates
   claim is_permutation(items, old items)
   claim every at, item in items {
     lane.takes(item) and any run in runs {
