@@ -6,11 +6,12 @@ import ./buckets { belongs_at, sizes_of, sort_into_buckets }
 import ./census { Band, Census, Count, cells_are_counted, lane_of, lane_start, lanes_cover }
 import ./cuts { Piece, are_in_order, is_held, size_in }
 import ./grid { rows_are_apart }
-import ./item { Item, has_no_negative, slice_of, total_of }
+import ./item { Item, Scope, has_no_negative, slice_of, total_of }
 import ./routes {
   are_sizes, buckets_cover_lanes, buckets_follow_each_other, is_in_bucket, lane_count,
   lanes_follow_each_other, start_of_bucket, start_of_lane,
 }
+import ./scale { Scale }
 import ./staging { Lane }
 
 // Puts the items in the order of their pieces.

@@ -226,12 +226,37 @@ proof fn parts_are_whole(items: [Item], pieces: [Piece], census: Census) {
     prove piece.describes(census) and part_of(items, pieces, at) == items[start..end]
     prove band.size_in(items, scope, scale) == piece.own.size
       and band.total_in(items, scope, scale) == piece.own.total
-    prove items == items[..start] + items[start..end] + items[end..]
-    prove band.size_in(items[start..end], scope, scale) == piece.own.size
-    prove band.size_in(items[..start], scope, scale) == 0
-      and band.size_in(items[end..], scope, scale) == 0
-    prove band.total_in(items[..start], scope, scale) == 0
-      and band.total_in(items[end..], scope, scale) == 0
-    prove band.total_in(items[start..end], scope, scale) == total_of(items[start..end])
+    part_is_whole(items, start, end, band, scope, scale)
   }
+}
+
+proof fn part_is_whole(
+  items: [Item],
+  start: Int,
+  end: Int,
+  band: Band,
+  scope: Scope,
+  scale: Scale,
+) {
+  require 0 <= start <= end <= items.size, band.size_in(items, scope, scale) == end - start
+  require every item in items[start..end] { band.holds(item, scope, scale) }
+
+  claim total_of(items[start..end]) == band.total_in(items, scope, scale)
+
+  (before, part, after) = (items[..start], items[start..end], items[end..])
+  prove items == before + part + after
+  prove band.size_in(part, scope, scale) == end - start
+  prove band.size_in(before + after, scope, scale) == 0
+  prove every item in before + after { not band.holds(item, scope, scale) }
+  sum_bounds(
+    before + after,
+    item => if band.holds(item, scope, scale) { item.value } else { 0 },
+    0,
+    0,
+  )
+  sum_same(
+    part,
+    item => if band.holds(item, scope, scale) { item.value } else { 0 },
+    item => item.value,
+  )
 }
