@@ -68,9 +68,7 @@ pub fn classify(take items: List<Item>, shares: [Share]) -> Split fails Refusal 
     classes_follow_the_rules(result.items, result.extents, shares, result.classes())
   }
 
-  claim if succeeds { hides_nothing_costly(result.classes()) } by {
-    classes_follow_the_rules(result.items, result.extents, shares, result.classes())
-  }
+  claim if succeeds { hides_nothing_costly(result.classes()) }
 
   if divide_large(edit items, :whole, shares) is some([only]) {
     return Split { items, extents: only.division.extents, total: only.division.total }
@@ -198,9 +196,6 @@ pub fn WarehouseSplit.warehouses(self) -> List<Warehouse> {
     invariant sliced.sum(warehouse => warehouse.total)
       == @groups[..done].sum(each => each.division.total)
     invariant sliced.flat_map(warehouse => members_of(warehouse.classes)) == @items[..start]
-    invariant sliced.size == done and every at, warehouse in sliced {
-      shows_group(warehouse, @items, items_in(@groups[..at]), @groups[at])
-    }
 
     division = group.division
     classes = slice_classes(@items[start..start + division.size], division.extents)
@@ -247,7 +242,6 @@ fn slice_classes(items: [Item], extents: [Extent]) -> List<Class> {
   var sliced = List<Class>(), start = 0
   for done, extent in extents {
     invariant start == extents[..done].sum(each => each.size) and start <= items.size
-    invariant are_slices(sliced, items, extents[..done])
 
     end = start + extent.size
     sliced.push(Class { items: items[start..end], total: extent.total, cutoff: extent.cutoff })

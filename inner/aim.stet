@@ -44,8 +44,6 @@ fn estimate_boundary(sample: [Item], stride: Size, after: i128) -> Size {
 
   var beyond: i128 = 0
   for at, item in reverse sample {
-    invariant 0 <= beyond <= 1 << 112
-
     beyond += i128(item.value) * stride
     if beyond > after { return at + 1 }
   }

@@ -225,8 +225,6 @@ fn walk(ranked: [Item], ahead: Prefix, thresholds: [i128], edit found: List<Pref
 
   var size = 0, total = ahead.total
   for done, threshold in thresholds {
-    invariant found.size == old found.size + done and found[..old found.size] == old found
-    invariant are_boundaries(ranked, ahead, thresholds[..done], found[old found.size..])
     invariant 0 <= size <= ranked.size and total == ahead.total + total_of(ranked[..size])
     invariant size == 0 or done > 0 and total - ranked[size - 1].value < thresholds[done - 1]
 

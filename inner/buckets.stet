@@ -32,6 +32,7 @@ pub fn sort_into_buckets(edit items: [Item], lanes: [Lane]) {
     }
 
     prove lanes[at].sizes == sizes[at]
+    prove own == slice_of(old items, start_of_lane(planned, at), start_of_lane(planned, at + 1))
     prove lanes[at].describes(own)
     stage(edit own, lanes[at], routes.runs, at, bounds[at])
     prove every place, item in own {

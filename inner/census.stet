@@ -99,7 +99,6 @@ pub fn take_census(items: [Item], scope: Scope) -> Census? {
   parallel.each_index(lane_count, lane => {
     invariant lanes.size == lane_count
       and every count in lanes { count.grid.scale == scale and count.grid.scope() == scope }
-    invariant every later in lane..lane_count { lanes[later].describes([]) }
     invariant every done in 0..lane {
       if is_counted[done] {
         lanes[done].describes(lane_of(items, done))
@@ -114,8 +113,6 @@ pub fn take_census(items: [Item], scope: Scope) -> Census? {
   })
 
   if is_counted.has(false) { return none }
-  prove every lane in 0..lane_count { has_no_negative(lane_of(items, lane)) }
-  proof lanes_cover(items)
   Census { scope, scale, lanes, items: proof_only(items) }
 }
 
@@ -134,16 +131,12 @@ pub fn Census.warehouses(self) -> List<Int> {
   claim every item in @items { result.has(@scope.warehouse_of(item)) }
 
   var numbers = @lanes.flat_map(lane => lane.grid.directory?.numbers else [0])
-  prove every lane in 0..lane_count {
-    every number in @lanes[lane].grid.rows() { numbers.has(number) }
-  }
 
   prove every lane in 0..lane_count {
     every item in lane_of(@items, lane) { numbers.has(@scope.warehouse_of(item)) }
   }
 
   proof lanes_cover(@items)
-  prove every item in @items { numbers.has(@scope.warehouse_of(item)) }
   numbers.sort()
   numbers.dedup()
   numbers
@@ -301,7 +294,6 @@ fn Count.add_all(edit self, items: [Item]) -> Bool {
       proof_only(@grid),
       proof_only(items[..start]),
     )
-    prove items[..start] + items[start..][..window.size] == items[..start + window.size]
     start += window.size
   }
 
@@ -330,7 +322,6 @@ fn add_up(
     invariant are_tallies(tallies, spilled, grid, counted + items[..at])
 
     proof one_more_item(counted + items[..at], items[at], grid)
-    prove counted + items[..at + 1] == counted + items[..at] + [items[at]]
     items.prefetch(at + lookahead)
     value = items[at].value
     edit tally = tallies[cell]

@@ -188,19 +188,4 @@ pub proof fn one_more_group(
   require every group in groups { group.warehouse < next.warehouse }
 
   claim are_groups(items[..start + next.division.size], groups + [next], scope, shares)
-
-  longer = items[..start + next.division.size]
-  all = groups + [next]
-  prove every at, group in all { group.describes(longer, items_in(all[..at]), scope, shares) } by {
-    from = items_in(all[..at])
-    if at < groups.size {
-      prove all[..at] == groups[..at]
-      prove group.describes(items[..start], from, scope, shares)
-      prove longer[from..from + group.division.size]
-        == items[..start][from..from + group.division.size]
-    } else {
-      prove all[..at] == groups
-      prove longer[from..from + group.division.size] == items[from..from + group.division.size]
-    }
-  }
 }

@@ -102,11 +102,9 @@ inline fn Directory.find_slot(self, warehouse: Int) -> Int {
 
   var at = first_slot(warehouse)
   while @slots[at] != 0 and @numbers[@slots[at] - 1] != warehouse {
-    invariant first_slot(warehouse) <= at < slot_count
     invariant @slots[..at].count(slot => slot != 0) >= at - first_slot(warehouse)
     decreases slot_count - at
 
-    prove @slots[..at + 1].count(slot => slot != 0) <= @slots.count(slot => slot != 0)
     at += 1
   }
 

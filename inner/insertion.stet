@@ -11,10 +11,6 @@ pub fn sort_few(edit items: [Item], before: fn(Item, Item) -> Bool) {
   }
 
   for next in 1..items.size {
-    invariant every j in 0..min(next, items.size) {
-      every i in 0..j { not before(items[j], items[i]) }
-    }
-
     var at = next
     while at > 0 and before(items[at], items[at - 1]) {
       invariant every j in 0..next + 1 {

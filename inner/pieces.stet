@@ -30,26 +30,11 @@ pub fn arrange(edit items: [Item], census: Census, pieces: [Piece]) {
       buckets: List.filled(count.grid.size(), 0),
     })
 
-    lanes.parallel_each((at, edit lane) => {
-      invariant lanes.size == lane_count
-      invariant every later in at..lane_count {
-        is_blank(lanes[later], census.lanes[later], pieces)
-      }
-
-      invariant every done in 0..at {
-        is_assigned(lanes[done], census.lanes[done], lane_of(census.items, done), pieces)
-      }
-
-      assign_buckets(edit lane, census, at, pieces)
-    })
+    lanes.parallel_each((at, edit lane) => assign_buckets(edit lane, census, at, pieces))
 
     proof lanes_are_ready(lanes, census, pieces)
     sort_into_buckets(edit items, lanes)
     proof buckets_are_pieces(items, lanes, census, pieces)
-  }
-
-  prove every at, piece in pieces {
-    every item in part_of(items, pieces, at) { piece.holds(item, census) }
   }
 
   proof parts_are_whole(items, pieces, census)
@@ -65,17 +50,8 @@ fn assign_buckets(edit lane: Lane, census: Census, at: Size, pieces: [Piece]) {
 
   count = census.lanes[at]
   items: ProofOnly<List<Item>> = proof_only(lane_of(census.items, at))
-  prove count.describes(items)
-  prove every piece in pieces {
-    0 <= piece.band.first < piece.band.end <= count.grid.scale.cell_count
-  }
-
   spec grid = count.grid
   for bucket, piece in pieces {
-    invariant lane.grid == grid
-      and lane.sizes.size == pieces.size
-      and lane.buckets.size == grid.place_count()
-    invariant every done in 0..bucket { is_marked(lane, pieces[done].band, done) }
     invariant every each, size in lane.sizes {
       size
         == if each < bucket {
@@ -86,10 +62,7 @@ fn assign_buckets(edit lane: Lane, census: Census, at: Size, pieces: [Piece]) {
     }
 
     band = piece.band
-    start = count.grid.start_of(band.warehouse) else {
-      prove every item in items { not band.holds(item, grid.scope(), grid.scale) }
-      continue
-    }
+    start = count.grid.start_of(band.warehouse) else continue
 
     spec before = lane
     lane.sizes[bucket] = count.size_of_band(band, start, items)

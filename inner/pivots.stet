@@ -63,10 +63,8 @@ pub fn split_evenly(edit items: [Item], before: fn(Item, Item) -> Bool) -> Parts
   proof {
     end = parts.lower_start()
     prove items[..end] == split[..end] and is_permutation(items[end..], split[end..])
-    prove items[end..].all(item => not ranks_before(item, pivot))
     prove parts.describes(items)
     prove copies.total == total_of(items[end..end + copies.size])
-    prove every at in end..end + copies.size { items[at] == pivot }
   }
 
   Parts { higher: parts.higher, pivots: parts.pivots.plus(copies) }

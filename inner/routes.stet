@@ -41,11 +41,7 @@ pub fn plan_routes(sizes: [List<Size>]) -> Routes {
   claim every run in result.runs { run.size == 0 or run.from == run.to }
 
   var routes = Routes { runs: assign_places(sizes), swaps: [] }
-  for home in 0..lane_count {
-    invariant routes.sorts(sizes) and every done in 0..home { is_settled(routes.runs, done) }
-
-    routes.settle(home, proof_only(sizes))
-  }
+  for home in 0..lane_count { routes.settle(home, proof_only(sizes)) }
 
   prove every run in routes.runs { run.size == 0 or run.from == run.to } by {
     run_is_in_flow(routes.runs, run)
@@ -262,14 +258,10 @@ fn Routes.settle(edit self, home: LaneNumber, sizes: ProofOnly<List<List<Size>>>
   claim @sorts(sizes) and every done in 0..home + 1 { is_settled(@runs, done) }
 
   // A swap that brings both of its runs home saves another, so those come first.
-  for away in home + 1..lane_count {
-    invariant @sorts(sizes) and every done in 0..home { is_settled(@runs, done) }
-
-    @exchange(home, away, away, sizes)
-  }
+  for away in home + 1..lane_count { @exchange(home, away, away, sizes) }
 
   for away in home + 1..lane_count {
-    invariant @sorts(sizes) and every done in 0..home { is_settled(@runs, done) }
+    // A lane gives as many items as it gets, so once no pair is left to swap, it does neither.
     invariant every done in home + 1..away {
       every other in home + 1..lane_count {
         flow(@runs, home, done) == 0 or flow(@runs, other, home) == 0
@@ -322,10 +314,7 @@ fn Routes.exchange(
       return
     }
 
-    arriving += @runs[arriving..].find_where(run => run.goes(guest, home)) else {
-      proof no_run_no_flow(@runs, guest, home)
-      return
-    }
+    arriving += @runs[arriving..].find_where(run => run.goes(guest, home)) else return
 
     @swap_starts(arriving, leaving, sizes)
   }
@@ -353,7 +342,6 @@ fn Routes.swap_starts(
 
   (front, back) = (@runs[front_at], @runs[back_at])
   proof lanes_follow_each_other(sizes)
-  prove front.is_in_lane(sizes) and back.is_in_lane(sizes)
   size = min(min(front.size, back.size), max_swap_size)
   @runs[front_at] = Run { ..front, at: front.at + size, size: front.size - size }
   @runs[back_at] = Run { ..back, at: back.at + size, size: back.size - size }
@@ -362,31 +350,17 @@ fn Routes.swap_starts(
   @swaps.push(Swap { front: front.at, back: back.at, size })
 
   proof {
-    made = @swaps[@swaps.size - 1]
     prove front.is_in_lane(sizes) and back.is_in_lane(sizes) and front.at + front.size <= back.at
     prove every at, run in old @runs {
       at == front_at or at == back_at or not run.overlaps(front) and not run.overlaps(back)
     }
 
     prove are_apart(@runs)
-    prove every run in @runs { run.is_in_lane(sizes) }
     prove @swaps[..@swaps.size - 1] == old @swaps
     prove every at, run in @runs {
       every place in run.at..run.at + run.size {
         is_in_bucket(sizes, destination(@swaps, place), run.bucket)
       }
-    } by {
-      prove destination(@swaps, place) == destination(old @swaps, made.partner_of(place))
-      source = if at < old @runs.size {
-        (old @runs)[at]
-      } else if at == old @runs.size {
-        back
-      } else {
-        front
-      }
-
-      prove source.bucket == run.bucket
-        and source.at <= made.partner_of(place) < source.at + source.size
     }
 
     prove every lane in 0..lane_count {
@@ -406,8 +380,6 @@ fn Routes.swap_starts(
       }
     }
 
-    prove every lane in 0..lane_count { is_balanced(@runs, lane) } by {
-      prove is_balanced(old @runs, lane)
-    }
+    prove every lane in 0..lane_count { is_balanced(@runs, lane) }
   }
 }

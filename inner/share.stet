@@ -51,12 +51,4 @@ pub proof fn amounts_never_fall(shares: [Share], total: Int) {
   require shares.is_sorted(), total >= 0
 
   claim never_fall(amounts_for(shares, total))
-
-  prove every late in 0..shares.size {
-    every early in 0..late {
-      amount_for(shares[early], total) <= amount_for(shares[late], total)
-    }
-  } by {
-    prove total * shares[early].units <= total * shares[late].units
-  }
 }

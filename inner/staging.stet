@@ -27,6 +27,8 @@ pub spec fn Lane.takes(self, item: Item) -> Bool {
 }
 
 pub spec fn Lane.describes(self, items: [Item]) -> Bool {
+  opaque
+
   (every item in items { @takes(item) })
     and every bucket, size in @sizes { size == items.count(item => @bucket_of(item) == bucket) }
 }
@@ -68,6 +70,9 @@ pub fn stage(edit items: [Item], lane: Lane, runs: [Run], number: Int, start: Si
   spec layout = work.layout
   while unplaced > 0 {
     invariant is_permutation(items, old items) and work.lane == lane and work.layout == layout
+
+    // Every filled place has an item of its bucket, and the gaps have just enough room for the
+    // rest.
     invariant work.describes(items) and places.are_open(work) and unplaced == work.unplaced()
     decreases unplaced
 
@@ -97,7 +102,6 @@ pub fn stage(edit items: [Item], lane: Lane, runs: [Run], number: Int, start: Si
         if size == 0 { break }
 
         find_homes(items[gap.at..gap.at + size], lane, edit cells)
-        prove work.is_window(gap.at, cells[..size], places.current)
         sweep(edit items, gap.at, cells[..size], edit places, edit work)
         unplaced -= size
         if size < window_size { break }
@@ -106,7 +110,6 @@ pub fn stage(edit items: [Item], lane: Lane, runs: [Run], number: Int, start: Si
   }
 
   prove every each in work.pending { each < 0 }
-  prove every at, item in items { lane.takes(item) and layout[at] == lane.bucket_of(item) }
 }
 
 fn Places.new(
@@ -134,7 +137,6 @@ fn Places.new(
 
   var later = List.filled(bucket_count, List<Gap>())
   for done, run in reverse runs {
-    invariant later.size == bucket_count
     invariant every bucket, gaps in later {
       work.are_open(gaps, bucket) and room_in(gaps) == room_for(runs[done..], number, bucket)
     }
@@ -148,11 +150,6 @@ fn Places.new(
     }
 
     prove runs[done..] == [run] + runs[done + 1..]
-    prove every bucket in 0..bucket_count {
-      room_for(runs[done..], number, bucket)
-        == room_for(runs[done + 1..], number, bucket)
-          + if run.from == number and run.bucket == bucket { run.size } else { 0 }
-    }
 
     if run.from != number or run.size == 0 { continue }
     at = run.at - start
@@ -162,7 +159,6 @@ fn Places.new(
 
   var places = Places { current: List.filled(bucket_count, Gap {}), later }
   for bucket in 0..bucket_count {
-    invariant work.has_room(places.current, places.later)
     invariant every each in 0..bucket_count {
       if each < bucket { places.is_ready(each) } else { places.current[each].size() == 0 }
     }
@@ -185,9 +181,7 @@ inline fn Places.open_next(edit self, bucket: Size, work: ProofOnly<Work>) {
       or @current[other] == (old @current)[other] and @later[other] == (old @later)[other]
   }
 
-  prove work.is_room_for(@current[bucket], @later[bucket], bucket)
   @current[bucket] = @later[bucket].pop() else Gap {}
-  prove work.is_room_for(@current[bucket], @later[bucket], bucket)
 }
 
 // Works out the bucket of each item of a window. A sweep is quicker if it doesn't have to wait for
@@ -199,13 +193,6 @@ inline fn find_homes(window: [Item], lane: Lane, edit homes: [u32; window_size])
   claim every at, item in window { homes[at] == lane.bucket_of(item) }
 
   if not lane.grid.locate(window, edit homes) { never }
-  prove every item in window { 0 <= lane.grid.place_of(item) < lane.buckets.size } by {
-    rows_are_apart(
-      lane.grid,
-      lane.grid.scope().warehouse_of(item),
-      lane.grid.scope().warehouse_of(item),
-    )
-  }
 
   look_up(edit homes[..window.size], lane.buckets)
 }
@@ -244,9 +231,6 @@ fn sweep(
     proof_only(places.later),
     edit work,
   ) is some(last) {
-    invariant is_permutation(items, old items) and 0 <= done <= homes.size
-    invariant work.follows(old work, done) and work.describes(items) and places.are_open(work)
-    invariant work.is_window(start + done, homes[done..], places.current)
     decreases homes.size - done
 
     places.open_next(homes[done + last], work)
@@ -287,10 +271,6 @@ simd fn fill_gaps(
 
   for offset, home in homes {
     invariant is_permutation(items, old items) and work.follows(old work, offset)
-    invariant work.describes(items)
-      and work.has_room(gaps, later)
-      and work.is_window(start + offset, homes[offset..], gaps)
-    invariant every bucket, gap in gaps { gap.size() > 0 or later[bucket].is_empty() }
 
     proof home_has_room(items, gaps, later, work, start + offset, homes[offset..])
     spec (items_was, gaps_was, work_was) = (items, gaps, work)
@@ -302,9 +282,7 @@ simd fn fill_gaps(
     is_full = at + 1 == gap.end
     work = proof_only(work.after_move(start + offset, at))
     proof {
-      item_is_placed(items, items_was, work_was, start + offset, at)
       gap_is_used(gaps, gaps_was, later, work_was, start + offset, homes[offset..])
-      prove homes[offset..][1..] == homes[offset + 1..]
     }
 
     if is_full { return offset }

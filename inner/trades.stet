@@ -19,8 +19,6 @@ pub fn make_swaps(edit items: [Item], swaps: [Swap]) {
 
   var end = swaps.size
   while end > 0 {
-    invariant is_permutation(items, old items) and end <= swaps.size
-    invariant are_on_their_way(items, old items, swaps, end)
     decreases end
 
     start = last_trade(swaps[..end])
@@ -68,11 +66,6 @@ fn last_trade(swaps: [Swap]) -> Size {
   while start > 0
       and swaps[start - 1].is_before(swaps[start])
       and front_end <= swaps[start - 1].back {
-    invariant 0 <= start < swaps.size and front_end <= swaps[start].back
-    invariant every late in start..swaps.size {
-      every early in start..late { swaps[early].is_before(swaps[late]) }
-    }
-
     start -= 1
   }
 
@@ -104,14 +97,9 @@ fn trade(
 
   prove are_rising(swaps)
   if swaps.size < 2 or swaps.sum(each => i128(each.size)) <= max_trade_size {
-    for done, each in swaps {
-      invariant is_permutation(front + back, old front + old back)
-      invariant is_traded(front, back, old front, old back, front_start, back_start, swaps[..done])
-
+    for each in swaps {
       (a, b) = (each.front - front_start, each.back - back_start)
-      spec (front_was, back_was) = (front, back)
       swap_items(edit front[a..a + each.size], edit back[b..b + each.size])
-      proof swap_keeps_items(front, back, front_was, back_was, a, b, each.size)
     }
 
     return

@@ -51,8 +51,6 @@ pub fn group_by_warehouse(edit items: [Item]) {
     invariant items[..start].all(each => digits.of(each) < bucket)
     invariant is_grouped(items[..start])
 
-    prove items[start..end].all(each => digits.of(each) == bucket)
-    prove end - start < items.size
     spec before = items
 
     // allow(deep-input): each level settles 8 of a warehouse number's 64 bits.
@@ -60,8 +58,6 @@ pub fn group_by_warehouse(edit items: [Item]) {
     prove items[..start] == before[..start]
       and is_permutation(items[start..end], before[start..end])
     prove items[start..end].all(each => digits.of(each) == bucket)
-    prove is_grouped(items[start..end])
-    prove items.all(each => lowest <= each.warehouse <= highest)
     prove every early in items[..start] {
       every late in items[start..end] { early.warehouse <= late.warehouse }
     } by {

@@ -56,9 +56,7 @@ pub fn divide_widely(
   for done, cut in cuts {
     invariant first <= pieces.size and pieces[..first] == pieces_of(cuts[..done])
     invariant start == size_in(pieces[..first]) and start <= items.size
-    invariant are_groups(items[..start], groups, scope, shares)
     invariant groups.sum(group => group.division.total) == total_of(items[..start])
-    invariant groups.all(group => group.division.total >= 0)
     invariant groups.size == done
       and every at, group in groups { group.warehouse == cuts[at].warehouse }
 
@@ -146,7 +144,6 @@ fn join_pieces(
   proof cut_is_solved(items, cut, amounts_for(shares, cut.whole.total), found, census)
   last = cut.pieces[cut.pieces.size - 1]
   lowest = lowest_value(items[last.ahead.size..])
-  prove is_lowest(items, lowest)
   Division.new(items, Survey { total: cut.whole.total, lowest }, found.flatten(), shares)
 }
 
@@ -225,14 +222,7 @@ fn bounds_of(pieces: [Piece]) -> List<Int> {
     invariant bounds.size == at + 1
       and every done, bound in bounds { bound == size_in(pieces[..done]) }
 
-    proof parts_follow_each_other(pieces, at, at)
     bounds.push(bounds[at] + piece.own.size)
-  }
-
-  prove every at, piece in pieces {
-    bounds[at + 1] == bounds[at] + piece.own.size and bounds[at + 1] <= size_in(pieces)
-  } by {
-    parts_follow_each_other(pieces, at, at)
   }
 
   bounds
@@ -269,7 +259,6 @@ fn search_widely(
   prove census.total_of(Band { warehouse: 0, first: 0, end: census.scale.cell_count })
     == total_of(items)
   cut = cut_pieces(0, cells, piece.thresholds, proof_only(census))
-  prove is_held(items[0], cut.pieces, census)
   found = follow(edit items, census, cut.pieces, min_size)
   proof cut_is_solved(items, cut, piece.thresholds, found, census)
   from_warehouse_start(found.flatten(), piece, proof_only(items), outer)
@@ -287,13 +276,6 @@ fn from_warehouse_start(
 
   claim is_solved(items, piece, result)
 
-  prove every at, end in found {
-    end.size <= piece.own.size and 0 <= end.total <= piece.own.total
-  } by {
-    prove is_boundary(items, piece.thresholds[at], end.size, end.total)
-    prove total_of(items[end.size..]) >= 0
-  }
-
   found.map(end => piece.ahead.plus(end))
 }
 
@@ -308,9 +290,6 @@ fn lowest_value(items: [Item]) -> Int {
   })
 
   prove every at, item in items { lows[at / min_wide_size] <= item.value }
-  prove every low in lows {
-    any item in items { item.value == low }
-  }
 
   lows.min() else never
 }

@@ -28,11 +28,7 @@ proof fn slices_join(sliced: [Class], items: [Item], extents: [Extent], count: I
   claim size_of(extents[..count]) <= items.size
     and members_of(sliced[..count]) == items[..size_of(extents[..count])]
 
-  if count > 0 {
-    slices_join(sliced, items, extents, count - 1)
-    prove sliced[..count] == sliced[..count - 1] + [sliced[count - 1]]
-    prove size_of(extents[..count]) == size_of(extents[..count - 1]) + extents[count - 1].size
-  }
+  if count > 0 { slices_join(sliced, items, extents, count - 1) }
 }
 
 proof fn classes_follow_the_rules(
@@ -49,17 +45,7 @@ proof fn classes_follow_the_rules(
   claim follow_the_rules(sliced, shares)
   claim hides_nothing_costly(sliced)
 
-  unfold are_classes(items, extents, shares)
   slices_join(sliced, items, extents, sliced.size)
-  prove members_of(sliced) == items
-  prove total_of(items) >= 0
-  prove every at, wanted in shares {
-    is_boundary(items, members_of(sliced[..at + 1]).size, wanted)
-  } by {
-    slices_join(sliced, items, extents, at + 1)
-    end = size_of(extents[..at + 1])
-    reaches_share(items, end, wanted)
-  }
 
   prove every at, class in sliced { describes_its_items(class) } by {
     prove extents[at].describes(items, size_of(extents[..at]))
@@ -71,34 +57,7 @@ proof fn classes_follow_the_rules(
         sliced[late].items.all(each => each.value <= cutoff)
       }
     }
-  } by {
-    end = size_of(extents[..early + 1])
-    prove extents[early].describes(items, size_of(extents[..early]))
-    prove end == size_of(extents[..early]) + extents[early].size
-    prove end <= size_of(extents[..late])
-    prove boundaries.is_boundary(
-      items,
-      amount_for(shares[early], total_of(items)),
-      end,
-      total_of(items[..end]),
-    )
-    if sliced[early].cutoff is some(cutoff) {
-      prove end > 0 and items[end - 1].value <= cutoff
-      prove every at in end..items.size { items[at].value <= cutoff }
-    }
   }
-}
-
-proof fn reaches_share(items: [Item], end: Int, wanted: Share) {
-  require 0 <= end <= items.size, total_of(items) >= 0
-  require boundaries.is_boundary(
-    items,
-    amount_for(wanted, total_of(items)),
-    end,
-    total_of(items[..end]),
-  )
-
-  claim is_boundary(items, end, wanted)
 }
 
 // A group has all the items of its warehouse.
@@ -111,14 +70,11 @@ proof fn group_is_whole(items: [Item], groups: [Group], shares: [Share], at: Int
     and items.filter(each => each.warehouse == groups[at].warehouse) == items[start..end]
 
   number = groups[at].warehouse
-  prove groups[at].describes(items, start, :by_warehouse, shares)
   other_groups(items, groups, shares, 0, at, number)
   other_groups(items, groups, shares, at + 1, groups.size, number)
-  prove end == items_in(groups[..at + 1])
   prove items[..start].filter(each => each.warehouse == number) == []
   prove items[end..].filter(each => each.warehouse == number) == []
   prove items[start..end].filter(each => each.warehouse == number) == items[start..end]
-  prove items == items[..start] + items[start..end] + items[end..]
 }
 
 proof fn other_groups(
@@ -137,11 +93,7 @@ proof fn other_groups(
     at < items.size and items[at].warehouse != number
   }
 
-  if first < end {
-    other_groups(items, groups, shares, first, end - 1, number)
-    prove groups[end - 1].describes(items, items_in(groups[..end - 1]), :by_warehouse, shares)
-    prove items_in(groups[..end]) == items_in(groups[..end - 1]) + groups[end - 1].division.size
-  }
+  if first < end { other_groups(items, groups, shares, first, end - 1, number) }
 }
 
 proof fn warehouses_follow_the_rules(

@@ -44,11 +44,7 @@ proof fn boundary_leads(items: [Item], ranked: [Item], end: Int, wanted: Share) 
 
   (front, back) = (in_rank_order(items[..end]), in_rank_order(items[end..]))
   if end > 0 {
-    last = items[end - 1]
-    prove front.all(each => not ranks_before(last, each))
-      and back.all(each => not ranks_before(each, last))
     prove items == items[..end] + items[end..]
-    prove is_ranked(front + back) and is_permutation(front + back, items)
     ranking_is_unique(front + back, ranked)
     prove ranked[..end] == front
   }
@@ -71,11 +67,9 @@ proof fn no_boundary_is_later(
   boundary_leads(those, ranked, other_end, wanted)
   if other_end > end {
     last = those[other_end - 1]
-    prove has_no_negative(ranked) and total_of(these) == total_of(those)
     prove total_of(these[..end]) == total_of(ranked[..end])
       and total_of(those[..other_end]) == total_of(ranked[..other_end])
     prove ranked[..other_end].all(each => each.value >= last.value)
-    prove total_of(ranked[end..other_end - 1]) >= 0
     prove total_of(ranked[..end]) <= total_of(ranked[..other_end]) - last.value
   }
 }
@@ -91,12 +85,10 @@ proof fn leading_classes_agree(these: [Class], those: [Class], shares: [Share], 
     (a, b) = (members_of(these), members_of(those))
     (end, other_end) = (members_of(these[..count]).size, members_of(those[..count]).size)
     wanted = shares[count - 1]
-    prove is_boundary(a, end, wanted) and is_boundary(b, other_end, wanted)
     no_boundary_is_later(a, b, end, other_end, wanted)
     no_boundary_is_later(b, a, other_end, end, wanted)
     boundary_leads(a, in_rank_order(a), end, wanted)
     boundary_leads(b, in_rank_order(a), end, wanted)
-    prove these == these[..count] + these[count..] and those == those[..count] + those[count..]
     prove a[..end] == members_of(these[..count]) and b[..end] == members_of(those[..count])
   }
 }
@@ -114,11 +106,8 @@ proof fn rules_allow_one_answer(these: [Class], those: [Class], shares: [Share])
   } by {
     leading_classes_agree(these, those, shares, at)
     leading_classes_agree(these, those, shares, at + 1)
-    prove these[..at + 1] == these[..at] + [class] and those[..at + 1] == those[..at] + [those[at]]
-    prove members_of(these[..at + 1]) == members_of(these[..at]) + class.items
     prove members_of(those[..at + 1]) == members_of(those[..at]) + those[at].items
     prove is_permutation(class.items, those[at].items)
     prove describes_its_items(class) and describes_its_items(those[at])
-    permutation_has_same_items(class.items, those[at].items)
   }
 }

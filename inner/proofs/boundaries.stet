@@ -3,28 +3,6 @@
 part of boundaries
 
 // A boundary in a piece is one in the whole list, if the pieces are in rank order.
-pub proof fn boundary_in_piece(
-  items: [Item],
-  start: Int,
-  end: Int,
-  threshold: Int,
-  size: Int,
-  total: Int,
-) {
-  require 0 <= start <= end <= items.size, threshold > 0 or start == 0
-  require total_of(items[..start]) >= 0
-  require ranks_ahead(items[..start], items[start..end]),
-    ranks_ahead(items[start..end], items[end..])
-  require is_boundary(items[start..end], threshold, size, total)
-
-  claim is_boundary(
-    items,
-    total_of(items[..start]) + threshold,
-    start + size,
-    total_of(items[..start]) + total,
-  )
-}
-
 pub proof fn boundaries_in_piece(
   items: [Item],
   start: Int,
@@ -43,34 +21,11 @@ pub proof fn boundaries_in_piece(
   require are_boundaries(items[start..end], to_start, thresholds, found)
 
   claim are_boundaries(items, ahead, thresholds, found)
-
-  prove every at, each in found {
-    is_boundary(
-      items,
-      thresholds[at] - ahead.total,
-      each.size - ahead.size,
-      each.total - ahead.total,
-    )
-  } by {
-    boundary_in_piece(
-      items,
-      start,
-      end,
-      thresholds[at] - to_start.total,
-      each.size - to_start.size,
-      each.total - to_start.total,
-    )
-  }
 }
 
 pub proof fn boundaries_never_fall(items: [Item], thresholds: [Int], found: [Prefix]) {
   require has_no_negative(items), never_fall(thresholds)
   require are_boundaries(items, Prefix {}, thresholds, found)
 
-  claim every at in 1..found.size { found[at - 1].size <= found[at].size } by {
-    (early, late) = (found[at - 1], found[at])
-    prove is_boundary(items, thresholds[at - 1], early.size, early.total)
-    prove is_boundary(items, thresholds[at], late.size, late.total)
-    if late.size < early.size { prove total_of(items[late.size..early.size - 1]) >= 0 }
-  }
+  claim every at in 1..found.size { found[at - 1].size <= found[at].size }
 }

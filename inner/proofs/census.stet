@@ -47,20 +47,6 @@ proof fn new_rows_are_empty(count: Count, grown: Count, items: [Item]) {
       and count.grid.place_of(item) < count.tallies.size
   } by {
     rows_stay(count.grid, grown.grid, item)
-    rows_are_apart(
-      count.grid,
-      count.grid.scope().warehouse_of(item),
-      count.grid.scope().warehouse_of(item),
-    )
-  }
-
-  prove every place in 0..grown.tallies.size {
-    size_at(items, grown.grid, place) == size_at(items, count.grid, place)
-      and total_at(items, grown.grid, place) == total_at(items, count.grid, place)
-  }
-
-  prove every place in count.tallies.size..grown.tallies.size {
-    size_at(items, count.grid, place) == 0 and total_at(items, count.grid, place) == 0
   }
 }
 
@@ -85,17 +71,9 @@ pub proof fn cells_are_counted(count: Count, items: [Item], warehouse: Int) {
     band = Band { warehouse, first: at, end: at + 1 }
     if grid.rows().has(warehouse) {
       place = grid.row_start(warehouse) + at
-      rows_are_apart(grid, warehouse, warehouse)
       prove every item in items {
         band.holds(item, grid.scope(), grid.scale) == (grid.place_of(item) == place)
-      } by {
-        rows_are_apart(grid, warehouse, grid.scope().warehouse_of(item))
       }
-
-      prove band.size_in(items, grid.scope(), grid.scale) == size_at(items, grid, place)
-      prove band.total_in(items, grid.scope(), grid.scale) == total_at(items, grid, place)
-    } else {
-      prove every item in items { not band.holds(item, grid.scope(), grid.scale) }
     }
   }
 }

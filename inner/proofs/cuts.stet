@@ -19,7 +19,6 @@ pub proof fn bands_join(census: Census, warehouse: Int, first: Int, middle: Int,
     and census.total_of(both) <= 1 << 111
 
   band_is_worth_its_items(census, early)
-  band_is_worth_its_items(census, both)
 }
 
 pub proof fn band_is_worth_its_items(census: Census, band: Band) {
@@ -28,13 +27,6 @@ pub proof fn band_is_worth_its_items(census: Census, band: Band) {
     census.total_of(band) == 0
       and every item in census.items { not band.holds(item, census.scope, census.scale) }
   }
-
-  sum_bounds(
-    census.items,
-    item => if band.holds(item, census.scope, census.scale) { item.value } else { 0 },
-    0,
-    1 << 63,
-  )
 }
 
 proof fn one_more_piece(
@@ -50,8 +42,6 @@ proof fn one_more_piece(
   require after.size == ahead.size + next.own.size, after.total == ahead.total + next.own.total
 
   claim are_chained(pieces + [next], next.band.warehouse, next.band.end, after, census)
-
-  prove every at in 0..pieces.size + 1 { (pieces + [next])[..at] == pieces[..at] }
 }
 
 proof fn longer_stretch(
@@ -79,17 +69,4 @@ proof fn longer_stretch(
   spec longer = pieces.with_item_at(pieces.size - 1, stretch)
   claim are_chained(longer, warehouse, stretch.band.end, after, census)
   claim thresholds_of(longer) == thresholds_of(pieces)
-
-  prove every at in 0..pieces.size { longer[..at] == pieces[..at] }
-  prove longer == pieces[..pieces.size - 1] + [stretch]
-    and pieces == pieces[..pieces.size - 1] + [was]
-  prove every cell in 0..stretch.band.end {
-    any at in 0..longer.size { longer[at].band.first <= cell < longer[at].band.end }
-  } by {
-    if pieces.find_where(piece => piece.band.first <= cell < piece.band.end) is some(at) {
-      prove longer[at].band.first <= cell < longer[at].band.end
-    } else {
-      prove longer[pieces.size - 1].band.first <= cell < longer[pieces.size - 1].band.end
-    }
-  }
 }

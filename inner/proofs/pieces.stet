@@ -42,20 +42,7 @@ proof fn pieces_add_up(items: [Item], pieces: [Piece], census: Census, count: In
   claim pieces[..count].sum(piece => piece.band.size_in(items, census.scope, census.scale))
     == items.count(item => is_held(item, pieces[..count], census))
 
-  if count > 0 {
-    (earlier, next) = (pieces[..count - 1], pieces[count - 1])
-    pieces_add_up(items, pieces, census, count - 1)
-    prove pieces[..count] == earlier + [next]
-    prove every item in items {
-      is_held(item, pieces[..count], census)
-          == (is_held(item, earlier, census) or next.holds(item, census))
-        and not (is_held(item, earlier, census) and next.holds(item, census))
-    }
-
-    prove items.count(item => is_held(item, pieces[..count], census))
-      == items.count(item => is_held(item, earlier, census))
-        + next.band.size_in(items, census.scope, census.scale)
-  }
+  if count > 0 { pieces_add_up(items, pieces, census, count - 1) }
 }
 
 proof fn pieces_cover(pieces: [Piece], census: Census) {
@@ -67,9 +54,6 @@ proof fn pieces_cover(pieces: [Piece], census: Census) {
   prove every piece in pieces {
     piece.own.size == piece.band.size_in(census.items, census.scope, census.scale)
   }
-
-  prove size_in(pieces)
-    == pieces.sum(piece => piece.band.size_in(census.items, census.scope, census.scale))
 }
 
 proof fn bucket_is_piece(lanes: [Lane], census: Census, pieces: [Piece], at: Int, item: Item) {
@@ -79,13 +63,6 @@ proof fn bucket_is_piece(lanes: [Lane], census: Census, pieces: [Piece], at: Int
   claim lanes[at].takes(item)
   claim every bucket, piece in pieces {
     piece.holds(item, census) == (lanes[at].bucket_of(item) == bucket)
-  }
-
-  prove is_assigned(lanes[at], census.lanes[at], lane_of(census.items, at), pieces)
-
-  if pieces.find_where(piece => piece.holds(item, census)) is some(own) {
-    prove is_marked(lanes[at], pieces[own].band, own)
-    prove lanes[at].bucket_of(item) == own by { unfold lanes[at].bucket_of(item) }
   }
 }
 
@@ -127,10 +104,13 @@ proof fn lanes_are_ready(lanes: [Lane], census: Census, pieces: [Piece]) {
     lane.describes(slice_of(census.items, start_of_lane(sizes, at), start_of_lane(sizes, at + 1)))
   }
 
-  lane_is_ready(lanes, census, pieces, 0)
-  lane_is_ready(lanes, census, pieces, 1)
-  lane_is_ready(lanes, census, pieces, 2)
-  lane_is_ready(lanes, census, pieces, 3)
+  // Each lane is ready by itself, and its sizes add up to its length.
+  prove every at, lane in lanes {
+    lane.describes(lane_of(census.items, at)) and lane.sizes.sum() == lane_of(census.items, at).size
+  } by {
+    lane_is_ready(lanes, census, pieces, at)
+  }
+
   lanes_follow_each_other(sizes)
   prove every at in 0..lane_count + 1 {
     start_of_lane(sizes, at) == lane_start(census.items.size, at)
@@ -176,7 +156,6 @@ proof fn buckets_are_pieces(items: [Item], lanes: [Lane], census: Census, pieces
     every item in part_of(items, pieces, at) { piece.holds(item, census) }
   }
 
-  prove items.all(item => is_held(item, pieces, census))
   prove every at, piece in pieces {
     every place, item in items {
       if size_in(pieces[..at]) <= place < size_in(pieces[..at]) + piece.own.size {
@@ -191,7 +170,6 @@ proof fn buckets_are_pieces(items: [Item], lanes: [Lane], census: Census, pieces
       bucket = lanes[lane].bucket_of(item)
       bucket_is_piece(lanes, census, pieces, lane, item)
       buckets_start_with_pieces(lanes, census, pieces, bucket)
-      buckets_start_with_pieces(lanes, census, pieces, bucket + 1)
       parts_follow_each_other(pieces, at, bucket)
       parts_follow_each_other(pieces, bucket, at)
     }
@@ -222,10 +200,6 @@ proof fn parts_are_whole(items: [Item], pieces: [Piece], census: Census) {
     (start, band) = (size_in(pieces[..at]), piece.band)
     end = start + piece.own.size
     (scope, scale) = (census.scope, census.scale)
-    parts_follow_each_other(pieces, at, at)
-    prove piece.describes(census) and part_of(items, pieces, at) == items[start..end]
-    prove band.size_in(items, scope, scale) == piece.own.size
-      and band.total_in(items, scope, scale) == piece.own.total
     part_is_whole(items, start, end, band, scope, scale)
   }
 }
@@ -244,10 +218,7 @@ proof fn part_is_whole(
   claim total_of(items[start..end]) == band.total_in(items, scope, scale)
 
   (before, part, after) = (items[..start], items[start..end], items[end..])
-  prove items == before + part + after
-  prove band.size_in(part, scope, scale) == end - start
   prove band.size_in(before + after, scope, scale) == 0
-  prove every item in before + after { not band.holds(item, scope, scale) }
   sum_bounds(
     before + after,
     item => if band.holds(item, scope, scale) { item.value } else { 0 },

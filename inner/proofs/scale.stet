@@ -9,7 +9,6 @@ pub proof fn cells_follow_ranks(scale: Scale, a: Item, b: Item) {
 
   if ranks_before(a, b) {
     keys_follow_values(b.value, a.value)
-    shifts_keep_order(scale.top - value_key(a.value), scale.top - value_key(b.value), scale.shift)
     shifts_keep_order(
       scale.top - number_key(a.number),
       scale.top - number_key(b.number),
@@ -22,8 +21,6 @@ proof fn keys_follow_values(low: Int, high: Int) {
   require 0 <= low <= high <= Int.max_value()
 
   claim value_key(low) <= value_key(high)
-
-  prove F64(low) <= F64(high)
 
   if low > 0 { bits_follow_floats(F64(low), F64(high)) } else { prove F64(low).bits() == 0 }
 }

@@ -110,10 +110,6 @@ proof fn work_begins(items: [Item], lane: Lane, runs: [Run], start: Int) {
   claim every at, bucket in work.layout {
     bucket < 0 or any run in runs { run.covers(start + at) and run.bucket == bucket }
   }
-
-  prove every run in runs {
-    every place in run.at..run.at + run.size { bucket_at(runs, place) == run.bucket }
-  }
 }
 
 proof fn some_gap_is_open(items: [Item], places: Places, work: Work) {
@@ -124,9 +120,6 @@ proof fn some_gap_is_open(items: [Item], places: Places, work: Work) {
   if work.pending.find_where(bucket => bucket >= 0) is some(at) {
     bucket = work.pending[at]
     prove work.lane.takes(items[at]) and work.pending.count_of(bucket) > 0
-    prove work.is_room_for(places.current[bucket], places.later[bucket], bucket)
-      and places.is_ready(bucket)
-    prove places.current[bucket].size() > 0
   }
 }
 
@@ -149,19 +142,6 @@ proof fn home_has_room(
   claim work.pending[from] == home
     and work.pending[gaps[home].at] >= 0
     and work.layout[gaps[home].at] == home
-
-  prove work.pending[from] == home
-    and work.lane.takes(items[from])
-    and work.pending.count_of(home) > 0
-  prove work.is_room_for(gaps[home], later[home], home)
-}
-
-proof fn item_is_placed(items: [Item], before: [Item], work: Work, from: Int, to: Int) {
-  require work.describes(before), 0 <= from < before.size, 0 <= to < before.size
-  require work.pending[from] >= 0, work.pending[to] >= 0, work.layout[to] == work.pending[from]
-  require items == before.with_item_at(from, before[to]).with_item_at(to, before[from])
-
-  claim work.after_move(from, to).describes(items) and work.after_move(from, to).follows(work, 1)
 }
 
 proof fn gap_is_used(
@@ -182,23 +162,4 @@ proof fn gap_is_used(
 
   spec next = work.after_move(from, before[home].at)
   claim next.has_room(gaps, later) and next.is_window(from + 1, homes[1..], gaps)
-
-  to = before[home].at
-  own = work.layout[from]
-  prove work.is_room_for(before[home], later[home], home)
-    and work.is_room_for(before[own], later[own], own)
-  prove work.pending[from] == home and work.pending[to] >= 0 and work.layout[to] == home
-  prove every at in from..from + homes.size { work.layout[at] == own }
-  prove to <= from or to >= from + homes.size
-  prove every at in 0..work.pending.size {
-    at == to or (next.pending[at] >= 0) == (work.pending[at] >= 0)
-  }
-
-  prove every bucket, gap in gaps { next.is_room_for(gap, later[bucket], bucket) } by {
-    prove work.is_room_for(before[bucket], later[bucket], bucket)
-    prove next.pending.count_of(bucket)
-      == work.pending.count_of(bucket) - if bucket == home { 1 } else { 0 }
-    prove next.is_open(gap, bucket)
-    prove every each in later[bucket] { next.is_open(each, bucket) }
-  }
 }

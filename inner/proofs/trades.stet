@@ -47,25 +47,6 @@ spec fn is_traded(
     }
 }
 
-proof fn swap_keeps_items(
-  front: [Item],
-  back: [Item],
-  front_was: [Item],
-  back_was: [Item],
-  a: Int,
-  b: Int,
-  size: Int,
-) {
-  require 0 <= a <= a + size <= front_was.size, 0 <= b <= b + size <= back_was.size
-  require front == front_was[..a] + back_was[b..b + size] + front_was[a + size..]
-  require back == back_was[..b] + front_was[a..a + size] + back_was[b + size..]
-
-  claim is_permutation(front + back, front_was + back_was)
-
-  prove front_was == front_was[..a] + front_was[a..a + size] + front_was[a + size..]
-  prove back_was == back_was[..b] + back_was[b..b + size] + back_was[b + size..]
-}
-
 proof fn halves_join(
   front: [Item],
   back: [Item],
@@ -108,9 +89,6 @@ proof fn halves_join(
 
   claim is_traded(front, back, front_was, back_was, front_start, back_start, swaps)
   claim is_permutation(front + back, front_was + back_was)
-
-  prove front == front[..a] + front[a..] and back == back[..b] + back[b..]
-  prove front_was == front_was[..a] + front_was[a..] and back_was == back_was[..b] + back_was[b..]
 }
 
 proof fn destinations_join(later: [Swap], sooner: [Swap], place: Int) {
@@ -120,7 +98,6 @@ proof fn destinations_join(later: [Swap], sooner: [Swap], place: Int) {
 
   if sooner.last() is some(first) {
     destinations_join(later, sooner[..sooner.size - 1], first.partner_of(place))
-    prove (later + sooner)[..later.size + sooner.size - 1] == later + sooner[..sooner.size - 1]
   }
 }
 
@@ -138,13 +115,6 @@ proof fn trade_moves_once(swaps: [Swap], middle: Int, place: Int) {
   if swaps.last() is some(first) {
     rest = swaps[..swaps.size - 1]
     trade_moves_once(rest, middle, first.partner_of(place))
-    prove destination(swaps, place) == destination(rest, first.partner_of(place))
-    if first.partner_of(place) != place {
-      prove every each in rest {
-        each.partner_of(place) == place
-          and each.partner_of(first.partner_of(place)) == first.partner_of(place)
-      }
-    }
   }
 }
 
@@ -166,16 +136,6 @@ proof fn trade_follows_plan(items: [Item], before: [Item], middle: Int, swaps: [
   } by {
     trade_moves_once(swaps, middle, at)
     trade_moves_once(swaps, middle, destination(swaps, at))
-    if at < middle {
-      prove item == items[..middle][at]
-    } else {
-      prove item == items[middle..][at - middle]
-    }
-
-    if swaps.first_where(each => each.partner_of(at) != at) is some(own) {
-      prove destination(swaps, at) == own.partner_of(at)
-        and own.partner_of(own.partner_of(at)) == at
-    }
   }
 }
 
@@ -202,7 +162,6 @@ proof fn one_more_trade(
 
   claim are_on_their_way(items, given, swaps, start)
 
-  prove swaps[..end] == swaps[..start] + swaps[start..end]
   prove every from in 0..before.size {
     destination(swaps[..end], from)
       == destination(swaps[..start], destination(swaps[start..end], from))

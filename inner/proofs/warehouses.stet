@@ -20,11 +20,4 @@ proof fn one_more_is_counted(
 
   prove items.count(test)
     == items[..start].count(test) + items[start..end].count(test) + items[end..].count(test)
-  prove items[start..end].count(test) == end - start
-
-  if other < start {
-    prove items[..start].count(test) > 0
-  } else {
-    prove items[end..].count(test) > 0
-  }
 }

@@ -27,7 +27,6 @@ proof fn cells_add_up(census: Census, warehouse: Int, cells: [Prefix]) {
     total = cells[..end].sum(cell => cell.total)
     total == census.total_of(Band { warehouse, first: 0, end }) and 0 <= total <= 1 << 111
   } by {
-    band_is_worth_its_items(census, Band { warehouse, first: 0, end })
     if end > 0 { bands_join(census, warehouse, 0, end - 1, end) }
   }
 
@@ -40,8 +39,6 @@ proof fn cut_in_pieces(cuts: [Cut], at: Int) {
 
   claim pieces_of(cuts[..at + 1]) == pieces_of(cuts[..at]) + cuts[at].pieces
   claim pieces_of(cuts) == pieces_of(cuts[..at]) + cuts[at].pieces + pieces_of(cuts[at + 1..])
-
-  prove cuts[..at + 1] == cuts[..at] + [cuts[at]] and cuts == cuts[..at + 1] + cuts[at + 1..]
 }
 
 proof fn other_parts_stay(items: [Item], before: [Item], pieces: [Piece], at: Int) {
@@ -55,9 +52,6 @@ proof fn other_parts_stay(items: [Item], before: [Item], pieces: [Piece], at: In
 
   claim every other in 0..pieces.size {
     other == at or part_of(items, pieces, other) == part_of(before, pieces, other)
-  } by {
-    parts_follow_each_other(pieces, at, other)
-    parts_follow_each_other(pieces, other, at)
   }
 }
 
@@ -76,13 +70,9 @@ proof fn some_are_solved(
   claim start + size == size_in(pieces[..end]) and start + size <= items.size
   claim are_solved(items[start..start + size], pieces[first..end], found[first..end], census)
 
-  prove start + size == size_in(pieces[..end]) and start + size <= items.size
   prove every at in 0..end - first {
     part_of(items[start..start + size], pieces[first..end], at)
       == part_of(items, pieces, first + at)
-  } by {
-    prove pieces[..first + at] == pieces[..first] + pieces[first..end][..at]
-    parts_follow_each_other(pieces[first..end], at, at)
   }
 }
 
@@ -115,9 +105,7 @@ proof fn parts_join(
     last = cut.pieces[end - 1]
     middle = size_in(cut.pieces[..end - 1])
     parts_join(items, cut, thresholds, census, first, end - 1)
-    parts_follow_each_other(cut.pieces, end - 1, end)
     prove last.is_made_of(items[middle..to], census) and last.describes(census)
-    prove items[from..to] == items[from..middle] + items[middle..to]
     if first < end - 1 {
       prove cut.pieces[first].is_before(last)
         and cut.pieces[end - 2].is_before(last)
@@ -161,6 +149,7 @@ proof fn part_is_in_rank(items: [Item], cut: Cut, thresholds: [Int], census: Cen
     cells_follow_ranks(census.scale, late, early)
   }
 
+  // The other side follows in the same way.
   prove every early in items[start..end] {
     every late in items[end..] { not ranks_before(late, early) }
   } by {
@@ -193,7 +182,6 @@ proof fn first_pieces_are_solved(
     (at, piece) = (count - 1, cut.pieces[count - 1])
     first_pieces_are_solved(items, cut, thresholds, found, census, at)
     part_is_in_rank(items, cut, thresholds, census, at)
-    prove piece.describes(census) and is_solved(part_of(items, cut.pieces, at), piece, found[at])
     boundaries_in_piece(
       items,
       piece.ahead.size,
@@ -203,10 +191,6 @@ proof fn first_pieces_are_solved(
       piece.absolute(),
       found[at],
     )
-    prove cut.pieces[..count] == cut.pieces[..at] + [piece]
-      and found[..count] == found[..at] + [found[at]]
-    prove thresholds_of(cut.pieces[..count]) == thresholds_of(cut.pieces[..at]) + piece.absolute()
-    prove found[..count].flat_map(ends => ends) == found[..at].flat_map(ends => ends) + found[at]
   }
 }
 
@@ -230,5 +214,4 @@ proof fn cut_is_solved(
   parts_join(items, cut, thresholds, census, 0, cut.pieces.size)
   first_pieces_are_solved(items, cut, thresholds, found, census, found.size)
   part_is_in_rank(items, cut, thresholds, census, cut.pieces.size - 1)
-  parts_follow_each_other(cut.pieces, cut.pieces.size - 1, 0)
 }
