@@ -12,7 +12,7 @@ fn expect_sorts(values: [Int], bucket_count: Size) {
   grid = Grid { directory: Directory.of(ends), scale: Scale.fit(given.first_items(20), 4) }
   lanes = List.filled_by(lane_count, lane => {
     var sizes = List<Size>.filled(bucket_count, 0)
-    for value in values.chunk_up_to(min(lane, values.size), values.size.ceil_div(lane_count)) {
+    for value in values[values.size * lane / lane_count..values.size * (lane + 1) / lane_count] {
       sizes[value / 2] += 1
     }
 
@@ -36,7 +36,7 @@ test "any mix of items is sorted into its buckets" (bucket_count: BucketCount, s
 }
 
 test "items in rising, falling or rotated order are sorted, at sizes around a window's edge" {
-  size = each(0, 1, 3, 4 * window_size - 1, 4 * window_size, 4 * window_size + 1, 3000)
+  size = each(0, 1, 2, 3, 5, 4 * window_size - 1, 4 * window_size, 4 * window_size + 1, 3000)
   rising = List.filled_by(size, at => at * 10 / size)
   expect_sorts(each(rising, rising.reversed(), rising[size / 4..] + rising[..size / 4]), 5)
 }
