@@ -85,6 +85,8 @@ The claims are in abc.stet and laws.stet. They stop short of these:
 - The proofs take the claims of Stet's own libraries as given, and that its parallel loops give the results of plain ones.
 - `stet add` still lists about 100 unproved guards and 4 loops that may not end. It counts what a quick check leaves in the compiled code, without the claims that rule those out. `stet prove deps` proves the claims in your project.
 
+Your project's first `stet prove` or `stet release` proves again what the package's functions require of each other. That takes about two minutes on four cores, and is then cached. `stet run` and `stet build` don't wait for it.
+
 Only tested:
 - **That the work is linear.** On one core, tests count comparisons, with an adversary that spoils every pivot. On four, they count the passes over the items, the comparisons and the steps of planning, for every shape of made-up stock and for a sample that misleads. Nothing counts the work of grouping by warehouse on one core.
 - **That an ordinary large list uses four cores.** Through the public calls, it has to take at most three passes, and a quarter of a comparison for each item.

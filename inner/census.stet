@@ -34,6 +34,9 @@ pub type Census {
 // The cells of one warehouse from `first` up to `end`.
 pub data Band { warehouse: Int, first: Int, end: Int }
 
+// A proof's numbers have no limit, but a band's do.
+pub spec fn fits_an_int(number: Int) -> Bool { Int.min_value() <= number <= Int.max_value() }
+
 pub spec fn Band.holds(self, item: Item, scope: Scope, scale: Scale) -> Bool {
   scope.warehouse_of(item) == @warehouse and @first <= scale.cell(item) < @end
 }

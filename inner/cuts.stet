@@ -2,7 +2,7 @@
 
 part proofs/cuts
 
-import ./census { Band, Census }
+import ./census { Band, Census, fits_an_int }
 import ./item { Item, has_no_negative, total_of }
 import ./partition { Prefix }
 import ./share { never_fall }

@@ -11,7 +11,7 @@ part proofs/wide
 
 import parallel
 import ./boundaries { are_boundaries, boundaries_in_piece, find_boundaries, is_boundary }
-import ./census { Band, Census, take_census }
+import ./census { Band, Census, fits_an_int, take_census }
 import ./classes { Division, Group, Survey, are_groups, is_lowest, one_more_group }
 import ./cuts {
   Cut, Piece, are_in_order, band_is_worth_its_items, bands_join, cut_pieces, is_held, size_in,

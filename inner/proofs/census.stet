@@ -10,7 +10,7 @@ pub spec fn is_cell(
   warehouse: Int,
   at: Int,
 ) -> Bool {
-  require 0 <= at < scale.cell_count, Int.min_value() <= warehouse <= Int.max_value()
+  require 0 <= at < scale.cell_count, fits_an_int(warehouse)
 
   band = Band { warehouse, first: at, end: at + 1 }
   cell.size == band.size_in(items, scope, scale)
@@ -52,7 +52,7 @@ proof fn new_rows_are_empty(count: Count, grown: Count, items: [Item]) {
 
 // A lane's table has each of a warehouse's cells, unless the lane has none of its items.
 pub proof fn cells_are_counted(count: Count, items: [Item], warehouse: Int) {
-  require count.describes(items)
+  require count.describes(items), fits_an_int(warehouse)
 
   spec grid = count.grid
   claim every at in 0..grid.scale.cell_count {

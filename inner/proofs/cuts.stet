@@ -2,12 +2,14 @@
 
 part of cuts
 
-proof fn band_is_empty(census: Census, warehouse: Int, at: Int) {
+proof fn band_is_empty(census: Census, warehouse: Int, at: Size) {
+  require fits_an_int(warehouse)
+
   claim census.measures(Band { warehouse, first: at, end: at }, Prefix {})
 }
 
-pub proof fn bands_join(census: Census, warehouse: Int, first: Int, middle: Int, end: Int) {
-  require first <= middle <= end
+pub proof fn bands_join(census: Census, warehouse: Int, first: Size, middle: Size, end: Size) {
+  require first <= middle <= end, fits_an_int(warehouse)
 
   spec early = Band { warehouse, first, end: middle }
   spec late = Band { warehouse, first: middle, end }

@@ -21,7 +21,7 @@ spec fn are_solved(items: [Item], pieces: [Piece], found: [List<Prefix>], census
 }
 
 proof fn cells_add_up(census: Census, warehouse: Int, cells: [Prefix]) {
-  require census.are_cells(warehouse, cells)
+  require fits_an_int(warehouse), census.are_cells(warehouse, cells)
 
   claim every end in 0..cells.size + 1 {
     total = cells[..end].sum(cell => cell.total)
