@@ -1,3 +1,4 @@
+import tasks
 import ./inner/grid { Grid, window_size }
 import ./inner/stock { Shape, ranked, stock, worth }
 
@@ -243,4 +244,33 @@ test "so does one with warehouses that are far apart, or too small to be in a sa
   for edit item in items { item.warehouse *= step }
   for at in 1..=50 { items[at].warehouse = -at * step }
   classify_on_four_cores(items, :by_warehouse)
+}
+
+// Returns shares that cut the whole into this many equal parts.
+fn equal_parts(count: Size) -> List<Share> {
+  List.filled_by(count - 1, at => Share(Percent.units((at + 1) * 1_000_000 / count)))
+}
+
+// A test's CPU time is a count of calls and passes of loops, so this limits every kind of work, and
+// is the same on any machine. Ordinary stock takes about a quarter of what's allowed.
+fn expect_linear_work(items: [Item], scope: Scope, shares: [Share]) {
+  groups = if scope is :whole { 1 } else { Set.of(items.map(each => each.warehouse)).size }
+  allowed = 1us * (items.size + groups * shares.size) / 2
+  total = tasks.isolated(limits: tasks.Limits { cpu: :total(allowed) }, () => match scope {
+    :whole => classify(items, shares).total
+    :by_warehouse => classify_by_warehouse(items, shares).total
+  })
+
+  expect total == worth(items)
+}
+
+test "a depot's dead stock, listed ahead of many small shops, takes linear work" {
+  set_time_limit(120s)
+  var items = stock(:uniform, 400_000, 1)
+  for at, edit item in items {
+    item.warehouse = at % 251
+    if at < 380_000 { item = Item { ..item, value: 0, warehouse: 900 } }
+  }
+
+  expect_linear_work(items, :by_warehouse, equal_parts(100))
 }
