@@ -1,3 +1,4 @@
+import random
 import tasks
 import ./inner/grid { Grid, window_size }
 import ./inner/stock { Shape, ranked, stock, worth }
@@ -255,7 +256,10 @@ fn equal_parts(count: Size) -> List<Share> {
 // is the same on any machine. Ordinary stock takes about a quarter of what's allowed.
 fn expect_linear_work(items: [Item], scope: Scope, shares: [Share]) {
   groups = if scope is :whole { 1 } else { Set.of(items.map(each => each.warehouse)).size }
-  allowed = 1us * (items.size + groups * shares.size) / 2
+
+  // Each item and each boundary gets the same. Grouping on one core also sets up at most one table
+  // of buckets for each warehouse.
+  allowed = 1us * (items.size + groups * shares.size) / 2 + 20us * groups
   total = tasks.isolated(limits: tasks.Limits { cpu: :total(allowed) }, () => match scope {
     :whole => classify(items, shares).total
     :by_warehouse => classify_by_warehouse(items, shares).total
@@ -273,4 +277,83 @@ test "a depot's dead stock, listed ahead of many small shops, takes linear work"
   }
 
   expect_linear_work(items, :by_warehouse, equal_parts(100))
+}
+
+// Drawn numbers lean toward the small, so these name the sizes that take different paths.
+table Length | items: Size {
+  short      | min_wide_size - 1
+  long       | 4 * min_wide_size
+}
+
+table Chain | shops: Size {
+  local     | 4
+  regional  | 250
+  national  | 5000
+  stalls    | 50_000
+}
+
+type Order = as_made | backward | cheapest_first | by_warehouse
+
+// If a firm has a depot, its dead stock is the first 95% of the list as it's made.
+data Firm {
+  shape: Shape,
+  length: Length,
+  chain: Chain,
+  number_bits: Int where 8 <= it <= 64,
+  has_depot: Bool,
+  order: Order,
+  seed: Int,
+}
+
+fn Firm.items(self) -> List<Item> {
+  var rng = random.new(@seed), items = stock(@shape, @length.items, @seed)
+  numbers = List.filled_by(@chain.shops, _ => Int.wrap(rng.next()) >> (64 - @number_bits))
+  for edit item in items { item.warehouse = numbers[rng.below(numbers.size)] }
+  if @has_depot {
+    (warehouse, end) = (numbers.max() else never, items.size * 19 / 20)
+    for edit item in items[..end] { item = Item { ..item, value: 0, warehouse } }
+  }
+
+  match @order {
+    :as_made => {}
+    :backward => items.reverse()
+    :cheapest_first => items.sort_by_int(each => each.value)
+    :by_warehouse => items.sort_by_int(each => each.warehouse)
+  }
+
+  items
+}
+
+test "any firm's stock takes linear work, in any order" (firm: Firm) {
+  set_time_limit(120s)
+  items = firm.items()
+  for scope in Scope.all {
+    for class_count in [2, 100] { expect_linear_work(items, scope, equal_parts(class_count)) }
+  }
+}
+
+test "so do thousands of tiny warehouses whose numbers are scattered" {
+  set_time_limit(120s)
+  firm = Firm {
+    shape: :huge,
+    length: :long,
+    chain: :stalls,
+    number_bits: 29,
+    has_depot: false,
+    order: :cheapest_first,
+    seed: 1000,
+  }
+
+  expect_linear_work(firm.items(), :by_warehouse, [50])
+}
+
+test "so do warehouses whose numbers take every level of the grouping to tell apart" {
+  set_time_limit(120s)
+  var items = stock(:uniform, each(6000, 24_000), 1)
+  for at, edit item in items {
+    level = at % 24
+    item.warehouse = ((at / 24) << 53) + if level < 6 { 1 << (level * 9 + 1) } else { 0 }
+  }
+
+  expect_linear_work(items, :by_warehouse, [50])
 }

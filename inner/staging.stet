@@ -2,6 +2,7 @@
 
 part proofs/staging
 
+import cost
 import ./grid { Grid, rows_are_apart, window_size }
 import ./item { Item }
 import ./routes { Run, are_apart, room_for }
@@ -55,6 +56,7 @@ pub fn stage(edit items: [Item], lane: Lane, runs: [Run], number: Int, start: Si
 
   proved require every bucket, size in lane.sizes { room_for(runs, number, bucket) == size }
 
+  claim cost.steps() <= 300 * (items.size + runs.size + lane.sizes.size + 1)
   claim terminates
   claim is_permutation(items, old items)
   claim every at, item in items {
