@@ -247,6 +247,17 @@ test "so does one with warehouses that are far apart, or too small to be in a sa
   classify_on_four_cores(items, :by_warehouse)
 }
 
+test "so does one that lists each part for five warehouses in turn, of which one has closed" {
+  set_time_limit(120s)
+  var items = stock(:uniform, 102_400, 1)
+  for at, edit item in items {
+    item.warehouse = at % 5
+    if item.warehouse == 0 { item.value = 0 }
+  }
+
+  classify_on_four_cores(items, each(Scope.all))
+}
+
 // Returns shares that cut the whole into this many equal parts.
 fn equal_parts(count: Size) -> List<Share> {
   List.filled_by(count - 1, at => Share(Percent.units((at + 1) * 1_000_000 / count)))
