@@ -258,6 +258,15 @@ test "so does one that lists each part for five warehouses in turn, of which one
   classify_on_four_cores(items, each(Scope.all))
 }
 
+test "so does a list that repeats with any period, even one that divides its size many times" {
+  set_time_limit(120s)
+  period = each(2..=12)
+  odd_one = each(0, period / 2, period - 1)
+  var items = stock(:uniform, min_wide_size.round_up(1024 * period), 1)
+  for at in odd_one..items.size by period { items[at].value = 0 }
+  classify_on_four_cores(items, :whole)
+}
+
 // Returns shares that cut the whole into this many equal parts.
 fn equal_parts(count: Size) -> List<Share> {
   List.filled_by(count - 1, at => Share(Percent.units((at + 1) * 1_000_000 / count)))

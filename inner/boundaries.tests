@@ -80,8 +80,8 @@ test "no shape of stock takes more than 15 comparisons for each item" {
 }
 
 // Pivots that were exact medians would take two comparisons for each item.
-test "an aimed pivot finds the top class of typical stock in little more than one pass" {
-  var items = stock(each(Shape.long_tail, :one_giant), 100_000, each(1..4)), comparisons = 0
+fn expect_about_one_pass(take items: List<Item>) {
+  var comparisons = 0
   total = worth(items)
   _ = find_boundaries(edit items, total, [total * 4 / 5], (a, b) => {
     comparisons += 1
@@ -89,4 +89,16 @@ test "an aimed pivot finds the top class of typical stock in little more than on
   })
 
   expect comparisons <= items.size * 3 / 2
+}
+
+test "an aimed pivot finds the top class of typical stock in little more than one pass" {
+  expect_about_one_pass(stock(each(Shape.long_tail, :one_giant), 100_000, each(1..4)))
+}
+
+test "it does so in a list that repeats with any period" {
+  period = each(2..=12)
+  odd_one = each(0, period / 2, period - 1)
+  var items = stock(:long_tail, 300.round_up(2 * period).pow(2), 1)
+  for at in odd_one..items.size by period { items[at].value = 0 }
+  expect_about_one_pass(items)
 }

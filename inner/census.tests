@@ -45,3 +45,15 @@ test "the unused numbers between two warehouses don't take the room of a third" 
   items[65].warehouse = 256
   expect_counts(items, :by_warehouse)
 }
+
+test "no warehouse has much more than its share of the sample, if any number of them take turns" {
+  period = each(2..=max_warehouses)
+  items = List.filled_by(sample_size * 16.round_up(period), at => Item {
+    number: at,
+    value: 1,
+    warehouse: at % period,
+  })
+
+  seen = sample_of(items).group_by(item => item.warehouse)
+  expect seen.all((_, own) => own.size <= sample_size / period + sample_size / 16)
+}
