@@ -1,5 +1,6 @@
 import random
 import tasks
+import ./inner/census { sampled_places }
 import ./inner/grid { Grid, window_size }
 import ./inner/stock { Shape, ranked, stock, worth }
 
@@ -243,7 +244,9 @@ test "so does one with warehouses that are far apart, or too small to be in a sa
   step = each(1, 1 << 40)
   var items = stock(:long_tail, min_wide_size, 1)
   for edit item in items { item.warehouse *= step }
-  for at in 1..=50 { items[at].warehouse = -at * step }
+  sampled = sampled_places(items.size)
+  unsampled = List.filled_by(100, at => at).filter(at => not sampled.has(at))
+  for number in 1..=50 { items[unsampled[number]].warehouse = -number * step }
   classify_on_four_cores(items, :by_warehouse)
 }
 

@@ -4,6 +4,7 @@
 // A median only halves a piece. A pivot just past the boundaries drops everything beyond them at
 // once. A bad guess costs time, and never changes the answer.
 
+import random
 import ./insertion { sort_few }
 import ./item { Item, has_no_negative }
 
@@ -24,7 +25,10 @@ pub fn aim(
   // Sorting the sample takes quadratic time, so the square root keeps this linear.
   count = max(items.size.isqrt() / 2, 3)
   stride = items.size / count
-  for at in 0..count { items.swap(at, at * stride + stride / 2) }
+
+  // Evenly spaced items could all be of one kind, in a list that repeats.
+  var rng = random.new(items.size)
+  for at in 0..count { items.swap(at, at * stride + rng.below(stride)) }
   sort_few(edit items[..count], before)
 
   // This is at least two standard errors of a position in the sample.

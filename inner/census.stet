@@ -4,6 +4,7 @@
 part proofs/census
 
 import parallel
+import random
 import ./directory { Directory, max_warehouses }
 import ./grid { Grid, rows_are_apart, rows_stay, window_size }
 import ./item { Item, Scope, has_no_negative, total_of }
@@ -119,9 +120,15 @@ pub fn take_census(items: [Item], scope: Scope) -> Census? {
   Census { scope, scale, lanes, items: proof_only(items) }
 }
 
+// Draws an item from each stretch of the list. Evenly spaced ones could all be of one kind, as when
+// each part is listed for every warehouse in turn.
 fn sample_of(items: [Item]) -> List<Item> {
   size = min(items.size.ceil_div(16), sample_size)
-  List.filled_by(size, at => items[items.size / size * at])
+  var rng = random.new(items.size)
+  List.filled_by(size, at => {
+    stride = items.size / size
+    items[at * stride + rng.below(stride)]
+  })
 }
 
 // Returns the warehouses that were counted, lowest first. Some may have no items.

@@ -1,5 +1,10 @@
 import ./stock { Shape, stock, worth }
 
+// Returns the places that a census of this many items samples, so that a test can mislead it.
+pub fn sampled_places(size: Size) -> List<Int> {
+  sample_of(List.filled_by(size, number => Item { number, value: 0 })).map(item => item.number)
+}
+
 fn expect_counts(items: [Item], scope: Scope) {
   census = take_census(items, scope) else panic("no value is negative")
   for warehouse in census.warehouses() {
@@ -30,19 +35,23 @@ test "a negative value is noticed wherever it is" {
 
 test "a warehouse that the sample missed is counted, if there's room for it" {
   var items = stock(:huge, 600, 1)
-  items[each(1, 301, 599)].warehouse = each(-1, 3, Int.min_value())
+  at = each(1, 301, 599)
+  expect not sampled_places(items.size).has(at)
+  items[at].warehouse = each(-1, 3, Int.min_value())
   expect_counts(items, :by_warehouse)
 }
 
 test "a lane with too many warehouses gives up" {
-  items = List.filled_by(2000, at => Item { number: at, value: 1, warehouse: at % 16 * at })
+  var items = List.filled_by(2000, at => Item { number: at, value: 1, warehouse: at })
+  for at in sampled_places(items.size) { items[at].warehouse = 0 }
   expect take_census(items, :by_warehouse) is none
 }
 
 test "the unused numbers between two warehouses don't take the room of a third" {
   var items = List.filled(96, Item { number: 0, value: 1 })
-  items[64].warehouse = 255
-  items[65].warehouse = 256
+  sampled = sampled_places(items.size)[0]
+  items[sampled].warehouse = 255
+  items[sampled ^ 1].warehouse = 256  // Its neighbor is in the same lane, and isn't sampled.
   expect_counts(items, :by_warehouse)
 }
 

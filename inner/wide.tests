@@ -1,3 +1,4 @@
+import ./census { sampled_places }
 import ./classes { divide, survey }
 import ./grid { Grid, window_size }
 import ./routes { Run }
@@ -66,7 +67,7 @@ test "a list with a negative value is left as it was" {
 test "a sample that misleads doesn't change the classes" {
   var items = stock(each(Shape.long_tail, :few_values), 1600, 1)
   decoy = each(0, 1, 1 << 40)
-  for at in 0..items.size by 16 {
+  for at in sampled_places(items.size) {
     items[at] = Item { number: at, value: decoy, warehouse: 500 }
   }
 
@@ -96,6 +97,6 @@ test "a sample that misleads can't make the work grow faster than the list" {
   set_time_limit(120s)
   size = each(4096, 65_536)
   var items = stock(each(Shape.uniform, :few_values, :identical), size, 1)
-  for at in 0..size by 16 { items[at] = Item { number: at, value: 1 << 21 } }
+  for at in sampled_places(size) { items[at] = Item { number: at, value: 1 << 21 } }
   divide_linearly(edit items, :whole, 100)
 }
