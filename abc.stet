@@ -22,9 +22,14 @@ pub type Item = item.Item
 pub type Share = share.Share
 pub type Percent = share.Percent
 
-// Reads a percentage such as "80" or "99.5". Returns none for anything else, or if it's outside 0
-// to 100 or has more than four decimal places.
+// Reads a percentage such as "80", "99.5" or "1e-4". Returns none if it isn't a number, is outside
+// 0 to 100, or would have to be rounded to fit four decimal places.
 pub fn read_share(text: Str) -> Share? {
+  claim every written: Share {
+    if text == written.text() { result == written }
+  }
+
+  claim if result is some(wanted) { Percent.read(text) == wanted }
   claim never panics
   claim terminates
 

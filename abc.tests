@@ -76,6 +76,7 @@ test "shares that fall are reported ahead of a negative value" {
 
 test "a share is read from text exactly, or not at all" {
   expect ["0", "99.5", "100"].map(text => read_share(text)?.units) == [0, 995_000, 1_000_000]
+  expect ["80.00000", "1e-4"].map(text => read_share(text)?.units) == [800_000, 1]
   expect read_share(each("100.0001", "-1", "80.00001", "80%", "")) is none
 }
 
