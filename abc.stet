@@ -286,7 +286,8 @@ spec fn is_boundary(items: [Item], end: Int, wanted: Share) -> Bool {
 
   last = items[end - 1]
   reached = total_of(items[..end])
-  (reached - last.value) * 1_000_000 < goal <= reached * 1_000_000
+  whole = Percent(100).units
+  (reached - last.value) * whole < goal <= reached * whole
     and (every each in items[..end] { not ranks_before(last, each) })
     and every each in items[end..] { not ranks_before(each, last) }
 }
