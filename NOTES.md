@@ -3,6 +3,7 @@
 ## Open questions
 - **Are the shares cumulative?** SPEC.md speaks of "cumulative spending thresholds", so they are: the usual three classes are `[80, 95]`. A list that falls, such as `[80, 15, 5]`, is refused, since it was probably meant as each class's own share.
 - **May an item number appear twice?** SPEC.md doesn't say. It may, as one part is often stocked in several warehouses. Each entry counts as an item of its own, and if two have the same value and number, the lower warehouse ranks first.
+- **Is there a limit on memory, or on the time for each item?** SPEC.md asks only for linear work, so there's none. Hundreds of tiny warehouses make the four-core tables large, and some spacings of warehouse numbers are slow to look up (README.md, Speed). Giving such lists to one core would cap both, but make most of them slower.
 
 ## Rules that must always hold
 1. The top class is the fewest of my most valuable items that reach its share, and each later boundary follows the same rule.

@@ -52,10 +52,12 @@ demo/main.stet is a longer example, with warehouses. Build it with `stet build d
 
 The work for each boundary is linear, and the list is never copied.
 
-- **A list of 100,000 items or more uses four cores.** One pass adds up the items in narrow bands of value, for each warehouse, which shows the bands that hold a boundary. One partition then moves every item to its warehouse and class, and only those bands are followed further. The speed of memory sets the pace, and the tables take a few megabytes.
-- **One core does the rest:** a shorter list or band, most lists with over 256 warehouses, and a band that can't be cut finer, as when its items are identical, or have values above 10^15 that differ only in their last digits. Its pivots come from a small sample, and after two poor ones in a row the median of medians takes over.
+- **A list of 100,000 items or more uses four cores.** One pass adds up the items in narrow bands of value, for each warehouse, which shows the bands that hold a boundary. One partition then moves every item to its warehouse and class, and only those bands are followed further. The speed of memory sets the pace. The tables usually take a few megabytes, but can take tens if hundreds of warehouses are too small to be in a sample, and over a hundred if there are dozens of shares too.
+- **One core does the rest:** a shorter list or band, most lists with over 256 warehouses, and a band that still has three quarters of what was partitioned, as when its items are identical, or have values above 10^15 that differ only in their last digits. Its pivots come from a small sample, and after two poor ones in a row the median of medians takes over.
 
-The result is the same on any number of cores. `STET_CORES=1` keeps a program to one, where a large list takes about three times as long.
+The result is the same on any number of cores. `STET_CORES=1` keeps a program to one, where a large list takes about three times as long. Stet also uses one core for a call inside a server's request or `tasks.isolated`.
+
+Warehouse numbers that are far apart are looked up by a hash, and a few spacings collide. With 256 warehouses, numbers 100,000,000 apart take about four times as long as consecutive ones, and the worst spacing about 14 times.
 
 These times are for 10 million items and the shares `[80, 95]`, on four cores of an AMD EPYC:
 
@@ -78,6 +80,7 @@ These are proved for any list and any shares, on one core and on four, with or w
 - **Items.** The classes together hold exactly the items that were given, with none lost, repeated or altered. The order of the list never changes which items a class has.
 - **Warehouses.** Each warehouse that has items is listed once, lowest number first, with exactly its own items and their total. It gets the classes that `classify` would give those items alone.
 - **Refusals.** Input is refused exactly when a value is negative or the shares fall. Shares that fall are reported first, and otherwise the refusal names the first negative item.
+- **Reading a share.** `read_share` reads back every share as it's printed, and any share that it returns is the number in the text.
 - **No panic or hang.** `classify`, `classify_by_warehouse`, `classes`, `warehouses` and `read_share` always end, and no index, sum or other guard in them fails.
 
 The claims are in abc.stet and laws.stet. They stop short of these:
@@ -85,11 +88,11 @@ The claims are in abc.stet and laws.stet. They stop short of these:
 - The proofs take the claims of Stet's own libraries as given, and that its parallel loops give the results of plain ones.
 - `stet add` still lists about 100 unproved guards and 4 loops that may not end. It counts what a quick check leaves in the compiled code, without the claims that rule those out. `stet prove deps` proves the claims in your project.
 
-Your project's first `stet prove` or `stet release` proves again what the package's functions require of each other. That takes about two minutes on four cores, and is then cached. `stet run` and `stet build` don't wait for it.
+Your project's first `stet prove` or `stet release` proves again what the package's functions require of each other. That takes two or three minutes on four cores, and is then cached. `stet run` and `stet build` don't wait for it.
 
 Only tested:
-- **That the work is linear.** On one core, tests count comparisons, with an adversary that spoils every pivot. On four, they count the passes over the items, the comparisons and the steps of planning, for every shape of made-up stock and for a sample that misleads. Nothing counts the work of grouping by warehouse on one core.
+- **That the work is linear.** On one core, tests count comparisons, with an adversary that spoils every pivot. On four, they count the passes over the items, the comparisons and the steps of planning, for every shape of made-up stock and for a sample that misleads. Others limit all the steps of the public calls, for up to 50,000 warehouses and 99 shares. Only one part is proved to be linear: each core's moving of its own items, in inner/staging.stet.
 - **That an ordinary large list uses four cores.** Through the public calls, it has to take at most three passes, and a quarter of a comparison for each item.
-- That `read_share` reads the right number, and the wording of a refusal.
+- That `read_share` accepts other spellings, such as "80" for "80.0000", and the wording of a refusal.
 
 Tests also compare the classes with those of a plain version that sorts: on generated lists, on every shape at 100,000 items, and on two million items in an optimized build. Times and memory are only measured by hand.
