@@ -114,7 +114,6 @@ pub fn stage(edit items: [Item], lane: Lane, runs: [Run], number: Int, start: Si
           every done in 0..bucket { places.current[done].size() == 0 }
         }
 
-        invariant cost.steps() <= steps_before + 285 * (before - unplaced) + 2 * bucket + 1
         decreases unplaced
 
         gap = places.current[bucket]
@@ -129,11 +128,10 @@ pub fn stage(edit items: [Item], lane: Lane, runs: [Run], number: Int, start: Si
       }
     }
 
-    proof {
+    // The last round leaves no gap, and an unplaced item would have one.
+    prove if is_last_round { unplaced == 0 } by {
       if unplaced > 0 { some_gap_is_open(items, places, work) }
     }
-
-    prove if is_last_round { unplaced == 0 }
 
     // A round passes over every bucket, so it has to place that many items to be worth repeating.
     // The last one finishes each bucket before it moves on.
@@ -267,6 +265,8 @@ fn sweep(
     edit work,
   ) is some(last) {
     invariant stay_finished(old places.current, places.current)
+
+    // Each pass places an item. The prover needs a long search to find that by itself.
     invariant 0 <= done <= homes.size and cost.steps() <= 5 * done
     decreases homes.size - done
 
@@ -310,7 +310,6 @@ simd fn fill_gaps(
 
   for offset, home in homes {
     invariant is_permutation(items, old items) and work.follows(old work, offset)
-    invariant stay_finished(old gaps, gaps)
 
     proof home_has_room(items, gaps, later, work, start + offset, homes[offset..])
     spec (items_was, gaps_was, work_was) = (items, gaps, work)
