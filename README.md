@@ -91,7 +91,7 @@ The claims are in abc.stet and laws.stet. They stop short of these:
 Your project's first `stet prove` or `stet release` proves again what the package's functions require of each other. That takes two or three minutes on four cores, and is then cached. `stet run` and `stet build` don't wait for it.
 
 Only tested:
-- **That the work is linear.** On one core, tests count comparisons, with an adversary that spoils every pivot. On four, they count the passes over the items, the comparisons and the steps of planning, for every shape of made-up stock and for a sample that misleads. Others limit all the steps of the public calls, for up to 50,000 warehouses and 99 shares. Only one part is proved to be linear: each core's moving of its own items, in inner/staging.stet.
+- **That the work is linear.** On one core, tests count comparisons, with an adversary that spoils every pivot. On four, they count the passes over the items, the comparisons and the steps of planning, for every shape of made-up stock and for a sample that misleads. Others limit all the steps of the public calls, for up to 50,000 warehouses and 99 shares.
 - **That an ordinary large list uses four cores.** Through the public calls, it has to take at most three passes, and a quarter of a comparison for each item.
 - That `read_share` accepts other spellings, such as "80" for "80.0000", and the wording of a refusal.
 

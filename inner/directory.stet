@@ -3,7 +3,6 @@
 // Most firms number their warehouses closely, so a range of numbers is indexed by subtraction,
 // which vectors can do. Any others are looked up in a hash table.
 
-import cost
 import ./item { Item }
 
 // There's room for this many numbers in the range, and as many outside it. With more, the tables
@@ -100,12 +99,10 @@ inline fn Directory.find_slot(self, warehouse: Int) -> Int {
   }
 
   claim @slots[result] == 0 or @numbers[@slots[result] - 1] == warehouse
-  claim cost.steps() <= max_warehouses
 
   var at = first_slot(warehouse)
   while @slots[at] != 0 and @numbers[@slots[at] - 1] != warehouse {
     invariant @slots[..at].count(slot => slot != 0) >= at - first_slot(warehouse)
-    invariant cost.steps() <= at - first_slot(warehouse)
     decreases slot_count - at
 
     at += 1

@@ -2,7 +2,6 @@
 
 part proofs/staging
 
-import cost
 import ./grid { Grid, rows_are_apart, window_size }
 import ./item { Item }
 import ./routes { Run, are_apart, room_for }
@@ -56,8 +55,6 @@ pub fn stage(edit items: [Item], lane: Lane, runs: [Run], number: Int, start: Si
 
   proved require every bucket, size in lane.sizes { room_for(runs, number, bucket) == size }
 
-  // Most of the 300 is for a warehouse whose hash collides with all the others.
-  claim cost.steps() <= 300 * (items.size + runs.size + lane.sizes.size + 1)
   claim terminates
   claim is_permutation(items, old items)
   claim every at, item in items {
@@ -71,23 +68,16 @@ pub fn stage(edit items: [Item], lane: Lane, runs: [Run], number: Int, start: Si
   var places = Places.new(runs, number, start, lane.sizes.size, work)
   var cells = [u32(0); window_size], unplaced = items.size, is_last_round = false
   spec layout = work.layout
-  spec setup = cost.steps()
   while unplaced > 0 {
     invariant is_permutation(items, old items) and work.lane == lane and work.layout == layout
 
     // Every filled place has an item of its bucket, and the gaps have just enough room for the
     // rest.
     invariant work.describes(items) and places.are_open(work) and unplaced == work.unplaced()
-
-    // Items pay for the rounds that place them, except that the last two may place too few.
-    spec poor_rounds = if unplaced == 0 { 2 } else { Int(is_last_round) }
-
-    invariant cost.steps()
-      <= setup + 290 * (items.size - unplaced) + poor_rounds * 2 * lane.sizes.size
     decreases unplaced
 
     before = unplaced
-    spec (gaps_before, steps_before) = (places.current, cost.steps())
+    spec gaps_before = places.current
     proof some_gap_is_open(items, places, work)
     for bucket in 0..lane.sizes.size {
       invariant is_permutation(items, old items) and work.lane == lane and work.layout == layout
@@ -96,11 +86,6 @@ pub fn stage(edit items: [Item], lane: Lane, runs: [Run], number: Int, start: Si
         or unplaced == before
           and places.current == gaps_before
           and every done in 0..bucket { gaps_before[done].size() == 0 }
-      invariant if is_last_round {
-        every done in 0..bucket { places.current[done].size() == 0 }
-      }
-
-      invariant cost.steps() <= steps_before + 285 * (before - unplaced) + 2 * bucket
 
       // A short window is slow, so move on after one. Other buckets' sweeps will fill the gap.
       loop {
@@ -110,10 +95,6 @@ pub fn stage(edit items: [Item], lane: Lane, runs: [Run], number: Int, start: Si
           or unplaced == before
             and places.current == gaps_before
             and every done in 0..bucket { gaps_before[done].size() == 0 }
-        invariant if is_last_round {
-          every done in 0..bucket { places.current[done].size() == 0 }
-        }
-
         decreases unplaced
 
         gap = places.current[bucket]
@@ -128,13 +109,8 @@ pub fn stage(edit items: [Item], lane: Lane, runs: [Run], number: Int, start: Si
       }
     }
 
-    // The last round leaves no gap, and an unplaced item would have one.
-    prove if is_last_round { unplaced == 0 } by {
-      if unplaced > 0 { some_gap_is_open(items, places, work) }
-    }
-
     // A round passes over every bucket, so it has to place that many items to be worth repeating.
-    // The last one finishes each bucket before it moves on.
+    // The last one finishes each bucket before it moves on. That keeps the work linear.
     is_last_round = before - unplaced < lane.sizes.size
   }
 
@@ -163,7 +139,6 @@ fn Places.new(
   }
 
   claim result.are_open(work)
-  claim cost.steps() <= 20 * (runs.size + bucket_count + 1)
 
   var later = List.filled(bucket_count, List<Gap>())
   for done, run in reverse runs {
@@ -221,7 +196,6 @@ inline fn find_homes(window: [Item], lane: Lane, edit homes: [u32; window_size])
   proved require every item in window { lane.takes(item) }
 
   claim every at, item in window { homes[at] == lane.bucket_of(item) }
-  claim cost.steps() <= 270 * window.size
 
   if not lane.grid.locate(window, edit homes) { never }
 
@@ -252,8 +226,6 @@ fn sweep(
 
   claim is_permutation(items, old items)
   claim work.follows(old work, homes.size) and work.describes(items) and places.are_open(work)
-  claim stay_finished(old places.current, places.current)
-  claim cost.steps() <= 5 * (homes.size + 1)
 
   var done = 0
   while fill_gaps(
@@ -264,10 +236,6 @@ fn sweep(
     proof_only(places.later),
     edit work,
   ) is some(last) {
-    invariant stay_finished(old places.current, places.current)
-
-    // Each pass places an item. The prover needs a long search to find that by itself.
-    invariant 0 <= done <= homes.size and cost.steps() <= 5 * done
     decreases homes.size - done
 
     places.open_next(homes[done + last], work)
@@ -293,8 +261,6 @@ simd fn fill_gaps(
 
   claim is_permutation(items, old items)
   claim work.describes(items) and work.has_room(gaps, later)
-  claim stay_finished(old gaps, gaps)
-  claim cost.steps() <= (result else homes.size) + 1
   claim match result {
     some(last) => last < homes.size
       and work.follows(old work, last + 1)

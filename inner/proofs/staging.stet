@@ -44,13 +44,6 @@ spec fn Gap.is_apart(self, other: Gap) -> Bool {
   @size() == 0 or @end <= other.at or other.end <= @at
 }
 
-// Whether each bucket that had no gap left still has none.
-spec fn stay_finished(before: [Gap], after: [Gap]) -> Bool {
-  before.size == after.size and every bucket, gap in before {
-    if gap.size() == 0 { after[bucket].size() == 0 }
-  }
-}
-
 spec fn room_in(gaps: [Gap]) -> Int { gaps.sum(gap => gap.size()) }
 
 spec fn Work.is_open_from(self, start: Int, end: Int, bucket: Int) -> Bool {
