@@ -1,22 +1,35 @@
 # Notes
 
 ## Open questions
-- **Are the shares cumulative?** SPEC.md speaks of "cumulative spending thresholds", so they are: the usual three classes are `[80, 95]`. A list that falls, such as `[80, 15, 5]`, is refused, since it was probably meant as each class's own share.
-- **May an item number appear twice?** SPEC.md doesn't say. It may, as one part is often stocked in several warehouses. Each entry counts as an item of its own, and if two have the same value and number, the lower warehouse ranks first.
-- **Is there a limit on memory, or on the time for each item?** SPEC.md asks only for linear work, so there's none. Hundreds of tiny warehouses make the four-core tables large, and some spacings of warehouse numbers are slow to look up (README.md, Speed). Giving such lists to one core would cap both, but make most of them slower.
+None.
 
 ## Rules that must always hold
-1. The top class is the fewest of my most valuable items that reach its share, and each later boundary follows the same rule.
-2. Of two items with the same value, the lower item number ranks first, so the order of my list never changes an item's class.
-3. No item is lost, repeated or altered, and the class totals add exactly to the whole.
-4. A list with a negative value is refused, and good input never is.
-5. A class's cutoff is the lowest value in it.
-6. When I classify by warehouse, each warehouse gets the classes that it would get alone.
-7. No order of the items makes the work for a boundary more than linear.
+An item is one row of the list. A part is all the rows with one item number, whatever their warehouses.
+
+However I classify:
+1. No row is lost, repeated or altered, and the class totals add exactly to the whole.
+2. A list with a negative row is refused, even if that row's part adds up to more than nothing. Shares are cumulative, and a list of them that falls is refused. Good input never is, however much a part is worth.
+3. No order of the rows, and no spacing of their item numbers, makes the work for a boundary more than linear.
+
+Overall and by warehouse:
+
+4. The top class is the fewest of my most valuable items that reach its share, and each later boundary follows the same rule.
+5. Of two items with the same value, the lower item number ranks first, so the order of my list never changes an item's class.
+6. A class's cutoff is the lowest value in it.
+7. When I classify by warehouse, each warehouse gets the classes that it would get alone.
+
+By part:
+
+8. A part is never split: all its rows are in one class, and looking it up gives that class.
+9. The top class is the fewest of my most valuable parts that reach its share, and later boundaries follow the same rule, however a part's value is spread over rows and warehouses. A part's value is the exact sum of its rows, and ties go to the lower item number.
+10. A class's total is the same whether I add up its parts, its rows or the warehouses' figures. Its cutoff is the value of its cheapest part.
+11. A lookup never goes through all the parts.
 
 ## Other rules
-- Items that are worth nothing are always in the last class, even with a share of 100. If the total is 0, all the other classes are empty.
+- Overall and by warehouse, an item number may repeat, and each row counts alone. If two have the same value and number, the lower warehouse ranks first. By part, repeated rows each count toward their part.
+- Items that are worth nothing are always in the last class, even with a share of 100. By part, that goes for parts, and a row that's worth nothing goes with its part. If the total is 0, all the other classes are empty.
 - A share of 0, or one that repeats the share before it, gives an empty class.
 - A negative value refuses the whole list, in every warehouse, and the refusal names the first such item. If the shares also fall, that's what is reported.
-- Item and warehouse numbers may be any Int. A warehouse with no items isn't listed.
+- Item and warehouse numbers may be any Int. A warehouse with no items isn't listed, and one whose items are all worth nothing is.
 - Whether an item is in a class never depends on the order of the list, but its place within the class may.
+- There's no limit on memory, or on the time for each item, beyond linear work. The large tables and slow spacings that README.md describes are accepted, and so is the 12% that the proofs seem to cost on lists with many ties.
