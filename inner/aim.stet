@@ -6,15 +6,15 @@
 
 import random
 import ./insertion { sort_few }
-import ./item { Item, has_no_negative }
+import ./item { Ranked, has_no_negative }
 
 // Returns the position of a pivot. `after_first` and `after_last` are how much of the piece's value
 // lies beyond its first and last thresholds.
-pub fn aim(
-  edit items: [Item],
+pub fn aim<T: Ranked>(
+  edit items: [T],
   after_first: i128,
   after_last: i128,
-  before: fn(Item, Item) -> Bool,
+  before: fn(T, T) -> Bool,
 ) -> Size {
   require items.size >= 3
   proved require has_no_negative(items) and max(after_first, after_last) <= 1 << 112
@@ -41,15 +41,16 @@ pub fn aim(
 // Returns the position in a ranked sample that has about `after` of value beyond it, if each of its
 // items stands for `stride` others. It adds from the cheap end, since a sample usually misses the
 // few giants that decide the total at the other.
-fn estimate_boundary(sample: [Item], stride: Size, after: i128) -> Size {
-  proved require has_no_negative(sample) and after <= 1 << 112
+fn estimate_boundary<T: Ranked>(sample: [T], stride: Size, after: i128) -> Size {
+  proved require has_no_negative(sample) and stride > 0 and after <= 1 << 112
 
   claim result <= sample.size
 
+  sampled_after = after.floor_div(stride)
   var beyond: i128 = 0
   for at, item in reverse sample {
-    beyond += i128(item.value) * stride
-    if beyond > after { return at + 1 }
+    beyond += item.worth()
+    if beyond > sampled_after { return at + 1 }
   }
 
   0

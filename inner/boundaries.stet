@@ -11,7 +11,7 @@ part proofs/boundaries
 
 import ./aim { aim }
 import ./insertion { max_few, sort_few }
-import ./item { Item, has_no_negative, ranks_ahead, ranks_before, total_of }
+import ./item { Ranked, has_no_negative, max_total, ranks_ahead, ranks_before, total_of }
 import ./partition { Prefix }
 import ./pivots { split_around, split_evenly }
 import ./share { never_fall }
@@ -23,14 +23,14 @@ const max_poor_splits = 2
 // item.
 //
 // The ranking is a parameter so that tests can count comparisons.
-pub fn find_boundaries(
-  edit items: [Item],
+pub fn find_boundaries<T: Ranked>(
+  edit items: [T],
   total: i128,
   thresholds: [i128],
-  before: fn(Item, Item) -> Bool,
+  before: fn(T, T) -> Bool,
 ) -> List<Prefix> {
   proved require has_no_negative(items) and total == total_of(items) and never_fall(thresholds)
-  proved require every threshold in thresholds { 0 <= threshold <= total }
+  proved require total <= max_total and every threshold in thresholds { 0 <= threshold <= total }
 
   claim never panics except ["deep recursion"]
   claim terminates
@@ -44,19 +44,19 @@ pub fn find_boundaries(
 
 // Whether the first `size` items are worth `total`, and are the shortest leading set of the ranking
 // that reaches the threshold, with its lowest-ranked item last.
-pub spec fn is_boundary(items: [Item], threshold: Int, size: Int, total: Int) -> Bool {
+pub spec fn is_boundary<T: Ranked>(items: [T], threshold: Int, size: Int, total: Int) -> Bool {
   if threshold <= 0 { return size == 0 and total == 0 }
 
   0 < size <= items.size
     and total == total_of(items[..size])
-    and total - items[size - 1].value < threshold <= total
+    and total - items[size - 1].worth() < threshold <= total
     and (every at in 0..size { not ranks_before(items[size - 1], items[at]) })
     and every at in size..items.size { not ranks_before(items[at], items[size - 1]) }
 }
 
 // Whether each threshold has its boundary in `found`. Both count what's ahead of these items.
-pub spec fn are_boundaries(
-  items: [Item],
+pub spec fn are_boundaries<T: Ranked>(
+  items: [T],
   ahead: Prefix,
   thresholds: [Int],
   found: [Prefix],
@@ -71,8 +71,8 @@ pub spec fn are_boundaries(
 data Piece { ahead: Prefix, total: i128, poor_splits: Int = 0 }
 
 // Whether one list could hold both, so that their sums can't overflow.
-spec fn leaves_room(ahead: Prefix, items: [Item]) -> Bool {
-  ahead.size + items.size <= 1 << 48 and 0 <= ahead.total <= ahead.size * (1 << 63)
+spec fn leaves_room<T: Ranked>(ahead: Prefix, items: [T]) -> Bool {
+  ahead.size + items.size <= 1 << 48 and 0 <= ahead.total <= max_total - total_of(items)
 }
 
 // A split was poor for a part that kept more than three quarters of the items.
@@ -81,12 +81,12 @@ fn Piece.poor_splits_after(self, size: Size, part_size: Size) -> Int {
 }
 
 // Adds the boundary of each threshold to `found`. They all lie in this piece.
-fn search(
-  edit items: [Item],
+fn search<T: Ranked>(
+  edit items: [T],
   piece: Piece,
   thresholds: [i128],
   edit found: List<Prefix>,
-  before: fn(Item, Item) -> Bool,
+  before: fn(T, T) -> Bool,
 ) {
   decreases items.size
   proved require has_no_negative(items)
@@ -212,7 +212,7 @@ fn split_after(thresholds: [i128], amount: i128) -> ([i128], [i128]) {
 }
 
 // Does the job of `search` for items that are already in rank order.
-fn walk(ranked: [Item], ahead: Prefix, thresholds: [i128], edit found: List<Prefix>) {
+fn walk<T: Ranked>(ranked: [T], ahead: Prefix, thresholds: [i128], edit found: List<Prefix>) {
   proved require every j in 0..ranked.size {
     every i in 0..j { not ranks_before(ranked[j], ranked[i]) }
   }
@@ -226,13 +226,13 @@ fn walk(ranked: [Item], ahead: Prefix, thresholds: [i128], edit found: List<Pref
   var size = 0, total = ahead.total
   for done, threshold in thresholds {
     invariant 0 <= size <= ranked.size and total == ahead.total + total_of(ranked[..size])
-    invariant size == 0 or done > 0 and total - ranked[size - 1].value < thresholds[done - 1]
+    invariant size == 0 or done > 0 and total - ranked[size - 1].worth() < thresholds[done - 1]
 
     while total < threshold {
       invariant 0 <= size <= ranked.size and total == ahead.total + total_of(ranked[..size])
-      invariant size == 0 or total - ranked[size - 1].value < threshold
+      invariant size == 0 or total - ranked[size - 1].worth() < threshold
 
-      total += ranked[size].value
+      total += ranked[size].worth()
       size += 1
     }
 

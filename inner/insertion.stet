@@ -1,10 +1,10 @@
-import ./item { Item }
+import ./item { Ranked }
 
 // A piece of up to this many items is sorted, since that's quicker than splitting it.
 pub const max_few = 16
 
 // An insertion sort, which takes quadratic time, and is the fastest way for a handful of items.
-pub fn sort_few(edit items: [Item], before: fn(Item, Item) -> Bool) {
+pub fn sort_few<T: Ranked>(edit items: [T], before: fn(T, T) -> Bool) {
   claim is_permutation(items, old items)
   claim every j in 0..items.size {
     every i in 0..j { not before(items[j], items[i]) }

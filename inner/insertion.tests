@@ -1,4 +1,4 @@
-import ./item { ranks_before }
+import ./item { Item, ranks_before }
 import ./stock { ranked }
 
 test "it ranks any items" (given: List<Item>) {

@@ -3,6 +3,9 @@
 // `value` is what was spent on the item, in any whole unit, such as cents.
 pub data Item { number: Int, value: Int, warehouse: Int = 0 }
 
+// No list of Items is worth more, since it has at most 2^48 of them.
+pub const max_total: i128 = 1 << 111
+
 // A list that's taken as a whole counts as the one warehouse 0.
 pub type Scope = whole | by_warehouse
 
@@ -10,17 +13,38 @@ pub spec fn Scope.warehouse_of(self, item: Item) -> Int {
   if self is :whole { 0 } else { item.warehouse }
 }
 
-// Higher values rank first, and ties go by item number. The warehouse settles the rest, so only
-// identical items tie.
-pub fn ranks_before(a: Item, b: Item) -> Bool {
-  claim if a.value != b.value { result == (a.value > b.value) }
-  claim if a.value == b.value {
-    result == ((a.number, a.warehouse) < (b.number, b.warehouse))
-  }
+// What the selection needs of the things that it ranks, all of which it calls items.
+pub trait Ranked: Plain + Equal {
+  // No worth is further from 0 than this.
+  const max_worth: i128
 
-  // Most values differ from a pivot's, so this branch is predictable. The rest has no branches.
-  if a.value != b.value { return a.value > b.value }
-  (a.number < b.number) | ((a.number == b.number) & (a.warehouse < b.warehouse))
+  worth(self) -> i128 uses nothing
+
+  // Orders those of equal worth. Of two that differ, one has to win.
+  wins_tie(self, other: Self) -> Bool uses nothing
+}
+
+pub Item is Ranked {
+  max_worth = 1 << 63
+
+  fn worth(self) -> i128 { @value }
+
+  // Ties go by item number, and the warehouse settles the rest. This has no branches.
+  fn wins_tie(self, other: Item) -> Bool {
+    claim result == ((@number, @warehouse) < (other.number, other.warehouse))
+
+    (@number < other.number) | ((@number == other.number) & (@warehouse < other.warehouse))
+  }
+}
+
+// Higher values rank first, and only identical items tie.
+pub fn ranks_before<T: Ranked>(a: T, b: T) -> Bool {
+  claim if a.worth() != b.worth() { result == (a.worth() > b.worth()) }
+  claim if a.worth() == b.worth() { result == a.wins_tie(b) }
+
+  // Most values differ from a pivot's, so this branch is predictable.
+  if a.worth() != b.worth() { return a.worth() > b.worth() }
+  a.wins_tie(b)
 }
 
 // A list has just one ranking, so the order in which its items arrive can't matter.
@@ -30,21 +54,21 @@ pub proof fn ranking_is_a_total_order(a: Item, b: Item, c: Item) {
   claim if ranks_before(a, b) and ranks_before(b, c) { ranks_before(a, c) }
 }
 
-pub spec fn total_of(items: [Item]) -> Int {
-  // So an i128 holds the total of any list.
-  claim -items.size * (1 << 63) <= result <= items.size * (1 << 63) by {
-    sum_bounds(items, item => item.value, -(1 << 63), 1 << 63)
+pub spec fn total_of<T: Ranked>(items: [T]) -> Int {
+  // So an i128 holds the total of any list of Items.
+  claim -items.size * T.max_worth <= result <= items.size * T.max_worth by {
+    sum_bounds(items, item => item.worth(), -T.max_worth, T.max_worth)
   }
 
-  items.sum(item => item.value)
+  items.sum(item => item.worth())
 }
 
-pub spec fn has_no_negative(items: [Item]) -> Bool {
-  every item in items { item.value >= 0 }
+pub spec fn has_no_negative<T: Ranked>(items: [T]) -> Bool {
+  every item in items { item.worth() >= 0 }
 }
 
 // Whether `front` is a leading set of the ranking of the two.
-pub spec fn ranks_ahead(front: [Item], back: [Item]) -> Bool {
+pub spec fn ranks_ahead<T: Ranked>(front: [T], back: [T]) -> Bool {
   every early in front {
     every late in back { not ranks_before(late, early) }
   }

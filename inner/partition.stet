@@ -4,7 +4,7 @@
 // a block are on the wrong side, with no branch that depends on the answer, and then swaps only
 // those.
 
-import ./item { Item, total_of }
+import ./item { Ranked, total_of }
 
 const block_size = 128
 
@@ -51,7 +51,7 @@ spec fn Strays.lists(self, size: Int, is_stray: fn(Int) -> Bool) -> Bool {
 }
 
 // Moves the items that `leads` accepts to the front, and returns that prefix.
-pub fn partition(edit items: [Item], leads: fn(Item) -> Bool) -> Prefix {
+pub fn partition<T: Ranked>(edit items: [T], leads: fn(T) -> Bool) -> Prefix {
   claim is_permutation(items, old items)
   claim result.size <= items.size and result.total == total_of(items[..result.size])
   claim every at, item in items { leads(item) == (at < result.size) }
@@ -110,7 +110,7 @@ pub fn partition(edit items: [Item], leads: fn(Item) -> Bool) -> Prefix {
 }
 
 // Does the same for less than two blocks. It moves every item, which spares it a branch.
-fn partition_few(edit items: [Item], leads: fn(Item) -> Bool) -> Prefix {
+fn partition_few<T: Ranked>(edit items: [T], leads: fn(T) -> Bool) -> Prefix {
   claim is_permutation(items, old items)
   claim result.size <= items.size and result.total == total_of(items[..result.size])
   claim every at, item in items { leads(item) == (at < result.size) }
@@ -127,10 +127,10 @@ fn partition_few(edit items: [Item], leads: fn(Item) -> Bool) -> Prefix {
   Prefix { size, total: sum_values(items[..size]) }
 }
 
-pub fn sum_values(items: [Item]) -> i128 {
+pub fn sum_values<T: Ranked>(items: [T]) -> i128 {
   claim result == total_of(items)
 
   var total: i128 = 0
-  for item in items { total += item.value }
+  for item in items { total += item.worth() }
   total
 }

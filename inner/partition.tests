@@ -1,4 +1,5 @@
 import random
+import ./item { Item }
 
 fn expect_partitions(given: [Item], least: Int) {
   var items = copy given

@@ -1,7 +1,7 @@
 // Splits a piece around a pivot: either the caller's, or one that's sure to be near the middle.
 
 import ./insertion { max_few, sort_few }
-import ./item { Item, ranks_before, total_of }
+import ./item { Ranked, ranks_before, total_of }
 import ./partition { Prefix, partition }
 
 // A piece after a split. The items that rank ahead of the pivot come first, then one or more copies
@@ -10,7 +10,7 @@ pub data Parts { higher: Prefix, pivots: Prefix }
 
 pub fn Parts.lower_start(self) -> Int { @higher.size + @pivots.size }
 
-pub spec fn Parts.describes(self, items: [Item]) -> Bool {
+pub spec fn Parts.describes<T: Ranked>(self, items: [T]) -> Bool {
   (start, end) = (@higher.size, @higher.size + @pivots.size)
   start < end <= items.size
     and @higher.total == total_of(items[..start])
@@ -21,7 +21,7 @@ pub spec fn Parts.describes(self, items: [Item]) -> Bool {
 }
 
 // Takes one pass. If the pivot has copies, they're left among the lower items.
-pub fn split_around(edit items: [Item], pivot_at: Size, before: fn(Item, Item) -> Bool) -> Parts {
+pub fn split_around<T: Ranked>(edit items: [T], pivot_at: Size, before: fn(T, T) -> Bool) -> Parts {
   require pivot_at < items.size
 
   claim is_permutation(items, old items)
@@ -33,12 +33,12 @@ pub fn split_around(edit items: [Item], pivot_at: Size, before: fn(Item, Item) -
   pivot = items[last]
   higher = partition(edit items[..last], item => before(item, pivot))
   items.swap(higher.size, last)
-  Parts { higher, pivots: Prefix { size: 1, total: pivot.value } }
+  Parts { higher, pivots: Prefix { size: 1, total: pivot.worth() } }
 }
 
 // Splits around the median of the medians of groups of five. That takes linear time, and leaves
 // little more than 70% of the items on either side, whatever they are.
-pub fn split_evenly(edit items: [Item], before: fn(Item, Item) -> Bool) -> Parts {
+pub fn split_evenly<T: Ranked>(edit items: [T], before: fn(T, T) -> Bool) -> Parts {
   require items.size >= 5
   decreases (items.size, 0)
 
@@ -71,7 +71,7 @@ pub fn split_evenly(edit items: [Item], before: fn(Item, Item) -> Bool) -> Parts
 }
 
 // Puts at `rank` the item that a sort would put there.
-fn select(edit items: [Item], rank: Size, before: fn(Item, Item) -> Bool) {
+fn select<T: Ranked>(edit items: [T], rank: Size, before: fn(T, T) -> Bool) {
   decreases (items.size, 1)
 
   claim is_permutation(items, old items)

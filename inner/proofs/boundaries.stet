@@ -3,8 +3,8 @@
 part of boundaries
 
 // A boundary in a piece is one in the whole list, if the pieces are in rank order.
-pub proof fn boundaries_in_piece(
-  items: [Item],
+pub proof fn boundaries_in_piece<T: Ranked>(
+  items: [T],
   start: Int,
   end: Int,
   ahead: Prefix,
@@ -23,7 +23,7 @@ pub proof fn boundaries_in_piece(
   claim are_boundaries(items, ahead, thresholds, found)
 }
 
-pub proof fn boundaries_never_fall(items: [Item], thresholds: [Int], found: [Prefix]) {
+pub proof fn boundaries_never_fall<T: Ranked>(items: [T], thresholds: [Int], found: [Prefix]) {
   require has_no_negative(items), never_fall(thresholds)
   require are_boundaries(items, Prefix {}, thresholds, found)
 
