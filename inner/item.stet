@@ -15,8 +15,8 @@ pub spec fn Scope.warehouse_of(self, item: Item) -> Int {
 
 // What the selection needs of the things that it ranks, all of which it calls items.
 pub trait Ranked: Plain + Equal {
-  // No worth is further from 0 than this.
-  const max_worth: i128
+  // A worth fits in this many bits and a sign.
+  const worth_bits: Int
 
   worth(self) -> i128 uses nothing
 
@@ -25,7 +25,7 @@ pub trait Ranked: Plain + Equal {
 }
 
 pub Item is Ranked {
-  max_worth = 1 << 63
+  worth_bits = 63
 
   fn worth(self) -> i128 { @value }
 
@@ -56,8 +56,8 @@ pub proof fn ranking_is_a_total_order(a: Item, b: Item, c: Item) {
 
 pub spec fn total_of<T: Ranked>(items: [T]) -> Int {
   // So an i128 holds the total of any list of Items.
-  claim -items.size * T.max_worth <= result <= items.size * T.max_worth by {
-    sum_bounds(items, item => item.worth(), -T.max_worth, T.max_worth)
+  claim -items.size * (1 << T.worth_bits) <= result <= items.size * (1 << T.worth_bits) by {
+    sum_bounds(items, item => item.worth(), -(1 << T.worth_bits), 1 << T.worth_bits)
   }
 
   items.sum(item => item.worth())
