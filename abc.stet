@@ -6,13 +6,15 @@
 
 pub module
 
-part laws, proofs/abc, proofs/laws
+part by_part, laws, proofs/abc, proofs/laws
 
 import ./inner/classes {
   Extent, Group, Survey, are_classes, are_groups, divide, is_lowest, items_in, one_more_group,
   size_of, survey,
 }
 import ./inner/item { Scope, has_no_negative, ranks_before, total_of }
+import ./inner/parts { Ladder, add_up_parts }
+import ./inner/piles { Pile, deal }
 import ./inner/share { amount_for }
 import ./inner/boundaries
 import ./inner/warehouses { group_by_warehouse, is_grouped }

@@ -1,0 +1,47 @@
+// Classifies the whole company's stock by part. Here an Item is called a row, and a part is all the
+// rows with one item number, whatever their warehouses.
+
+part of abc
+
+pub type Part = parts.Part
+
+// The parts and the rows are in no particular order. `cutoff` is the value of the cheapest part, or
+// none if the class is empty.
+pub data PartClass { parts: [Part], rows: [Item], total: i128, cutoff: i128? }
+
+// A list that has been classified by part.
+pub type PartSplit { piles: List<Pile>, pub readonly total: i128 }
+
+// Ranks the parts by the sums of their rows, and gives each row its part's class. It takes and
+// refuses the same input as `classify`.
+pub fn classify_by_part(take rows: List<Item>, shares: [Share]) -> PartSplit fails Refusal {
+  whole = check(rows, shares)
+
+  // This is a radix sort, which is linear however the numbers are spaced.
+  rows.sort_by_int(row => row.number)
+  catalog = add_up_parts(rows)
+  ladder = Ladder(catalog, whole.total, shares)
+  PartSplit { piles: deal(rows, catalog, ladder), total: whole.total }
+}
+
+// Returns the classes, most valuable first. There's one more than there were shares.
+pub fn PartSplit.classes(self) -> List<PartClass> {
+  var ordered = List<PartClass>()
+  for pile in @piles {
+    ordered.push(PartClass {
+      parts: pile.parts,
+      rows: pile.rows,
+      total: pile.total,
+      cutoff: pile.cutoff,
+    })
+  }
+
+  ordered
+}
+
+// Gives the list back, in the order of its classes.
+pub fn PartSplit.into_items(take self) -> List<Item> {
+  var rows = List<Item>()
+  for pile in take @piles { rows.append(pile.rows) }
+  rows
+}

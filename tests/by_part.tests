@@ -1,0 +1,183 @@
+import abc { Item, Part, PartSplit, Share, classify_by_part }
+import random
+import ../inner/stock { Shape, ranked, stock, worth }
+
+const most = Int.max_value()
+
+// A row is written (item number, value, warehouse).
+fn listed(rows: [(Int, Int, Int)]) -> List<Item> {
+  rows.map(((number, value, warehouse)) => Item { number, value, warehouse })
+}
+
+// Returns each class's part numbers, count of rows, total and cutoff.
+fn outline(split: PartSplit) -> List<(List<Int>, Int, i128, i128?)> {
+  split.classes().map(class => {
+    (class.parts.map(part => part.number).sorted(), class.rows.size, class.total, class.cutoff)
+  })
+}
+
+fn thinly_spread() -> List<Item> {
+  listed([(1, 200, 1), (2, 250, 1), (4, 30, 1), (1, 200, 2), (3, 100, 2), (1, 200, 3), (4, 20, 3)])
+}
+
+test "a part that's spread thinly counts as a whole" {
+  split = classify_by_part(thinly_spread(), [60, 95])
+  expect split.total == 1000
+  expect outline(split) == [([1], 3, 600, 600), ([2, 3], 2, 350, 100), ([4], 2, 50, 50)]
+
+  overall = abc.classify(thinly_spread(), [60, 95])
+  expect ranked(overall.classes()[0].items) == listed([(2, 250, 1), (1, 200, 1), (1, 200, 2)])
+}
+
+test "ties go by number and repeated rows each count, in every order of the rows" {
+  var rows = listed([(9, 50, 1), (8, 25, 1), (7, 20, 2), (8, 25, 1), (7, 30, 5)])
+  for at in 1..rows.size { rows.swap(at, each(0..=at)) }
+  split = classify_by_part(rows, [33.3333, 33.3334])
+  expect outline(split) == [([7], 2, 50, 50), ([8], 2, 50, 50), ([9], 1, 50, 50)]
+}
+
+test "a part may be worth more than a row can hold" {
+  split = classify_by_part(listed([(1, most, 1), (2, most, 1), (2, most, 2), (2, 2, 3)]), [50])
+  value: i128 = 18_446_744_073_709_551_616
+  expect split.total == 27_670_116_110_564_327_423
+  expect outline(split) == [([2], 3, value, value), ([1], 1, most, most)]
+  expect split.classes()[0].parts == [Part { number: 2, value, row_count: 3 }]
+}
+
+test "a worthless part is in the last class, but a worthless row goes with its part" {
+  split = classify_by_part(listed([(1, 0, 1), (2, 0, 1), (1, 10, 2), (2, 0, 2)]), [0, 100])
+  expect outline(split) == [([], 0, 0, none), ([1], 2, 10, 10), ([2], 2, 0, 0)]
+}
+
+test "an empty list gives empty classes" {
+  split = classify_by_part([], [0, 100])
+  expect outline(split) == [([], 0, 0, none), ([], 0, 0, none), ([], 0, 0, none)]
+}
+
+test "the first negative row is refused though its part isn't negative, unless the shares fall" {
+  rows = listed([(5, 100, 1), (5, -5, 2), (2, -3, 4)])
+  expect classify_by_part(rows, [80, 95]) fails :negative_value(Item {
+    number: 5,
+    value: -5,
+    warehouse: 2,
+  })
+
+  expect classify_by_part(rows, [95, 80]) fails :shares_out_of_order
+}
+
+test "many parts whose numbers are far apart" {
+  set_time_limit(120s)
+  rows = List.filled_by(1_000_000, at => {
+    Item { number: (at % 200_000 + 1) << 32, value: 1, warehouse: at / 200_000 + 1 }
+  })
+
+  split = classify_by_part(rows, [80, 95])
+  numbers = List.filled_by(200_000, at => (at + 1) << 32)
+  expect outline(split) == [
+    (copy numbers[..160_000], 800_000, 800_000, 5),
+    (copy numbers[160_000..190_000], 150_000, 150_000, 5),
+    (copy numbers[190_000..], 50_000, 50_000, 5),
+  ]
+}
+
+// The plain version: sort the parts, and take them until each share is reached.
+fn plain_classes(rows: [Item], shares: [Share]) -> List<List<Part>> {
+  parts = rows
+    .group_by(row => row.number)
+    .map((number, own) => Part { number, value: worth(own), row_count: own.size })
+  in_order = ranked_parts(parts)
+  whole = worth(rows)
+  var plain = List<List<Part>>(), taken = 0, spent: i128 = 0
+  for wanted in shares {
+    start = taken
+    while spent * 100 * 10_000 < whole * wanted.units {
+      spent += in_order[taken].value
+      taken += 1
+    }
+
+    plain.push(copy in_order[start..taken])
+  }
+
+  plain.push(copy in_order[taken..])
+  plain
+}
+
+fn ranked_parts(parts: [Part]) -> List<Part> { parts.sorted_by(part => (-part.value, part.number)) }
+
+fn expect_plain_answers(rows: [Item], shares: [Share]) {
+  split = classify_by_part(copy rows, shares)
+  classes = split.classes()
+  plain = plain_classes(rows, shares)
+  plain_rows = plain.map(parts => {
+    numbers = Set.of(parts.map(part => part.number))
+    ranked(rows.filter(row => numbers.has(row.number)))
+  })
+
+  expect split.total == worth(rows)
+  expect classes.map(class => ranked_parts(class.parts)) == plain
+  expect classes.map(class => ranked(class.rows)) == plain_rows
+  expect classes.map(class => class.total) == plain_rows.map(own => worth(own))
+  expect classes.map(class => class.cutoff) == plain.map(parts => parts.last()?.value)
+
+  joined = classes.flat_map(class => class.rows.list())
+  expect split.into_items() == joined
+}
+
+test "any rows get the plain version's answers, or are refused" (
+  rows: List<Item>,
+  shares: List<Share>,
+) {
+  if rows.any(row => row.value < 0) { expect classify_by_part(rows, []) fails :negative_value(_) }
+
+  expect_plain_answers(rows.filter(row => row.value >= 0), shares.sorted())
+}
+
+type Spacing = consecutive | high_bits | scattered | every_scale | both_ends
+
+fn Spacing.numbers(self, count: Size, edit rng: random.Rng) -> List<Int> {
+  List.filled_by(count, at => match self {
+    :consecutive => at - count / 2
+    :high_bits => at << 40
+    :scattered => Int.wrap(rng.next())
+    :every_scale => Int.wrap(rng.next()) >> rng.below(64)
+    :both_ends => if at % 2 == 0 { most - at / 2 } else { Int.min_value() + at / 2 }
+  })
+}
+
+// Made-up stock, whose item and warehouse numbers have the same kind of spacing.
+data Company {
+  shape: Shape,
+  spacing: Spacing,
+  rows_per_part: Int where 1 <= it <= 2000,
+  rows_per_warehouse: Int where 1 <= it <= 2000,
+  seed: Int,
+}
+
+fn Company.rows(self, size: Size) -> List<Item> {
+  var rng = random.new(@seed), rows = stock(@shape, size, @seed)
+  numbers = @spacing.numbers(size / @rows_per_part + 1, edit rng)
+  warehouses = @spacing.numbers(size / @rows_per_warehouse + 1, edit rng)
+  for edit row in rows {
+    row.number = numbers[rng.below(numbers.size)]
+    row.warehouse = warehouses[rng.below(warehouses.size)]
+  }
+
+  rows
+}
+
+type StockSize = Int where 0 <= it <= 1500
+
+test "any company gets the plain version's answers" (
+  company: Company,
+  size: StockSize,
+  shares: List<Share>,
+) {
+  expect_plain_answers(company.rows(size), shares.sorted())
+}
+
+test "so do a few thousand rows of every shape and spacing" {
+  set_time_limit(120s)
+  (shape, spacing) = (each(Shape.all), each(Spacing.all))
+  company = Company { shape, spacing, rows_per_part: 3, rows_per_warehouse: 100, seed: 1 }
+  expect_plain_answers(company.rows(4000), [0, 0.0001, 50, 80, 80, 95, 99.9999, 100])
+}
