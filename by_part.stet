@@ -9,8 +9,16 @@ pub type Part = parts.Part
 // none if the class is empty.
 pub data PartClass { parts: [Part], rows: [Item], total: i128, cutoff: i128? }
 
-// A list that has been classified by part.
-pub type PartSplit { piles: List<Pile>, pub readonly total: i128 }
+// What a lookup tells of a part. `class` is a position in the list of classes.
+pub data Placing { class: Int, value: i128, row_count: Int }
+
+// A list that has been classified by part. Its catalog has every part, lowest number first.
+pub type PartSplit {
+  piles: List<Pile>,
+  catalog: List<Part>,
+  ladder: Ladder,
+  pub readonly total: i128,
+}
 
 // Ranks the parts by the sums of their rows, and gives each row its part's class. It takes and
 // refuses the same input as `classify`.
@@ -21,7 +29,8 @@ pub fn classify_by_part(take rows: List<Item>, shares: [Share]) -> PartSplit fai
   rows.sort_by_int(row => row.number)
   catalog = add_up_parts(rows)
   ladder = Ladder(catalog, whole.total, shares)
-  PartSplit { piles: deal(rows, catalog, ladder), total: whole.total }
+  piles = deal(rows, catalog, ladder)
+  PartSplit { piles, catalog, ladder, total: whole.total }
 }
 
 // Returns the classes, most valuable first. There's one more than there were shares.
@@ -37,6 +46,13 @@ pub fn PartSplit.classes(self) -> List<PartClass> {
   }
 
   ordered
+}
+
+// Looks up an item number by a binary search. Returns none if no row has it.
+pub fn PartSplit.look_up(self, number: Int) -> Placing? {
+  part = try @catalog.get(@catalog.partition_point(each => each.number < number))
+  if part.number != number { return none }
+  Placing { class: @ladder.class_of(part), value: part.value, row_count: part.row_count }
 }
 
 // Gives the list back, in the order of its classes.

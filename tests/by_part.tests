@@ -1,4 +1,4 @@
-import abc { Item, Part, PartSplit, Share, classify_by_part }
+import abc { Item, Part, PartSplit, Placing, Share, classify_by_part }
 import random
 import ../inner/stock { Shape, ranked, stock, worth }
 
@@ -29,6 +29,14 @@ test "a part that's spread thinly counts as a whole" {
   expect ranked(overall.classes()[0].items) == listed([(2, 250, 1), (1, 200, 1), (1, 200, 2)])
 }
 
+test "a lookup gives a part's class, value and count of rows" {
+  split = classify_by_part(thinly_spread(), [60, 95])
+  expect split.look_up(1) == Placing { class: 0, value: 600, row_count: 3 }
+  expect split.look_up(3) == Placing { class: 1, value: 100, row_count: 1 }
+  expect split.look_up(4) == Placing { class: 2, value: 50, row_count: 2 }
+  expect split.look_up(each(0, 5)) is none
+}
+
 test "ties go by number and repeated rows each count, in every order of the rows" {
   var rows = listed([(9, 50, 1), (8, 25, 1), (7, 20, 2), (8, 25, 1), (7, 30, 5)])
   for at in 1..rows.size { rows.swap(at, each(0..=at)) }
@@ -52,6 +60,7 @@ test "a worthless part is in the last class, but a worthless row goes with its p
 test "an empty list gives empty classes" {
   split = classify_by_part([], [0, 100])
   expect outline(split) == [([], 0, 0, none), ([], 0, 0, none), ([], 0, 0, none)]
+  expect split.look_up(each(Int.min_value(), 0, 1, most)) is none
 }
 
 test "the first negative row is refused though its part isn't negative, unless the shares fall" {
@@ -78,6 +87,11 @@ test "many parts whose numbers are far apart" {
     (copy numbers[160_000..190_000], 150_000, 150_000, 5),
     (copy numbers[190_000..], 50_000, 50_000, 5),
   ]
+
+  for k in 1..=200_000 {
+    class = Int(k > 160_000) + Int(k > 190_000)
+    expect split.look_up(k << 32) == Placing { class, value: 5, row_count: 5 }
+  }
 }
 
 // The plain version: sort the parts, and take them until each share is reached.
@@ -118,6 +132,17 @@ fn expect_plain_answers(rows: [Item], shares: [Share]) {
   expect classes.map(class => ranked(class.rows)) == plain_rows
   expect classes.map(class => class.total) == plain_rows.map(own => worth(own))
   expect classes.map(class => class.cutoff) == plain.map(parts => parts.last()?.value)
+
+  known = Set.of(rows.map(row => row.number))
+  for class, parts in plain {
+    for part in parts {
+      expect split.look_up(part.number)
+        == Placing { class, value: part.value, row_count: part.row_count }
+      for neighbor in [part.number -% 1, part.number +% 1] {
+        expect (split.look_up(neighbor) is not none) == known.has(neighbor)
+      }
+    }
+  }
 
   joined = classes.flat_map(class => class.rows.list())
   expect split.into_items() == joined
