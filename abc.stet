@@ -16,6 +16,7 @@ import ./inner/item { Scope, has_no_negative, ranks_before, total_of }
 import ./inner/parts { Ladder, add_up_parts }
 import ./inner/piles { Pile, deal }
 import ./inner/share { amount_for }
+import ./inner/tallies { tally_sites }
 import ./inner/boundaries
 import ./inner/warehouses { group_by_warehouse, is_grouped }
 import ./inner/wide { divide_widely, min_wide_size }

@@ -4,6 +4,8 @@
 part of abc
 
 pub type Part = parts.Part
+pub type Site = tallies.Site
+pub type Tally = tallies.Tally
 
 // The parts and the rows are in no particular order. `cutoff` is the value of the cheapest part, or
 // none if the class is empty.
@@ -54,6 +56,10 @@ pub fn PartSplit.look_up(self, number: Int) -> Placing? {
   if part.number != number { return none }
   Placing { class: @ladder.class_of(part), value: part.value, row_count: part.row_count }
 }
+
+// Returns the figures of each warehouse that has any rows, lowest number first. Each call takes a
+// pass over the rows.
+pub fn PartSplit.warehouses(self) -> List<Site> { tally_sites(@piles) }
 
 // Gives the list back, in the order of its classes.
 pub fn PartSplit.into_items(take self) -> List<Item> {

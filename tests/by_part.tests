@@ -16,6 +16,13 @@ fn outline(split: PartSplit) -> List<(List<Int>, Int, i128, i128?)> {
   })
 }
 
+// Returns each warehouse's number and total, with its count of rows and their value in each class.
+fn figures(split: PartSplit) -> List<(Int, i128, List<(Int, i128)>)> {
+  split.warehouses().map(site => {
+    (site.number, site.total, site.classes.map(tally => (tally.row_count, tally.value)))
+  })
+}
+
 fn thinly_spread() -> List<Item> {
   listed([(1, 200, 1), (2, 250, 1), (4, 30, 1), (1, 200, 2), (3, 100, 2), (1, 200, 3), (4, 20, 3)])
 }
@@ -37,11 +44,20 @@ test "a lookup gives a part's class, value and count of rows" {
   expect split.look_up(each(0, 5)) is none
 }
 
+test "each warehouse has figures for every class, zeros included" {
+  expect figures(classify_by_part(thinly_spread(), [60, 95])) == [
+    (1, 480, [(1, 200), (1, 250), (1, 30)]),
+    (2, 300, [(1, 200), (1, 100), (0, 0)]),
+    (3, 220, [(1, 200), (0, 0), (1, 20)]),
+  ]
+}
+
 test "ties go by number and repeated rows each count, in every order of the rows" {
   var rows = listed([(9, 50, 1), (8, 25, 1), (7, 20, 2), (8, 25, 1), (7, 30, 5)])
   for at in 1..rows.size { rows.swap(at, each(0..=at)) }
   split = classify_by_part(rows, [33.3333, 33.3334])
   expect outline(split) == [([7], 2, 50, 50), ([8], 2, 50, 50), ([9], 1, 50, 50)]
+  expect figures(split)[0] == (1, 100, [(0, 0), (2, 50), (1, 50)])
 }
 
 test "a part may be worth more than a row can hold" {
@@ -50,17 +66,20 @@ test "a part may be worth more than a row can hold" {
   expect split.total == 27_670_116_110_564_327_423
   expect outline(split) == [([2], 3, value, value), ([1], 1, most, most)]
   expect split.classes()[0].parts == [Part { number: 2, value, row_count: 3 }]
+  expect split.warehouses()[0].total == 18_446_744_073_709_551_614
 }
 
 test "a worthless part is in the last class, but a worthless row goes with its part" {
   split = classify_by_part(listed([(1, 0, 1), (2, 0, 1), (1, 10, 2), (2, 0, 2)]), [0, 100])
   expect outline(split) == [([], 0, 0, none), ([1], 2, 10, 10), ([2], 2, 0, 0)]
+  expect figures(split)[0] == (1, 0, [(0, 0), (1, 0), (1, 0)])
 }
 
 test "an empty list gives empty classes" {
   split = classify_by_part([], [0, 100])
   expect outline(split) == [([], 0, 0, none), ([], 0, 0, none), ([], 0, 0, none)]
   expect split.look_up(each(Int.min_value(), 0, 1, most)) is none
+  expect split.warehouses() == []
 }
 
 test "the first negative row is refused though its part isn't negative, unless the shares fall" {
@@ -92,6 +111,9 @@ test "many parts whose numbers are far apart" {
     class = Int(k > 160_000) + Int(k > 190_000)
     expect split.look_up(k << 32) == Placing { class, value: 5, row_count: 5 }
   }
+
+  tallies: List<(Int, i128)> = [(160_000, 160_000), (30_000, 30_000), (10_000, 10_000)]
+  expect figures(split) == List.filled_by(5, at => (at + 1, i128(200_000), copy tallies))
 }
 
 // The plain version: sort the parts, and take them until each share is reached.
@@ -143,6 +165,13 @@ fn expect_plain_answers(rows: [Item], shares: [Share]) {
       }
     }
   }
+
+  warehouses = Set.of(rows.map(row => row.warehouse)).keys().sorted()
+  expect figures(split) == warehouses.map(number => {
+    held = plain_rows.map(own => own.filter(row => row.warehouse == number))
+    total = worth(rows.filter(row => row.warehouse == number))
+    (number, total, held.map(own => (own.size, worth(own))))
+  })
 
   joined = classes.flat_map(class => class.rows.list())
   expect split.into_items() == joined
