@@ -1,5 +1,6 @@
 import abc { Item, Part, PartSplit, Placing, Share, classify_by_part }
 import random
+import tasks
 import ../inner/stock { Shape, ranked, stock, worth }
 
 const most = Int.max_value()
@@ -202,8 +203,8 @@ fn Spacing.numbers(self, count: Size, edit rng: random.Rng) -> List<Int> {
 data Company {
   shape: Shape,
   spacing: Spacing,
-  rows_per_part: Int where 1 <= it <= 2000,
-  rows_per_warehouse: Int where 1 <= it <= 2000,
+  rows_per_part: Int where it > 0,
+  rows_per_warehouse: Int where it > 0,
   seed: Int,
 }
 
@@ -234,4 +235,62 @@ test "so do a few thousand rows of every shape and spacing" {
   (shape, spacing) = (each(Shape.all), each(Spacing.all))
   company = Company { shape, spacing, rows_per_part: 3, rows_per_warehouse: 100, seed: 1 }
   expect_plain_answers(company.rows(4000), [0, 0.0001, 50, 80, 80, 95, 99.9999, 100])
+}
+
+type Order = as_made | by_number | by_number_backward | cheapest_first | by_warehouse
+
+// A test's CPU time is a count of calls and passes of loops, so this limits every kind of work, and
+// is the same on any machine. The costliest stock takes about half of what's allowed.
+fn expect_linear_work(company: Company, size: Size, order: Order, shares: [Share]) {
+  var rows = company.rows(size)
+  match order {
+    :as_made => {}
+    :by_number => rows.sort_by_int(row => row.number)
+    :by_number_backward => rows.sort_by_int(row => ~row.number)
+    :cheapest_first => rows.sort_by_int(row => row.value)
+    :by_warehouse => rows.sort_by_int(row => row.warehouse)
+  }
+
+  allowed = 1us * (size + size * shares.size / 20)
+  total = tasks.isolated(limits: tasks.Limits { cpu: :total(allowed) }, () => {
+    classify_by_part(rows, shares).warehouses().sum(site => site.total)
+  })
+
+  expect total == worth(rows)
+}
+
+test "any company takes linear work, in any order" (
+  company: Company,
+  order: Order,
+  shares: List<Share>,
+) {
+  set_time_limit(120s)
+  expect_linear_work(company, 20_000, order, shares.sorted())
+}
+
+test "so does a large one, with one part or many, however the numbers are spaced" {
+  set_time_limit(120s)
+  spacing = each(Spacing.all)
+  company = Company {
+    shape: :huge,
+    spacing,
+    rows_per_part: each(1, 10, 1_000_000),
+    rows_per_warehouse: 1,
+    seed: 1,
+  }
+
+  expect_linear_work(company, 300_000, :as_made, [80, 95])
+}
+
+test "a lookup takes a few steps, however many parts and classes there are" {
+  set_time_limit(120s)
+  rows = List.filled_by(100_000, at => Item { number: at << 32, value: 1 })
+  split = classify_by_part(rows, List.filled_by(1000, at => Share(abc.Percent.units(at * 1000))))
+  found = tasks.isolated(limits: tasks.Limits { cpu: :total(2us * rows.size) }, () => {
+    rows.count(
+      row => split.look_up(row.number) is not none and split.look_up(row.number + 1) is none
+    )
+  })
+
+  expect found == rows.size
 }
