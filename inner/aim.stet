@@ -6,7 +6,7 @@
 
 import random
 import ./insertion { sort_few }
-import ./item { Ranked, has_no_negative }
+import ./item { Ranked, is_summable, slice_is_summable, total_of }
 
 // Returns the position of a pivot. `after_first` and `after_last` are how much of the piece's value
 // lies beyond its first and last thresholds.
@@ -17,7 +17,7 @@ pub fn aim<T: Ranked>(
   before: fn(T, T) -> Bool,
 ) -> Size {
   require items.size >= 3
-  proved require has_no_negative(items) and max(after_first, after_last) <= 1 << 112
+  proved require is_summable(items)
 
   claim is_permutation(items, old items)
   claim result < items.size
@@ -30,6 +30,7 @@ pub fn aim<T: Ranked>(
   var rng = random.new(items.size)
   for at in 0..count { items.swap(at, at * stride + rng.below(stride)) }
   sort_few(edit items[..count], before)
+  proof slice_is_summable(old items, items, 0, count)
 
   // This is at least two standard errors of a position in the sample.
   margin = count.isqrt() + 1
@@ -42,13 +43,16 @@ pub fn aim<T: Ranked>(
 // items stands for `stride` others. It adds from the cheap end, since a sample usually misses the
 // few giants that decide the total at the other.
 fn estimate_boundary<T: Ranked>(sample: [T], stride: Size, after: i128) -> Size {
-  proved require has_no_negative(sample) and stride > 0 and after <= 1 << 112
+  proved require is_summable(sample) and stride > 0
 
   claim result <= sample.size
 
   sampled_after = after.floor_div(stride)
   var beyond: i128 = 0
   for at, item in reverse sample {
+    invariant beyond == total_of(sample[at..])
+
+    proof slice_is_summable(sample, sample, at, sample.size)
     beyond += item.worth()
     if beyond > sampled_after { return at + 1 }
   }

@@ -117,6 +117,8 @@ fn search<T: Ranked>(
 
   higher_end = parts.higher.size
   lower_start = parts.lower_start()
+  proof totals_of_pieces(old items, items, higher_end, lower_start)
+  prove 0 <= piece.ahead.total + parts.higher.total + parts.pivots.total <= max_total
   to_pivots = piece.ahead.plus(parts.higher)
   to_lower = to_pivots.plus(parts.pivots)
   higher = Piece {

@@ -27,7 +27,11 @@ pub trait Ranked: Plain + Equal {
 pub Item is Ranked {
   worth_bits = 63
 
-  fn worth(self) -> i128 { @value }
+  fn worth(self) -> i128 {
+    claim result == @value
+
+    @value
+  }
 
   // Ties go by item number, and the warehouse settles the rest. This has no branches.
   fn wins_tie(self, other: Item) -> Bool {
@@ -65,6 +69,34 @@ pub spec fn total_of<T: Ranked>(items: [T]) -> Int {
 
 pub spec fn has_no_negative<T: Ranked>(items: [T]) -> Bool {
   every item in items { item.worth() >= 0 }
+}
+
+// Whether no sum of any of these items can overflow an i128. That holds for every list of Items.
+pub spec fn is_summable<T: Ranked>(items: [T]) -> Bool {
+  opaque
+
+  claim if result { -max_total <= total_of(items) <= max_total } by { total_is_within_gross(items) }
+  claim if has_no_negative(items) and total_of(items) <= max_total { result }
+
+  gross_of(items) <= max_total
+}
+
+spec fn gross_of<T: Ranked>(items: [T]) -> Int {
+  items.sum(item => max(item.worth(), -item.worth()))
+}
+
+proof fn total_is_within_gross<T: Ranked>(items: [T]) {
+  claim -gross_of(items) <= total_of(items) <= gross_of(items)
+
+  if items.size > 0 { total_is_within_gross(items[..items.size - 1]) }
+}
+
+pub proof fn slice_is_summable<T: Ranked>(given: [T], items: [T], start: Int, end: Int) {
+  require is_summable(given), is_permutation(items, given), 0 <= start <= end <= items.size
+
+  claim is_summable(items[start..end])
+
+  prove is_summable(items)
 }
 
 // Whether `front` is a leading set of the ranking of the two.

@@ -4,7 +4,7 @@
 // a block are on the wrong side, with no branch that depends on the answer, and then swaps only
 // those.
 
-import ./item { Ranked, total_of }
+import ./item { Ranked, is_summable, slice_is_summable, total_of }
 
 const block_size = 128
 
@@ -52,6 +52,8 @@ spec fn Strays.lists(self, size: Int, is_stray: fn(Int) -> Bool) -> Bool {
 
 // Moves the items that `leads` accepts to the front, and returns that prefix.
 pub fn partition<T: Ranked>(edit items: [T], leads: fn(T) -> Bool) -> Prefix {
+  proved require is_summable(items)
+
   claim is_permutation(items, old items)
   claim result.size <= items.size and result.total == total_of(items[..result.size])
   claim every at, item in items { leads(item) == (at < result.size) }
@@ -101,16 +103,24 @@ pub fn partition<T: Ranked>(edit items: [T], leads: fn(T) -> Bool) -> Prefix {
     back.next += u8(pairs)
     if back.count() == 0 { high -= block_size }
     if front.count() == 0 {
+      proof slice_is_summable(old items, items, low, low + block_size)
+      proof slice_is_summable(old items, items, 0, low + block_size)
       total += sum_values(items[low..low + block_size])
       low += block_size
     }
   }
 
-  Prefix { size: low, total }.plus(partition_few(edit items[low..high], leads))
+  proof slice_is_summable(old items, items, low, high)
+  rest = partition_few(edit items[low..high], leads)
+  proof slice_is_summable(old items, items, 0, low + rest.size)
+  prove total + rest.total == total_of(items[..low + rest.size])
+  Prefix { size: low, total }.plus(rest)
 }
 
 // Does the same for less than two blocks. It moves every item, which spares it a branch.
 fn partition_few<T: Ranked>(edit items: [T], leads: fn(T) -> Bool) -> Prefix {
+  proved require is_summable(items)
+
   claim is_permutation(items, old items)
   claim result.size <= items.size and result.total == total_of(items[..result.size])
   claim every at, item in items { leads(item) == (at < result.size) }
@@ -124,13 +134,20 @@ fn partition_few<T: Ranked>(edit items: [T], leads: fn(T) -> Bool) -> Prefix {
     size += Int(is_leader)
   }
 
+  proof slice_is_summable(old items, items, 0, size)
   Prefix { size, total: sum_values(items[..size]) }
 }
 
 pub fn sum_values<T: Ranked>(items: [T]) -> i128 {
+  proved require is_summable(items)
+
   claim result == total_of(items)
 
   var total: i128 = 0
-  for item in items { total += item.worth() }
+  for at, item in items {
+    proof slice_is_summable(items, items, 0, at + 1)
+    total += item.worth()
+  }
+
   total
 }

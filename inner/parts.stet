@@ -1,11 +1,13 @@
 // Adds up the parts, which are the rows with one item number, and finds where their classes end.
 
-import ./boundaries { find_boundaries }
-import ./item { Item, Ranked, ranks_before }
-import ./share { Share, thresholds_for }
+part proofs/parts
+
+import ./boundaries { boundaries_never_fall, find_boundaries, is_boundary }
+import ./item { Item, Ranked, has_no_negative, max_total, ranks_before, total_of }
+import ./share { Share, amount_for, thresholds_for }
 
 // `value` is the exact sum of the part's rows.
-pub data Part { number: Int, value: i128, row_count: Int }
+pub data Part { number: Int, value: i128, row_count: Size }
 
 pub Part is Ranked {
   worth_bits = 127
@@ -18,9 +20,23 @@ pub Part is Ranked {
 
 // Returns the parts, lowest number first, of rows that are in that order.
 pub fn add_up_parts(rows: [Item]) -> List<Part> {
+  proved require are_by_number(rows) and has_no_negative(rows)
+
+  claim are_parts(result, rows) and are_runs(result, rows)
+  claim total_of(result) == total_of(rows) and has_no_negative(result)
+
   var parts = List<Part>(), start = 0
   while start < rows.size {
+    invariant 0 <= start <= rows.size and start == rows_in(parts)
+    invariant total_of(parts) == total_of(rows[..start]) and has_no_negative(parts)
+    invariant every at, each in parts { each.is_run(rows, rows_in(parts[..at])) }
+    invariant numbers_rise(parts) and every each in parts { each.describes(rows) }
+    invariant cover(parts, rows[..start])
+    invariant start == rows.size or every each in parts { each.number < rows[start].number }
+    decreases rows.size - start
+
     part = first_part(rows[start..])
+    proof run_is_whole(part, rows, start)
     parts.push(part)
     start += part.row_count
   }
@@ -29,9 +45,17 @@ pub fn add_up_parts(rows: [Item]) -> List<Part> {
 }
 
 fn first_part(rows: [Item]) -> Part {
+  require rows.size > 0
+
+  claim result.is_run(rows, 0)
+  claim result.row_count == rows.size or rows[result.row_count].number != result.number
+
   number = rows[0].number
   var value: i128 = 0, row_count = 0
   while row_count < rows.size and rows[row_count].number == number {
+    invariant 0 <= row_count <= rows.size and value == total_of(rows[..row_count])
+    invariant every at in 0..row_count { rows[at].number == number }
+
     value += rows[row_count].value
     row_count += 1
   }
@@ -41,22 +65,115 @@ fn first_part(rows: [Item]) -> Part {
 
 // Where the classes end. For each share, it has the lowest-ranked part that's needed to reach it,
 // or none if no part is.
-pub type Ladder { lasts: List<Part?> }
+pub type Ladder { pub readonly lasts: List<Part?> }
+  claim every late in 0..@lasts.size {
+    every early in 0..late {
+      if @lasts[early] is some(needed) { not is_past(needed, @lasts[late]) }
+    }
+  }
 
 // The selection rearranges the parts, so it works on a copy.
 pub fn Ladder.new(parts: [Part], total: i128, shares: [Share]) -> Ladder {
+  proved require numbers_rise(parts) and has_no_negative(parts) and shares.is_sorted()
+  proved require total == total_of(parts) and total <= max_total
+
+  claim result.describes(parts, shares)
+
   var selected = copy parts
-  ends = find_boundaries(edit selected, total, thresholds_for(shares, total), ranks_before)
-  Ladder { lasts: ends.map(end => selected[..end.size].last()) }
+  thresholds = thresholds_for(shares, total)
+  ends = find_boundaries(edit selected, total, thresholds, ranks_before)
+  lasts = ends.map(end => if end.size > 0 { selected[end.size - 1] } else { none })
+  proof boundaries_never_fall(selected, thresholds, ends)
+  prove every at, last in lasts { is_last_needed(parts, last, thresholds[at]) } by {
+    boundary_has_last_needed(parts, selected, thresholds[at], ends[at].size, ends[at].total, last)
+  }
+
+  Ladder { lasts }
 }
 
 pub fn Ladder.class_count(self) -> Int { @lasts.size + 1 }
 
 // A part's class is the number of boundaries that are ahead of it.
 pub fn Ladder.class_of(self, part: Part) -> Int {
+  claim result == @place(part)
+
   @lasts.partition_point(last => is_past(part, last))
 }
 
-fn is_past(part: Part, last: Part?) -> Bool {
+pub fn is_past(part: Part, last: Part?) -> Bool {
   if last is some(needed) { ranks_before(needed, part) } else { true }
+}
+
+// The claims above are written in terms of these definitions, which are never compiled.
+
+pub spec fn are_by_number(rows: [Item]) -> Bool {
+  every late in 0..rows.size {
+    every early in 0..late { rows[early].number <= rows[late].number }
+  }
+}
+
+pub spec fn numbers_rise(parts: [Part]) -> Bool {
+  every late in 0..parts.size {
+    every early in 0..late { parts[early].number < parts[late].number }
+  }
+}
+
+// Whether these are all the parts of the rows, lowest number first.
+pub spec fn are_parts(parts: [Part], rows: [Item]) -> Bool {
+  numbers_rise(parts) and cover(parts, rows) and every part in parts { part.describes(rows) }
+}
+
+// Whether the part has the count and the exact sum of the rows with its number, and there are some.
+pub spec fn Part.describes(self, rows: [Item]) -> Bool {
+  own = rows.filter(row => row.number == @number)
+  own.size > 0 and @row_count == own.size and @value == own.sum(row => row.value)
+}
+
+// Whether each row's part is among these.
+pub spec fn cover(parts: [Part], rows: [Item]) -> Bool {
+  every row in rows { parts.any(part => part.number == row.number) }
+}
+
+// Whether the rows are in the order of these parts.
+pub spec fn are_runs(parts: [Part], rows: [Item]) -> Bool {
+  rows_in(parts) == rows.size
+    and every at, part in parts { part.is_run(rows, rows_in(parts[..at])) }
+}
+
+pub spec fn Part.is_run(self, rows: [Item], start: Int) -> Bool {
+  end = start + @row_count
+  0 <= start < end <= rows.size
+    and @value == total_of(rows[start..end])
+    and every at in start..end { rows[at].number == @number }
+}
+
+pub spec fn rows_in(parts: [Part]) -> Int {
+  claim result >= 0
+
+  parts.sum(part => part.row_count)
+}
+
+pub spec fn Ladder.describes(self, parts: [Part], shares: [Share]) -> Bool {
+  @lasts.size == shares.size and every at, last in @lasts {
+    is_last_needed(parts, last, amount_for(shares[at], total_of(parts)))
+  }
+}
+
+// Returns what `class_of` does.
+pub spec fn Ladder.place(self, part: Part) -> Int {
+  opaque
+
+  claim 0 <= result <= @lasts.size
+  claim every at, last in @lasts { is_past(part, last) == (at < result) }
+
+  @lasts.find_where(last => not is_past(part, last)) else @lasts.size
+}
+
+pub spec fn is_last_needed(parts: [Part], last: Part?, amount: Int) -> Bool {
+  reached = worth_down_to(parts, last)
+  amount <= reached and if last is some(needed) { reached - needed.value < amount }
+}
+
+pub spec fn worth_down_to(parts: [Part], last: Part?) -> Int {
+  parts.sum(part => if is_past(part, last) { 0 } else { part.value })
 }

@@ -29,3 +29,12 @@ pub proof fn boundaries_never_fall<T: Ranked>(items: [T], thresholds: [Int], fou
 
   claim every at in 1..found.size { found[at - 1].size <= found[at].size }
 }
+
+proof fn totals_of_pieces<T: Ranked>(given: [T], items: [T], start: Int, end: Int) {
+  require has_no_negative(given), is_permutation(items, given), 0 <= start <= end <= items.size
+
+  claim total_of(items[..start]) >= 0 and total_of(items[start..end]) >= 0
+  claim total_of(items[..start]) + total_of(items[start..end]) <= total_of(given)
+
+  prove has_no_negative(items) and total_of(items) == total_of(given)
+}
