@@ -6,15 +6,17 @@
 
 pub module
 
-part by_part, laws, proofs/abc, proofs/laws
+part by_part, laws, proofs/abc, proofs/by_part, proofs/laws
 
 import ./inner/classes {
   Extent, Group, Survey, are_classes, are_groups, divide, is_lowest, items_in, one_more_group,
   size_of, survey,
 }
 import ./inner/item { Scope, has_no_negative, ranks_before, total_of }
-import ./inner/parts { Ladder, add_up_parts }
-import ./inner/piles { Pile, deal }
+import ./inner/parts { Ladder, add_up_parts, are_parts, cover, is_last_needed, numbers_rise }
+import ./inner/piles {
+  Pile, are_dealt, deal, is_cutoff, leading_total, parts_at, pile_is_within, rows_of,
+}
 import ./inner/share { amount_for }
 import ./inner/tallies { tally_sites }
 import ./inner/boundaries

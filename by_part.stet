@@ -12,7 +12,7 @@ pub type Tally = tallies.Tally
 pub data PartClass { parts: [Part], rows: [Item], total: i128, cutoff: i128? }
 
 // What a lookup tells of a part. `class` is a position in the list of classes.
-pub data Placing { class: Int, value: i128, row_count: Int }
+pub data Placing { class: Int, value: i128, row_count: Size }
 
 // A list that has been classified by part. Its catalog has every part, lowest number first.
 pub type PartSplit {
@@ -21,10 +21,22 @@ pub type PartSplit {
   ladder: Ladder,
   pub readonly total: i128,
 }
+  claim numbers_rise(@catalog)
+  claim rows_of(@piles).size <= 1 << 48
 
 // Ranks the parts by the sums of their rows, and gives each row its part's class. It takes and
 // refuses the same input as `classify`.
 pub fn classify_by_part(take rows: List<Item>, shares: [Share]) -> PartSplit fails Refusal {
+  claim fails == ((old rows).any(row => row.value < 0) or not shares.is_sorted())
+  claim if fails refusal { is_due(refusal, old rows, shares) }
+  claim never panics except ["deep recursion"]
+  claim terminates
+  claim if succeeds { result.total == total_of(old rows) }
+  claim if succeeds { account_for(result.classes(), old rows) }
+  claim if succeeds { end_at_shares(result.classes(), shares, total_of(old rows)) }
+  claim if succeeds { result.finds_its_parts(result.classes(), old rows) }
+  claim if succeeds { split_no_part(result.classes()) }
+
   whole = check(rows, shares)
 
   // This is a radix sort, which is linear however the numbers are spaced.
@@ -32,11 +44,18 @@ pub fn classify_by_part(take rows: List<Item>, shares: [Share]) -> PartSplit fai
   catalog = add_up_parts(rows)
   ladder = Ladder(catalog, whole.total, shares)
   piles = deal(rows, catalog, ladder)
-  PartSplit { piles, catalog, ladder, total: whole.total }
+  proof parts_of_any_order(catalog, rows, old rows)
+  split = PartSplit { piles, catalog, ladder, total: whole.total }
+  proof piles_follow_the_rules(split, split.classes(), old rows, shares)
+  split
 }
 
 // Returns the classes, most valuable first. There's one more than there were shares.
 pub fn PartSplit.classes(self) -> List<PartClass> {
+  claim show_piles(result, @piles)
+  claim never panics
+  claim terminates
+
   var ordered = List<PartClass>()
   for pile in @piles {
     ordered.push(PartClass {
@@ -52,6 +71,10 @@ pub fn PartSplit.classes(self) -> List<PartClass> {
 
 // Looks up an item number by a binary search. Returns none if no row has it.
 pub fn PartSplit.look_up(self, number: Int) -> Placing? {
+  claim result == @placing_of(number)
+  claim never panics
+  claim terminates
+
   part = try @catalog.get(@catalog.partition_point(each => each.number < number))
   if part.number != number { return none }
   Placing { class: @ladder.class_of(part), value: part.value, row_count: part.row_count }
@@ -63,7 +86,75 @@ pub fn PartSplit.warehouses(self) -> List<Site> { tally_sites(@piles) }
 
 // Gives the list back, in the order of its classes.
 pub fn PartSplit.into_items(take self) -> List<Item> {
+  claim result == rows_of(old @piles)
+  claim never panics
+  claim terminates
+
   var rows = List<Item>()
   for pile in take @piles { rows.append(pile.rows) }
   rows
+}
+
+// The claims above are written in terms of these definitions, which are never compiled.
+
+// No row is lost, repeated or altered, each part is listed once, beside its rows, and all adds up.
+spec fn account_for(ordered: [PartClass], given: [Item]) -> Bool {
+  is_permutation(ordered.flat_map(class => class.rows.list()), given)
+    and ordered.sum(class => class.total) == total_of(given)
+    and every class in ordered {
+      class.parts.all_distinct(part => part.number)
+        and class.parts.all(part => part.describes(given))
+        and cover(class.parts, class.rows)
+        and class.total == class.parts.sum(part => part.value)
+        and class.total == class.rows.sum(row => row.value)
+        and is_cutoff(class.parts, class.cutoff)
+    }
+}
+
+// The classes are in rank order, and those up to each share have just enough parts to reach it.
+spec fn end_at_shares(ordered: [PartClass], shares: [Share], total: Int) -> Bool {
+  ordered.size == shares.size + 1
+    and (every at, wanted in shares { just_reach(ordered[..at + 1], wanted, total) })
+    and every late in 0..ordered.size {
+      every early in 0..late { outranks(ordered[early].parts, ordered[late].parts) }
+    }
+}
+
+// Whether these classes reach the share, and wouldn't without any one of their parts.
+spec fn just_reach(leading: [PartClass], wanted: Share, total: Int) -> Bool {
+  (goal, whole) = (total * wanted.units, Percent(100).units)
+  reached = leading.sum(class => class.total)
+  goal <= reached * whole and every class in leading {
+    every part in class.parts { (reached - part.value) * whole < goal }
+  }
+}
+
+spec fn outranks(front: [Part], back: [Part]) -> Bool {
+  every a in front {
+    every b in back {
+      a.value > b.value or (a.value == b.value and a.number < b.number)
+    }
+  }
+}
+
+// A lookup gives each part as its class lists it, and gives none just if no row has the number.
+spec fn PartSplit.finds_its_parts(self, ordered: [PartClass], given: [Item]) -> Bool {
+  (every at, class in ordered {
+    every part in class.parts {
+      @placing_of(part.number) is some(found)
+        and (found.class, found.value, found.row_count) == (at, part.value, part.row_count)
+    }
+  })
+    and every number: Int {
+      (@placing_of(number) is none) == given.all(row => row.number != number)
+    }
+}
+
+// The harm to avoid: purchasing negotiates for a part, and some of its rows are in another class.
+spec fn split_no_part(ordered: [PartClass]) -> Bool {
+  every late in 0..ordered.size {
+    every early in 0..late {
+      every a in ordered[early].rows { ordered[late].rows.all(b => a.number != b.number) }
+    }
+  }
 }

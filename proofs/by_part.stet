@@ -1,0 +1,180 @@
+// Lemmas that carry what's known of the piles over to the classes and lookups that a caller is
+// given.
+
+part of abc
+
+spec fn show_piles(ordered: [PartClass], dealt: [Pile]) -> Bool {
+  ordered.size == dealt.size and every at, class in ordered {
+    class.parts == dealt[at].parts
+      and class.rows == dealt[at].rows
+      and class.total == dealt[at].total
+      and class.cutoff == dealt[at].cutoff
+  }
+}
+
+// Returns what `look_up` does.
+spec fn PartSplit.placing_of(self, number: Int) -> Placing? {
+  part = @catalog[try @catalog.find_where(each => each.number == number)]
+  Placing { class: @ladder.place(part), value: part.value, row_count: part.row_count }
+}
+
+proof fn parts_of_any_order(catalog: [Part], rows: [Item], given: [Item]) {
+  require are_parts(catalog, rows), is_permutation(rows, given)
+
+  claim are_parts(catalog, given)
+
+  prove every part in catalog { part.describes(given) } by {
+    permutation_filter(rows, given, row => row.number == part.number)
+  }
+}
+
+proof fn piles_follow_the_rules(
+  split: PartSplit,
+  ordered: [PartClass],
+  given: [Item],
+  shares: [Share],
+) {
+  require are_parts(split.catalog, given), total_of(split.catalog) == total_of(given)
+  require split.ladder.describes(split.catalog, shares)
+  require are_dealt(split.piles, split.catalog, split.ladder),
+    is_permutation(rows_of(split.piles), given)
+  require show_piles(ordered, split.piles)
+
+  claim account_for(ordered, given) by { piles_account_for(split, ordered, given) }
+  claim end_at_shares(ordered, shares, total_of(given)) by {
+    piles_end_at_shares(split, ordered, shares)
+  }
+
+  claim split.finds_its_parts(ordered, given) by { catalog_finds_parts(split, ordered, given) }
+  claim split_no_part(ordered) by { piles_split_no_part(split, ordered) }
+}
+
+// What's true of the catalog's parts is true of one class's.
+proof fn parts_of_a_class(catalog: [Part], ladder: Ladder, class: Int) {
+  require numbers_rise(catalog)
+
+  spec own = parts_at(catalog, ladder, class)
+  claim numbers_rise(own)
+    and every part in own { catalog.has(part) and ladder.place(part) == class }
+
+  if catalog.size > 0 { parts_of_a_class(catalog[..catalog.size - 1], ladder, class) }
+}
+
+proof fn classes_add_up(ordered: [PartClass], dealt: [Pile], count: Int) {
+  require show_piles(ordered, dealt), 0 <= count <= dealt.size
+  require every pile in dealt { pile.total == total_of(pile.rows) }
+  decreases count
+
+  claim ordered[..count].flat_map(class => class.rows.list()) == rows_of(dealt[..count])
+  claim ordered[..count].sum(class => class.total) == dealt[..count].sum(pile => pile.total)
+  claim ordered[..count].sum(class => class.total) == total_of(rows_of(dealt[..count]))
+
+  if count > 0 { classes_add_up(ordered, dealt, count - 1) }
+}
+
+proof fn piles_account_for(split: PartSplit, ordered: [PartClass], given: [Item]) {
+  require are_dealt(split.piles, split.catalog, split.ladder), show_piles(ordered, split.piles)
+  require are_parts(split.catalog, given), is_permutation(rows_of(split.piles), given)
+
+  claim account_for(ordered, given)
+
+  classes_add_up(ordered, split.piles, ordered.size)
+  prove every at, class in ordered {
+    class.parts.all_distinct(part => part.number) and class.parts.all(part => part.describes(given))
+  } by {
+    parts_of_a_class(split.catalog, split.ladder, at)
+  }
+}
+
+proof fn piles_end_at_shares(split: PartSplit, ordered: [PartClass], shares: [Share]) {
+  require are_dealt(split.piles, split.catalog, split.ladder), show_piles(ordered, split.piles)
+  require split.ladder.describes(split.catalog, shares)
+
+  spec total = total_of(split.catalog)
+  claim end_at_shares(ordered, shares, total)
+
+  prove every at, wanted in shares { just_reach(ordered[..at + 1], wanted, total) } by {
+    piles_just_reach(split, ordered, at, wanted, total)
+  }
+
+  prove every late in 0..ordered.size {
+    every early in 0..late { outranks(ordered[early].parts, ordered[late].parts) }
+  } by {
+    classes_are_apart(split.catalog, split.ladder, early, late)
+  }
+}
+
+proof fn piles_just_reach(
+  split: PartSplit,
+  ordered: [PartClass],
+  at: Int,
+  wanted: Share,
+  total: Int,
+) {
+  require are_dealt(split.piles, split.catalog, split.ladder), show_piles(ordered, split.piles)
+  require 0 <= at < split.ladder.lasts.size
+  require is_last_needed(split.catalog, split.ladder.lasts[at], amount_for(wanted, total))
+
+  claim just_reach(ordered[..at + 1], wanted, total)
+
+  classes_add_up(ordered, split.piles, at + 1)
+  leading_total(split.piles, split.catalog, split.ladder, at + 1)
+  prove every class in 0..at + 1 {
+    every part in ordered[class].parts {
+      split.ladder.lasts[at] is some(last) and part.value >= last.value
+    }
+  } by {
+    parts_of_a_class(split.catalog, split.ladder, class)
+  }
+}
+
+proof fn classes_are_apart(catalog: [Part], ladder: Ladder, early: Int, late: Int) {
+  require numbers_rise(catalog), 0 <= early < late <= ladder.lasts.size
+
+  spec front = parts_at(catalog, ladder, early)
+  spec back = parts_at(catalog, ladder, late)
+  claim outranks(front, back)
+  claim every a in front {
+    every b in back { a.number != b.number }
+  }
+
+  parts_of_a_class(catalog, ladder, early)
+  parts_of_a_class(catalog, ladder, late)
+  prove every a in front {
+    every b in back { a.number != b.number }
+  }
+
+  prove every a in front { not parts.is_past(a, ladder.lasts[early]) }
+  prove every b in back { parts.is_past(b, ladder.lasts[early]) }
+}
+
+proof fn piles_split_no_part(split: PartSplit, ordered: [PartClass]) {
+  require are_dealt(split.piles, split.catalog, split.ladder), show_piles(ordered, split.piles)
+
+  claim split_no_part(ordered)
+
+  prove every late in 0..ordered.size {
+    every early in 0..late {
+      every a in ordered[early].rows { ordered[late].rows.all(b => a.number != b.number) }
+    }
+  } by {
+    classes_are_apart(split.catalog, split.ladder, early, late)
+    prove cover(ordered[early].parts, ordered[early].rows)
+    prove cover(ordered[late].parts, ordered[late].rows)
+  }
+}
+
+proof fn catalog_finds_parts(split: PartSplit, ordered: [PartClass], given: [Item]) {
+  require are_dealt(split.piles, split.catalog, split.ladder), show_piles(ordered, split.piles)
+  require are_parts(split.catalog, given)
+
+  claim split.finds_its_parts(ordered, given)
+
+  prove every at, class in ordered {
+    every part in class.parts { split.catalog.has(part) and split.ladder.place(part) == at }
+  } by {
+    parts_of_a_class(split.catalog, split.ladder, at)
+  }
+
+  prove every part in split.catalog { given.any(row => row.number == part.number) }
+}
