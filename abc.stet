@@ -18,7 +18,7 @@ import ./inner/piles {
   Pile, are_dealt, deal, is_cutoff, leading_total, parts_at, pile_is_within, rows_of,
 }
 import ./inner/share { amount_for }
-import ./inner/tallies { tally_sites }
+import ./inner/tallies { are_listed, held_in, sites_add_up, stocks, tally_sites }
 import ./inner/boundaries
 import ./inner/warehouses { group_by_warehouse, is_grouped }
 import ./inner/wide { divide_widely, min_wide_size }

@@ -82,7 +82,27 @@ pub fn PartSplit.look_up(self, number: Int) -> Placing? {
 
 // Returns the figures of each warehouse that has any rows, lowest number first. Each call takes a
 // pass over the rows.
-pub fn PartSplit.warehouses(self) -> List<Site> { tally_sites(@piles) }
+pub fn PartSplit.warehouses(self) -> List<Site> {
+  spec all_rows = rows_of(@piles)
+  claim are_listed(result, all_rows)
+  claim every site in result {
+    stocks(all_rows, site.number)
+      and site.total == total_of(held_in(all_rows, site.number))
+      and site.classes.size == @piles.size
+      and every at, tally in site.classes { tally.describes(@piles[at].rows, site.number) }
+  }
+
+  claim every at, pile in @piles {
+    result.sum(site => site.value_in(at)) == total_of(pile.rows)
+  } by {
+    sites_add_up(result, @piles, at)
+  }
+
+  claim never panics
+  claim terminates
+
+  tally_sites(@piles)
+}
 
 // Gives the list back, in the order of its classes.
 pub fn PartSplit.into_items(take self) -> List<Item> {
