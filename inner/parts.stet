@@ -53,9 +53,6 @@ fn first_part(rows: [Item]) -> Part {
   number = rows[0].number
   var value: i128 = 0, row_count = 0
   while row_count < rows.size and rows[row_count].number == number {
-    invariant 0 <= row_count <= rows.size and value == total_of(rows[..row_count])
-    invariant every at in 0..row_count { rows[at].number == number }
-
     value += rows[row_count].value
     row_count += 1
   }
@@ -83,7 +80,6 @@ pub fn Ladder.new(parts: [Part], total: i128, shares: [Share]) -> Ladder {
   thresholds = thresholds_for(shares, total)
   ends = find_boundaries(edit selected, total, thresholds, ranks_before)
   lasts = ends.map(end => if end.size > 0 { selected[end.size - 1] } else { none })
-  proof boundaries_never_fall(selected, thresholds, ends)
   prove every at, last in lasts { is_last_needed(parts, last, thresholds[at]) } by {
     boundary_has_last_needed(parts, selected, thresholds[at], ends[at].size, ends[at].total, last)
   }

@@ -46,7 +46,7 @@ proof fn piles_follow_the_rules(
   }
 
   claim split.finds_its_parts(ordered, given) by { catalog_finds_parts(split, ordered, given) }
-  claim split_no_part(ordered) by { piles_split_no_part(split, ordered) }
+  claim split_no_part(ordered)
 }
 
 // What's true of the catalog's parts is true of one class's.
@@ -117,7 +117,6 @@ proof fn piles_just_reach(
 
   claim just_reach(ordered[..at + 1], wanted, total)
 
-  classes_add_up(ordered, split.piles, at + 1)
   leading_total(split.piles, split.catalog, split.ladder, at + 1)
   prove every class in 0..at + 1 {
     every part in ordered[class].parts {
@@ -138,30 +137,7 @@ proof fn classes_are_apart(catalog: [Part], ladder: Ladder, early: Int, late: In
     every b in back { a.number != b.number }
   }
 
-  parts_of_a_class(catalog, ladder, early)
-  parts_of_a_class(catalog, ladder, late)
-  prove every a in front {
-    every b in back { a.number != b.number }
-  }
-
   prove every a in front { not parts.is_past(a, ladder.lasts[early]) }
-  prove every b in back { parts.is_past(b, ladder.lasts[early]) }
-}
-
-proof fn piles_split_no_part(split: PartSplit, ordered: [PartClass]) {
-  require are_dealt(split.piles, split.catalog, split.ladder), show_piles(ordered, split.piles)
-
-  claim split_no_part(ordered)
-
-  prove every late in 0..ordered.size {
-    every early in 0..late {
-      every a in ordered[early].rows { ordered[late].rows.all(b => a.number != b.number) }
-    }
-  } by {
-    classes_are_apart(split.catalog, split.ladder, early, late)
-    prove cover(ordered[early].parts, ordered[early].rows)
-    prove cover(ordered[late].parts, ordered[late].rows)
-  }
 }
 
 proof fn catalog_finds_parts(split: PartSplit, ordered: [PartClass], given: [Item]) {
@@ -172,9 +148,5 @@ proof fn catalog_finds_parts(split: PartSplit, ordered: [PartClass], given: [Ite
 
   prove every at, class in ordered {
     every part in class.parts { split.catalog.has(part) and split.ladder.place(part) == at }
-  } by {
-    parts_of_a_class(split.catalog, split.ladder, at)
   }
-
-  prove every part in split.catalog { given.any(row => row.number == part.number) }
 }

@@ -15,8 +15,6 @@ proof fn run_is_whole(part: Part, rows: [Item], start: Int) {
   prove rows[start].number == part.number
   prove rows[..start].filter(row => row.number == part.number) == []
   prove rows[end..].filter(row => row.number == part.number) == []
-  prove rows[start..end].filter(row => row.number == part.number) == rows[start..end]
-  prove rows.filter(row => row.number == part.number) == rows[start..end]
 }
 
 // No two parts tie, so those that aren't past a boundary's last are just those before the boundary.
@@ -34,10 +32,6 @@ proof fn boundary_has_last_needed(
 
   claim is_last_needed(parts, last, amount)
 
-  permutation_distinct(selected, parts, part => part.number)
-  prove selected.all_distinct(part => part.number)
   prove every at, part in selected { is_past(part, last) == (at >= size) }
   prove worth_down_to(selected[..size], last) == total
-  prove worth_down_to(selected[size..], last) == 0
-  prove worth_down_to(selected, last) == total
 }

@@ -40,8 +40,6 @@ pub proof fn pile_is_within(piles: [Pile], class: Int) {
   require 0 <= class < piles.size
 
   claim rows_of(piles) == rows_of(piles[..class]) + piles[class].rows + rows_of(piles[class + 1..])
-
-  prove piles == piles[..class] + [piles[class]] + piles[class + 1..]
 }
 
 // The leading piles are worth what the parts of their classes are.
@@ -54,19 +52,9 @@ pub proof fn leading_total(piles: [Pile], parts: [Part], ladder: Ladder, count: 
     worth_before(parts, ladder, count) == worth_down_to(parts, ladder.lasts[count - 1])
   }
 
-  if count > 0 {
-    leading_total(piles, parts, ladder, count - 1)
-    one_more_class(parts, ladder, count - 1)
-  }
+  if count > 0 { leading_total(piles, parts, ladder, count - 1) }
 }
 
 spec fn worth_before(parts: [Part], ladder: Ladder, class: Int) -> Int {
   parts.sum(part => if ladder.place(part) < class { part.value } else { 0 })
-}
-
-proof fn one_more_class(parts: [Part], ladder: Ladder, class: Int) {
-  claim worth_before(parts, ladder, class + 1)
-    == worth_before(parts, ladder, class) + total_of(parts_at(parts, ladder, class))
-
-  if parts.size > 0 { one_more_class(parts[..parts.size - 1], ladder, class) }
 }

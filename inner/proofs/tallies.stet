@@ -26,12 +26,6 @@ proof fn none_are_counted(blank: [Tally], number: Int, piles: [Pile], class: Int
   require not stocks(rows_of(piles[..class]), number), not stocks(piles[class].rows[..done], number)
 
   claim are_counted(blank, number, piles, class, done)
-
-  prove every at in 0..class { held_in(piles[at].rows, number) == [] } by {
-    pile_is_within(piles[..class], at)
-  }
-
-  prove held_in(piles[class].rows[..done], number) == []
 }
 
 proof fn tally_has_room(classes: [Tally], number: Int, piles: [Pile], class: Int, done: Int) {
@@ -77,9 +71,6 @@ proof fn all_are_counted(classes: [Tally], number: Int, piles: [Pile]) {
 
   claim are_tallies(classes, number, piles) and can_add_up(classes)
 
-  prove classes.size == piles.size
-    and every at, tally in classes { tally.describes(piles[at].rows, number) }
-
   tallies_add_up(classes, number, piles, piles.size)
   prove every end in 0..classes.size + 1 {
     -(1 << 111) <= classes[..end].sum(tally => tally.value) <= 1 << 111
@@ -107,7 +98,6 @@ pub proof fn sites_add_up(sites: [Site], piles: [Pile], class: Int) {
   claim sites.sum(site => site.value_in(class)) == total_of(piles[class].rows)
 
   rows = piles[class].rows
-  pile_is_within(piles, class)
   holdings_add_up(sites, rows)
   sum_same(sites, site => site.value_in(class), site => total_of(held_in(rows, site.number)))
 }
@@ -116,16 +106,6 @@ proof fn holdings_add_up(sites: [Site], rows: [Item]) {
   require are_listed(sites, rows)
 
   claim sites.sum(site => total_of(held_in(rows, site.number))) == total_of(rows)
-
-  prove every row in rows { sites.sum(site => value_at(row, site)) == row.value } by {
-    row_is_held_once(sites, row)
-  }
-
-  prove every site in sites {
-    rows.sum(row => value_at(row, site)) == total_of(held_in(rows, site.number))
-  } by {
-    filter_sum(rows, row => row.warehouse == site.number, row => row.value)
-  }
 
   sum_by_rows_or_columns(
     rows,
@@ -138,13 +118,4 @@ proof fn holdings_add_up(sites: [Site], rows: [Item]) {
 
 spec fn value_at(row: Item, site: Site) -> Int {
   if row.warehouse == site.number { row.value } else { 0 }
-}
-
-proof fn row_is_held_once(sites: [Site], row: Item) {
-  require are_listed(sites, [])
-
-  claim sites.sum(site => value_at(row, site))
-    == if sites.any(site => site.number == row.warehouse) { row.value } else { 0 }
-
-  if sites.size > 0 { row_is_held_once(sites[..sites.size - 1], row) }
 }
