@@ -1,6 +1,6 @@
 # abc: where the money sits
 
-A Stet package that splits millions of stock items into value classes, such as the few that make up 80% of the spending, without sorting them. It partitions the list in place, and follows only the pieces that hold a class boundary.
+A Stet package that splits millions of stock items into value classes, such as the few that make up 80% of the spending, without sorting them. It partitions them, and follows only the pieces that hold a class boundary.
 
 Add it to your project with `stet add PATH/TO/THIS/FOLDER stock/abc`, and then:
 
@@ -32,6 +32,18 @@ fn main() {
 
 demo/main.stet is a longer example, with warehouses. Build it with `stet build demo/main.stet -o tmp/demo`.
 
+## Which way to use
+
+An `Item` is one row of the stock list, so a part that five warehouses stock has five.
+
+| To find | Use | It ranks |
+|-|-|-|
+| The costliest rows, or the costliest parts if each has just one row | `classify` | Each row alone, against the whole |
+| What matters most in each warehouse, however small that warehouse is | `classify_by_warehouse` | Each row alone, against its warehouse's total |
+| The parts that the company spends most on, however thinly they're spread | `classify_by_part` | The sum of the rows with one item number, against the whole |
+
+The first two work in place and are much faster. They're described next, and the third under [By part](#by-part).
+
 ## The calls
 
 | Call | What it does |
@@ -48,7 +60,59 @@ demo/main.stet is a longer example, with warehouses. Build it with `stet build d
 - Both calls fail with a `Refusal`: `:negative_value(item)`, or `:shares_out_of_order` if a share is less than the one before it.
 - The split takes over your list. If you go on using your own variable, even to handle a refusal, the list is copied first.
 
+## By part
+
+A part is all the rows with one item number. Here part 2 has the costliest row, but part 1 is worth more:
+
+```stet
+import stock/abc { Item }
+
+fn main() {
+  rows: List<Item> = [
+    Item { number: 1, value: 200, warehouse: 1 },
+    Item { number: 2, value: 250, warehouse: 1 },
+    Item { number: 4, value: 30, warehouse: 1 },
+    Item { number: 1, value: 200, warehouse: 2 },
+    Item { number: 3, value: 100, warehouse: 2 },
+    Item { number: 1, value: 200, warehouse: 3 },
+    Item { number: 4, value: 20, warehouse: 3 },
+  ]
+
+  split = abc.classify_by_part(rows, [60, 95])
+  for class in split.classes() {
+    numbers = class.parts.map(part => part.number).sorted()
+    Console.print("parts {numbers}, worth {class.total} in {class.rows.size} rows")
+  }
+
+  if split.look_up(3) is some(found) { Console.print("part 3 is in class {found.class}") }
+  for site in split.warehouses() {
+    Console.print("warehouse {site.number} has {site.classes.map(tally => tally.row_count)} rows")
+  }
+}
+```
+```text
+parts [1], worth 600 in 3 rows
+parts [2, 3], worth 350 in 2 rows
+parts [4], worth 50 in 2 rows
+part 3 is in class 1
+warehouse 1 has [1, 1, 1] rows
+warehouse 2 has [1, 1, 0] rows
+warehouse 3 has [1, 0, 1] rows
+```
+
+| Call | What it does |
+|-|-|
+| `classify_by_part(rows, shares)` | Classifies the parts, and returns a `PartSplit`. It takes and refuses the same input as `classify`, row by row. |
+| `split.classes()` | Returns the classes, most valuable first. Each has `parts` and `rows` (slices, in no particular order), `total` and `cutoff` (the value of its cheapest part, or none). A `Part` has a `number`, a `value` and a `row_count`. |
+| `split.look_up(number)` | Returns that part's `class` (a position in `classes()`), `value` and `row_count`, or none if no row has the number. It's a binary search. |
+| `split.warehouses()` | Returns each warehouse's `number`, `total` and `classes`, lowest number first. `classes` has a `row_count` and a `value` for every company-wide class, zeros included. Each call takes a pass over the rows, so keep its result. |
+| `split.total`, `split.into_items()` | The whole value, and the list in the order of its classes. |
+
+Parts rank by value, and ties go to the lower item number. A part's value is an `i128`, so it may be more than a row can hold. A part that's worth nothing is in the last class, and a row that's worth nothing goes with its part.
+
 ## Speed
+
+### Overall and by warehouse
 
 The work for each boundary is linear, and the list is never copied.
 
@@ -72,9 +136,26 @@ These times are for 10 million items and the shares `[80, 95]`, on four cores of
 
 To repeat them, build test/millions.stet and run it with the argument `10000000`. bench/review.stet times a distributor's review of lists of 20 million items in 60 warehouses. Each takes about 34 ms, and the program's peak is 2% more than the list.
 
+### By part
+
+A radix sort by item number brings each part's rows together, and the one-core selection finds the boundaries among the parts. Then one pass copies each part and its rows to their class. So the work for each boundary is linear here too.
+
+These are for 20 million rows in 40 warehouses and the shares `[80, 95]`, on one core of a shared Intel Xeon, where `classify` takes about 70 ms on four. Times are the middle of three runs, which often differed by half. The peak includes the list's own 480 MB.
+
+| Parts | Classifying | `warehouses()` | A random lookup | Peak memory |
+|-|-:|-:|-:|-:|
+| One | 0.25 s | 0.2 s | 0.1 µs | 960 MB |
+| Two million, with their rows in no order | 1.4 s | 0.3 s | 1.4 µs | 1,110 MB |
+| The same, numbered 4,294,967,296 apart | 1.3 s | 0.3 s | 1.3 µs | 1,110 MB |
+| The same, nearly all worth more than a row can hold | 1.4 s | 0.3 s | 1.2 µs | 1,110 MB |
+| All different, in order of number | 1.6 s | 0.2 s | 2.6 µs | 2,250 MB |
+| All different, scattered over every Int | 3.8 s | 0.2 s | 1.6 µs | 2,250 MB |
+
+With 500,000 warehouses, `warehouses()` takes about 3 s. To repeat the times, build test/many_parts.stet and run it.
+
 ## What's proved, and what's tested
 
-These are proved for any list and any shares, on one core and on four, with or without warehouses. None of them rests on a check of the answer at run time.
+Overall and by warehouse, these are proved for any list and any shares, on one core and on four. None of them rests on a check of the answer at run time.
 - **Boundaries.** There's a class for each share and one for the rest. The classes up to each share are the shortest leading set of the ranked items that reaches it, with ties going by item number and then by warehouse.
 - **Totals and cutoffs.** A class's total is the sum of its own items, and its cutoff is their lowest value, or none if it's empty. No later class has an item worth more than that cutoff. The class totals add exactly to the whole.
 - **Items.** The classes together hold exactly the items that were given, with none lost, repeated or altered. The order of the list never changes which items a class has.
@@ -83,16 +164,25 @@ These are proved for any list and any shares, on one core and on four, with or w
 - **Reading a share.** `read_share` reads back every share as it's printed, and any share that it returns is the number in the text.
 - **No panic or hang.** `classify`, `classify_by_warehouse`, `classes`, `warehouses` and `read_share` always end, and no index, sum or other guard in them fails.
 
-The claims are in abc.stet and laws.stet. They stop short of these:
+By part, these are proved for any list and any shares, again with no check at run time:
+- **Parts.** Each item number is listed once, in one class, with the exact sum and the count of its rows. All those rows are in that class.
+- **Boundaries.** There's a class for each share and one for the rest. Every part outranks those of later classes, by value and then by lower number. The classes up to each share reach it, and wouldn't without any one of their parts.
+- **Rows, totals and cutoffs.** No row is lost, repeated or altered, and `into_items` gives them in the order of their classes. A class's total is the sum of its parts, of its rows and of the warehouses' figures for it, and the class totals add exactly to the whole. A cutoff is the value of the class's cheapest part, or none if it's empty.
+- **Lookups.** A lookup gives the class that lists the part, with its value and count of rows. It gives none exactly when no row has the number.
+- **Warehouses.** Just the warehouses that have rows are listed, once each, lowest number first. Each has the total of its rows, and their count and value in every class.
+- **Refusals** are exactly those above, and none of the calls panics or hangs.
+
+The claims are in abc.stet, by_part.stet and laws.stet. They stop short of these:
 - Running out of memory or stack isn't ruled out. The recursions are proved to end. That they're shallow is only argued, in their comments.
 - The proofs take the claims of Stet's own libraries as given, and that its parallel loops give the results of plain ones.
-- `stet add` still lists about 100 unproved guards and 4 loops that may not end. It counts what a quick check leaves in the compiled code, without the claims that rule those out. `stet prove deps` proves the claims in your project.
+- `stet add` still lists about 115 unproved guards and 5 loops that may not end. It counts what a quick check leaves in the compiled code, without the claims that rule those out. `stet prove deps` proves the claims in your project.
 
 Your project's first `stet prove` or `stet release` proves again what the package's functions require of each other. That takes two or three minutes on four cores, and is then cached. `stet run` and `stet build` don't wait for it.
 
 Only tested:
 - **That the work is linear.** On one core, tests count comparisons, with an adversary that spoils every pivot. On four, they count the passes over the items, the comparisons and the steps of planning, for every shape of made-up stock and for a sample that misleads. Others limit all the steps of the public calls, for up to 50,000 warehouses and 99 shares.
+- **That the work by part is linear, and a lookup is short.** Tests limit the steps of classifying and of `warehouses()`, for five orders of the rows and five spacings of the numbers, and the steps of a lookup among 100,000 parts. They rely on Stet's own radix sort and hash map.
 - **That an ordinary large list uses four cores.** Through the public calls, it has to take at most three passes, and a quarter of a comparison for each item.
 - That `read_share` accepts other spellings, such as "80" for "80.0000", and the wording of a refusal.
 
-Tests also compare the classes with those of a plain version that sorts: on generated lists, on every shape at 100,000 items, and on two million items in an optimized build. Times and memory are only measured by hand.
+Tests also compare the classes with those of a plain version that sorts: on generated lists, on every shape at 100,000 items, and on two million items in an optimized build. By part, they compare every answer with a plain version on generated lists, and check the boundaries, the totals and a sample of lookups on 20 million rows. Times and memory are only measured by hand.
