@@ -2,7 +2,7 @@
 
 part proofs/parts
 
-import ./boundaries { boundaries_never_fall, find_boundaries, is_boundary }
+import ./boundaries { find_boundaries, is_boundary }
 import ./item { Item, Ranked, has_no_negative, max_total, ranks_before, total_of }
 import ./share { Share, amount_for, thresholds_for }
 
