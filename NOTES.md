@@ -1,7 +1,7 @@
 # Notes
 
 ## Open questions
-None.
+- **Should a limit that falls inside a part split it?** The ticket for the limit says that the top class "keeps that many" rows, but rule 8 says that a part is never split. The ticket doesn't lift that rule, and none of its cases has such a limit. So rule 8 stands: the whole part moves down, with every part that it outranks, and the top class has fewer rows than the limit. With that ticket's rows and a limit of 2, the top class is empty, since part 1 has three rows.
 
 ## Rules that must always hold
 An item is one row of the list. A part is all the rows with one item number, whatever their warehouses.
@@ -9,7 +9,7 @@ An item is one row of the list. A part is all the rows with one item number, wha
 However I classify:
 1. No row is lost, repeated or altered, and the class totals add exactly to the whole.
 2. A list with a negative row is refused, even if that row's part adds up to more than nothing. Shares are cumulative, and a list of them that falls is refused. Good input never is, however much a part is worth.
-3. No order of the rows, and no spacing of their item numbers, makes the work for a boundary more than linear.
+3. No order of the rows, no spacing of their item numbers and no limit makes the work for a boundary more than linear.
 
 Overall and by warehouse:
 
@@ -21,14 +21,21 @@ Overall and by warehouse:
 By part:
 
 8. A part is never split: all its rows are in one class, and looking it up gives that class.
-9. The top class is the fewest of my most valuable parts that reach its share, and later boundaries follow the same rule, however a part's value is spread over rows and warehouses. A part's value is the exact sum of its rows, and ties go to the lower item number.
+9. The top class is the fewest of my most valuable parts that reach its share, unless a limit cuts it short, and later boundaries follow the same rule whatever the limit, however a part's value is spread over rows and warehouses. A part's value is the exact sum of its rows, and ties go to the lower item number.
 10. A class's total is the same whether I add up its parts, its rows or the warehouses' figures. Its cutoff is the value of its cheapest part.
 11. A lookup never goes through all the parts.
+
+By part, with a limit on the top class's rows:
+
+12. If I give at least one share, the top class never has more rows than the limit. Every row counts, even one that's repeated or worth nothing.
+13. Nothing that moves down outranks anything that stays. The top class keeps its parts in rank order, up to the first that doesn't fit, so if it's already within the limit, nothing changes.
+14. A limit changes only the first two classes, and together they hold what they would without it.
 
 ## Other rules
 - Overall and by warehouse, an item number may repeat, and each row counts alone. If two have the same value and number, the lower warehouse ranks first. By part, repeated rows each count toward their part.
 - Items that are worth nothing are always in the last class, even with a share of 100. By part, that goes for parts, and a row that's worth nothing goes with its part. If the total is 0, all the other classes are empty.
-- A share of 0, or one that repeats the share before it, gives an empty class.
+- A share of 0, or one that repeats the share before it, gives an empty class, except that the second class takes whatever a limit moves down.
+- With no shares, a limit does nothing. A negative limit isn't a refusal: its type rules it out, as a share's rules out 101.
 - A negative value refuses the whole list, in every warehouse, and the refusal names the first such item. If the shares also fall, that's what is reported.
 - Item and warehouse numbers may be any Int. A warehouse with no items isn't listed, and one whose items are all worth nothing is.
 - Whether an item is in a class never depends on the order of the list, but its place within the class may.
