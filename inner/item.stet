@@ -18,9 +18,13 @@ pub trait Ranked: Plain + Equal {
   // A worth fits in this many bits and a sign.
   const worth_bits: Int
 
+  // What an item adds to the running total.
   worth(self) -> i128 uses nothing
 
-  // Orders those of equal worth. Of two that differ, one has to win.
+  // What it ranks by.
+  score(self) -> i128 uses nothing
+
+  // Orders those of equal score. Of two that differ, one has to win.
   wins_tie(self, other: Self) -> Bool uses nothing
 }
 
@@ -28,6 +32,12 @@ pub Item is Ranked {
   worth_bits = 63
 
   fn worth(self) -> i128 {
+    claim result == @value
+
+    @value
+  }
+
+  fn score(self) -> i128 {
     claim result == @value
 
     @value
@@ -41,13 +51,13 @@ pub Item is Ranked {
   }
 }
 
-// Higher values rank first, and only identical items tie.
+// Higher scores rank first, and only identical items tie.
 pub fn ranks_before<T: Ranked>(a: T, b: T) -> Bool {
-  claim if a.worth() != b.worth() { result == (a.worth() > b.worth()) }
-  claim if a.worth() == b.worth() { result == a.wins_tie(b) }
+  claim if a.score() != b.score() { result == (a.score() > b.score()) }
+  claim if a.score() == b.score() { result == a.wins_tie(b) }
 
-  // Most values differ from a pivot's, so this branch is predictable.
-  if a.worth() != b.worth() { return a.worth() > b.worth() }
+  // Most scores differ from a pivot's, so this branch is predictable.
+  if a.score() != b.score() { return a.score() > b.score() }
   a.wins_tie(b)
 }
 

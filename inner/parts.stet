@@ -13,6 +13,7 @@ pub Part is Ranked {
   worth_bits = 127
 
   fn worth(self) -> i128 { @value }
+  fn score(self) -> i128 { @value }
 
   // No two parts of a list have the same number. The count only makes this an order of all Parts.
   fn wins_tie(self, other: Part) -> Bool { (@number, @row_count) < (other.number, other.row_count) }
