@@ -4,6 +4,7 @@ part proofs/parts
 
 import ./boundaries { find_boundaries, is_boundary }
 import ./item { Item, Ranked, has_no_negative, max_total, ranks_before, total_of }
+import ./partition { sum_values }
 import ./share { Share, amount_for, thresholds_for }
 
 // `value` is the exact sum of the part's rows.
@@ -62,7 +63,7 @@ fn first_part(rows: [Item]) -> Part {
 }
 
 // Where the classes end. For each share, it has the lowest-ranked part that's needed to reach it,
-// or none if no part is.
+// or none if no part is. `limit_top` may then end the first class sooner.
 pub type Ladder { pub readonly lasts: List<Part?> }
   claim every late in 0..@lasts.size {
     every early in 0..late {
@@ -86,6 +87,44 @@ pub fn Ladder.new(parts: [Part], total: i128, shares: [Share]) -> Ladder {
   }
 
   Ladder { lasts }
+}
+
+// This isn't a Size, since it may be as large as any Int.
+pub type RowLimit = Int where it >= 0
+
+// Ends the top class before the first of its ranked parts that would take it past the limit. So no
+// part is split, and none stays while a better one moves down.
+pub fn Ladder.limit_top(edit self, parts: [Part], limit: RowLimit) {
+  if @lasts.is_empty() { return }
+
+  last = @lasts[0]
+  var top = parts.filter_map(part => if is_past(part, last) { none } else { Counted { part } })
+  row_count = sum_values(top)
+  if row_count <= limit { return }
+
+  // The shortest run that has too many rows ends with the first part that doesn't fit.
+  too_long = find_boundaries(edit top, row_count, [i128(limit) + 1], ranks_before)[0]
+  @lasts[0] = lowest_ranked(top[..too_long.size - 1])
+}
+
+// A part that ranks as usual, but whose rows the selection adds up in place of its value.
+data Counted { part: Part }
+
+Counted is Ranked {
+  worth_bits = 63
+
+  fn worth(self) -> i128 { @part.row_count }
+  fn score(self) -> i128 { @part.score() }
+  fn wins_tie(self, other: Counted) -> Bool { @part.wins_tie(other.part) }
+}
+
+fn lowest_ranked(kept: [Counted]) -> Part? {
+  var last: Part? = none
+  for each in kept {
+    if is_past(each.part, last) { last = each.part }
+  }
+
+  last
 }
 
 pub fn Ladder.class_count(self) -> Int { @lasts.size + 1 }

@@ -27,3 +27,20 @@ test "huge parts that differ by one don't tie" {
     List.filled_by(1000, number => Part { number, value: (1 << 100) + i128(number), row_count: 1 })
   expect classes_of(parts, [80]) == List.filled(200, 1) + List.filled(800, 0)
 }
+
+test "at every limit, the top class ends before the first part that doesn't fit" {
+  // The values are 1 to 100, in no order, and the best 56 parts reach 80%.
+  parts = List.filled_by(100, number => {
+    Part { number, value: number * 37 % 100 + 1, row_count: number % 7 + 1 }
+  })
+
+  unlimited = Ladder(parts, 5050, [80, 95])
+  for limit in 0..=parts.sum(part => part.row_count) {
+    var ladder = copy unlimited
+    ladder.limit_top(parts, limit)
+    for part in parts {
+      needed = parts.filter(other => other.value >= part.value).sum(other => other.row_count)
+      expect ladder.class_of(part) == max(unlimited.class_of(part), Int(needed > limit))
+    }
+  }
+}
