@@ -4,6 +4,7 @@
 part of abc
 
 pub type Part = parts.Part
+pub type RowLimit = parts.RowLimit
 pub type Site = tallies.Site
 pub type Tally = tallies.Tally
 
@@ -26,14 +27,25 @@ pub type PartSplit {
 
 // Ranks the parts by the sums of their rows, and gives each row its part's class. It takes and
 // refuses the same input as `classify`.
-pub fn classify_by_part(take rows: List<Item>, shares: [Share]) -> PartSplit fails Refusal {
+//
+// If the top class would have more than `max_top_rows`, it keeps its parts in rank order, up to the
+// first that doesn't fit whole, and the rest move to the second class. With no shares, nothing
+// moves.
+pub fn classify_by_part(
+  take rows: List<Item>,
+  shares: [Share],
+  max_top_rows: RowLimit? = none,
+) -> PartSplit fails Refusal {
   claim fails == ((old rows).any(row => row.value < 0) or not shares.is_sorted())
   claim if fails refusal { is_due(refusal, old rows, shares) }
   claim never panics except ["deep recursion"]
   claim terminates
   claim if succeeds { result.total == total_of(old rows) }
   claim if succeeds { account_for(result.classes(), old rows) }
-  claim if succeeds { end_at_shares(result.classes(), shares, total_of(old rows)) }
+  claim if succeeds and max_top_rows is none {
+    end_at_shares(result.classes(), shares, total_of(old rows))
+  }
+
   claim if succeeds { result.finds_its_parts(result.classes(), old rows) }
   claim if succeeds { split_no_part(result.classes()) }
 
@@ -42,7 +54,8 @@ pub fn classify_by_part(take rows: List<Item>, shares: [Share]) -> PartSplit fai
   // This is a radix sort, which is linear however the numbers are spaced.
   rows.sort_by_int(row => row.number)
   catalog = add_up_parts(rows)
-  ladder = Ladder(catalog, whole.total, shares)
+  var ladder = Ladder(catalog, whole.total, shares)
+  if max_top_rows is some(limit) { ladder.limit_top(catalog, limit) }
   piles = deal(rows, catalog, ladder)
   proof parts_of_any_order(catalog, rows, old rows)
   split = PartSplit { piles, catalog, ladder, total: whole.total }

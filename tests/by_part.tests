@@ -1,4 +1,4 @@
-import abc { Item, Part, PartSplit, Placing, Share, classify_by_part }
+import abc { Item, Part, PartSplit, Placing, RowLimit, Share, classify_by_part }
 import random
 import tasks
 import ../inner/stock { Shape, ranked, stock, worth }
@@ -94,13 +94,15 @@ test "the first negative row is refused though its part isn't negative, unless t
   expect classify_by_part(rows, [95, 80]) fails :shares_out_of_order
 }
 
-test "many parts whose numbers are far apart" {
-  set_time_limit(120s)
-  rows = List.filled_by(1_000_000, at => {
+fn many_far_apart() -> List<Item> {
+  List.filled_by(1_000_000, at => {
     Item { number: (at % 200_000 + 1) << 32, value: 1, warehouse: at / 200_000 + 1 }
   })
+}
 
-  split = classify_by_part(rows, [80, 95])
+test "many parts whose numbers are far apart" {
+  set_time_limit(120s)
+  split = classify_by_part(many_far_apart(), [80, 95])
   numbers = List.filled_by(200_000, at => (at + 1) << 32)
   expect outline(split) == [
     (copy numbers[..160_000], 800_000, 800_000, 5),
@@ -117,8 +119,80 @@ test "many parts whose numbers are far apart" {
   expect figures(split) == List.filled_by(5, at => (at + 1, i128(200_000), copy tallies))
 }
 
-// The plain version: sort the parts, and take them until each share is reached.
-fn plain_classes(rows: [Item], shares: [Share]) -> List<List<Part>> {
+fn to_be_counted() -> List<Item> {
+  listed([(1, 200, 1), (2, 250, 1), (4, 25, 1), (1, 200, 2)])
+    + listed([(3, 100, 2), (1, 200, 3), (4, 15, 3), (5, 10, 3)])
+}
+
+test "a top class that's within its limit is left alone" {
+  limits: List<RowLimit?> = [none, 5, most]
+  split = classify_by_part(to_be_counted(), [90, 99], max_top_rows: each(limits))
+  expect outline(split) == [([1, 2, 3], 5, 950, 100), ([4], 2, 40, 40), ([5], 1, 10, 10)]
+}
+
+test "with one row too many, the top class's last part moves down" {
+  split = classify_by_part(to_be_counted(), [90, 99], max_top_rows: 4)
+  expect outline(split) == [([1, 2], 4, 850, 250), ([3, 4], 3, 140, 40), ([5], 1, 10, 10)]
+  expect split.look_up(3) == Placing { class: 1, value: 100, row_count: 1 }
+  expect figures(split)[1] == (2, 300, [(1, 200), (1, 100), (0, 0)])
+}
+
+test "a limit of 0 empties the top class" {
+  split = classify_by_part(to_be_counted(), [90, 99], max_top_rows: 0)
+  expect outline(split) == [([], 0, 0, none), ([1, 2, 3, 4], 7, 990, 40), ([5], 1, 10, 10)]
+}
+
+test "a part that doesn't fit moves down whole, and no lesser part takes its place" {
+  split = classify_by_part(to_be_counted(), [90, 99], max_top_rows: each(1, 2))
+  expect outline(split) == [([], 0, 0, none), ([1, 2, 3, 4], 7, 990, 40), ([5], 1, 10, 10)]
+  expect split.look_up(1) == Placing { class: 1, value: 600, row_count: 3 }
+}
+
+test "a repeated share's class takes what a limit moves down" {
+  split = classify_by_part(to_be_counted(), [90, 90], max_top_rows: 3)
+  expect outline(split) == [([1], 3, 600, 600), ([2, 3], 2, 350, 100), ([4, 5], 3, 50, 10)]
+}
+
+test "with no shares, a limit does nothing" {
+  split = classify_by_part(to_be_counted(), [], max_top_rows: 0)
+  expect outline(split) == [([1, 2, 3, 4, 5], 8, 1000, 10)]
+}
+
+test "repeated and worthless rows count toward a limit, and ties go by number, in every order" {
+  var rows = listed([(9, 50, 1), (8, 25, 1), (7, 50, 2), (8, 25, 1), (7, 0, 5), (6, 0, 1)])
+  for at in 1..rows.size { rows.swap(at, each(0..=at)) }
+  for limit in [2, 3] {
+    split = classify_by_part(rows, [100], max_top_rows: limit)
+    expect outline(split) == [([7], 2, 50, 50), ([6, 8, 9], 4, 100, 0)]
+  }
+
+  split = classify_by_part(rows, [100], max_top_rows: 4)
+  expect outline(split) == [([7, 8], 4, 100, 50), ([6, 9], 2, 50, 0)]
+}
+
+test "a limit changes no refusal" {
+  (rows, limit) = (listed([(5, 100, 1), (5, -5, 2)]), each(0, most))
+  expect classify_by_part(rows, [80], max_top_rows: limit) fails :negative_value(_)
+  expect classify_by_part(rows, [95, 80], max_top_rows: limit) fails :shares_out_of_order
+}
+
+test "a limit among many parts that tie" {
+  set_time_limit(120s)
+  split = classify_by_part(many_far_apart(), [80, 95], max_top_rows: 50_000)
+  numbers = List.filled_by(200_000, at => (at + 1) << 32)
+  expect outline(split) == [
+    (copy numbers[..10_000], 50_000, 50_000, 5),
+    (copy numbers[10_000..190_000], 900_000, 900_000, 5),
+    (copy numbers[190_000..], 50_000, 50_000, 5),
+  ]
+
+  tallies: List<(Int, i128)> = [(10_000, 10_000), (180_000, 180_000), (10_000, 10_000)]
+  expect figures(split) == List.filled_by(5, at => (at + 1, i128(200_000), copy tallies))
+}
+
+// The plain version: sort the parts, and take them until each share is reached. Then move the top
+// class's last part down until it's within any limit.
+fn plain_classes(rows: [Item], shares: [Share], limit: RowLimit?) -> List<List<Part>> {
   parts = rows
     .group_by(row => row.number)
     .map((number, own) => Part { number, value: worth(own), row_count: own.size })
@@ -136,15 +210,24 @@ fn plain_classes(rows: [Item], shares: [Share]) -> List<List<Part>> {
   }
 
   plain.push(copy in_order[taken..])
+  if limit is some(allowed) and not shares.is_empty() {
+    var row_count = plain[0].sum(part => part.row_count)
+    while row_count > allowed {
+      moved = plain[0].pop() else panic("an empty class has no rows")
+      row_count -= moved.row_count
+      plain[1].insert(0, moved)
+    }
+  }
+
   plain
 }
 
 fn ranked_parts(parts: [Part]) -> List<Part> { parts.sorted_by(part => (-part.value, part.number)) }
 
-fn expect_plain_answers(rows: [Item], shares: [Share]) {
-  split = classify_by_part(copy rows, shares)
+fn expect_plain_answers(rows: [Item], shares: [Share], limit: RowLimit? = none) {
+  split = classify_by_part(copy rows, shares, limit)
   classes = split.classes()
-  plain = plain_classes(rows, shares)
+  plain = plain_classes(rows, shares, limit)
   plain_rows = plain.map(parts => {
     numbers = Set.of(parts.map(part => part.number))
     ranked(rows.filter(row => numbers.has(row.number)))
@@ -185,6 +268,10 @@ test "any rows get the plain version's answers, or are refused" (
   if rows.any(row => row.value < 0) { expect classify_by_part(rows, []) fails :negative_value(_) }
 
   expect_plain_answers(rows.filter(row => row.value >= 0), shares.sorted())
+}
+
+test "so do any rows with any limit" (rows: List<Item>, shares: List<Share>, limit: RowLimit) {
+  expect_plain_answers(rows.filter(row => row.value >= 0), shares.sorted(), limit)
 }
 
 type Spacing = consecutive | high_bits | scattered | every_scale | both_ends
@@ -235,6 +322,30 @@ test "so do a few thousand rows of every shape and spacing" {
   (shape, spacing) = (each(Shape.all), each(Spacing.all))
   company = Company { shape, spacing, rows_per_part: 3, rows_per_warehouse: 100, seed: 1 }
   expect_plain_answers(company.rows(4000), [0, 0.0001, 50, 80, 80, 95, 99.9999, 100])
+}
+
+test "any company gets the plain version's answers, with a limit somewhere among its rows" (
+  company: Company,
+  size: StockSize,
+  shares: List<Share>,
+  drawn: RowLimit,
+) {
+  expect_plain_answers(company.rows(size), shares.sorted(), drawn % (size + 1))
+}
+
+test "so does stock of every shape, at every limit" {
+  set_time_limit(120s)
+  shape = each(Shape.all)
+  company = Company {
+    shape,
+    spacing: :scattered,
+    rows_per_part: 3,
+    rows_per_warehouse: 50,
+    seed: 1,
+  }
+
+  rows = company.rows(200)
+  for limit in 0..=rows.size { expect_plain_answers(rows, [90, 99], limit) }
 }
 
 type Order = as_made | by_number | by_number_backward | cheapest_first | by_warehouse
