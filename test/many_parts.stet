@@ -1,6 +1,7 @@
-// Classifies 20 million rows by part, checks the answers, and prints the times. The arguments, both
-// optional, are another number of rows and the one range of stock to try.
-import abc { Item, Part, PartSplit, Share }
+// Classifies 20 million rows by part, checks the answers, and prints the times. The arguments, all
+// optional, are another number of rows, the one range of stock to try, and a limit on its top
+// class.
+import abc { Item, Part, PartClass, PartSplit, RowLimit, Share }
 
 const shares: List<Share> = [80, 95]
 
@@ -42,9 +43,24 @@ fn fingerprint(row: Item) -> Int {
 
 fn rank(part: Part) -> (i128, Int) { (-part.value, part.number) }
 
-fn verify_boundaries(split: PartSplit) {
+// Checks a top class that has a limit. Returns whether that kept it from reaching its share.
+fn verify_limit(classes: [PartClass], total: i128, limit: RowLimit) -> Bool {
+  top = classes[0]
+  if top.rows.size > limit { panic("the top class has too many rows") }
+  if top.total * 1_000_000 >= total * shares[0].units { return false }
+
+  next = classes[1].parts.min_by(rank) else panic("nothing moved to the second class")
+  if top.rows.size + next.row_count <= limit { panic("part {next.number} would have fitted") }
+  if top.parts.any(part => rank(next) <= rank(part)) { panic("a lesser part stayed") }
+  true
+}
+
+fn verify_boundaries(split: PartSplit, limit: RowLimit?) {
   classes = split.classes()
+  is_cut_short = limit is some(allowed) and verify_limit(classes, split.total, allowed)
   for at, wanted in shares {
+    if at == 0 and is_cut_short { continue }
+
     last = classes[..=at].filter_map(class => class.parts.max_by(rank)).last()
       else panic("no part leads")
     reached = classes[..=at].sum(class => class.total)
@@ -97,27 +113,30 @@ fn verify_lookups(split: PartSplit) -> Int {
   (Clock.monotonic() - start).micros() * 1000 / count
 }
 
-fn run(range: Range, size: Size) {
+fn run(range: Range, size: Size, limit: RowLimit?) {
   rows = List.filled_by(size, at => range.row(at, size))
   start = Clock.monotonic()
-  split = abc.classify_by_part(rows, shares)
+  split = abc.classify_by_part(rows, shares, max_top_rows: limit)
   classified = Clock.monotonic()
   sites = split.warehouses()
   tallied = Clock.monotonic()
 
-  verify_boundaries(split)
+  verify_boundaries(split, limit)
   verify_totals(split, sites, range, size)
   lookup = verify_lookups(split)
   times = "{(classified - start).ms()} ms, warehouses {(tallied - classified).ms()} ms"
-  Console.print("{range.name.pad_end(24)} {times}, a lookup {lookup} ns")
+  limited = if limit is some(allowed) { ", with a limit of {allowed}" } else { "" }
+  Console.print("{range.name.pad_end(24)} {times}, a lookup {lookup} ns{limited}")
 }
 
 fn main() {
   args = Env.args()
   size = (args.get(0) else "20000000").to_int() else panic("the first argument is a number of rows")
   if args.get(1) is some(name) {
-    run(Range.from_name(name) else panic("the second is a range of stock"), size)
+    limit = args.get(2).map(arg => RowLimit(arg.to_int() else panic("the third is a limit")))
+    run(Range.from_name(name) else panic("the second is a range of stock"), size, limit)
   } else {
-    for range in Range.all { run(range, size) }
+    for range in Range.all { run(range, size, none) }
+    for range in [Range.one_part, :ten_rows_each, :all_different] { run(range, size, size / 100) }
   }
 }

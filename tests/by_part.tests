@@ -352,7 +352,13 @@ type Order = as_made | by_number | by_number_backward | cheapest_first | by_ware
 
 // A test's CPU time is a count of calls and passes of loops, so this limits every kind of work, and
 // is the same on any machine. The costliest stock takes about half of what's allowed.
-fn expect_linear_work(company: Company, size: Size, order: Order, shares: [Share]) {
+fn expect_linear_work(
+  company: Company,
+  size: Size,
+  order: Order,
+  shares: [Share],
+  limit: RowLimit? = none,
+) {
   var rows = company.rows(size)
   match order {
     :as_made => {}
@@ -364,7 +370,7 @@ fn expect_linear_work(company: Company, size: Size, order: Order, shares: [Share
 
   allowed = 1us * (size + size * shares.size / 20)
   total = tasks.isolated(limits: tasks.Limits { cpu: :total(allowed) }, () => {
-    classify_by_part(rows, shares).warehouses().sum(site => site.total)
+    classify_by_part(rows, shares, limit).warehouses().sum(site => site.total)
   })
 
   expect total == worth(rows)
@@ -391,6 +397,22 @@ test "so does a large one, with one part or many, however the numbers are spaced
   }
 
   expect_linear_work(company, 300_000, :as_made, [80, 95])
+}
+
+test "a limit needs no more steps than are allowed without one" (
+  company: Company,
+  order: Order,
+  drawn: RowLimit,
+) {
+  set_time_limit(120s)
+  expect_linear_work(company, 20_000, order, [99], drawn % 20_000)
+}
+
+test "nor does it in a large company, whether few parts move or nearly all" {
+  set_time_limit(120s)
+  shape = each(Shape.huge, :same_value)
+  company = Company { shape, spacing: :high_bits, rows_per_part: 1, rows_per_warehouse: 1, seed: 1 }
+  expect_linear_work(company, 300_000, :as_made, [100], each(0, 150_000, 299_999, most))
 }
 
 test "a lookup takes a few steps, however many parts and classes there are" {
