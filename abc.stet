@@ -13,7 +13,10 @@ import ./inner/classes {
   size_of, survey,
 }
 import ./inner/item { Scope, has_no_negative, ranks_before, total_of }
-import ./inner/parts { Ladder, add_up_parts, are_parts, cover, is_last_needed, numbers_rise }
+import ./inner/parts {
+  Ladder, add_up_parts, are_parts, cover, is_last_needed, is_past, numbers_rise, rows_down_to,
+  rows_in, worth_down_to,
+}
 import ./inner/piles {
   Pile, are_dealt, deal, is_cutoff, leading_total, parts_at, pile_is_within, rows_of,
 }

@@ -42,12 +42,21 @@ pub fn classify_by_part(
   claim terminates
   claim if succeeds { result.total == total_of(old rows) }
   claim if succeeds { account_for(result.classes(), old rows) }
-  claim if succeeds and max_top_rows is none {
-    end_at_shares(result.classes(), shares, total_of(old rows))
+  claim if succeeds {
+    end_at_shares(result.classes(), shares, total_of(old rows), max_top_rows)
   }
 
   claim if succeeds { result.finds_its_parts(result.classes(), old rows) }
   claim if succeeds { split_no_part(result.classes()) }
+  claim if succeeds { are_parts(result.catalog, old rows) }
+  claim if succeeds {
+    place_each_part(result.classes(), result.catalog, shares, max_top_rows)
+  }
+
+  // The harm to avoid: the warehouses are given more stock counts than they have time for.
+  claim if succeeds and max_top_rows is some(limit) and not shares.is_empty() {
+    result.classes()[0].rows.size <= limit
+  }
 
   whole = check(rows, shares)
 
@@ -55,11 +64,12 @@ pub fn classify_by_part(
   rows.sort_by_int(row => row.number)
   catalog = add_up_parts(rows)
   var ladder = Ladder(catalog, whole.total, shares)
+  spec unlimited = ladder
   if max_top_rows is some(limit) { ladder.limit_top(catalog, limit) }
   piles = deal(rows, catalog, ladder)
   proof parts_of_any_order(catalog, rows, old rows)
   split = PartSplit { piles, catalog, ladder, total: whole.total }
-  proof piles_follow_the_rules(split, split.classes(), old rows, shares)
+  proof piles_follow_the_rules(split, split.classes(), old rows, shares, unlimited, max_top_rows)
   split
 }
 
@@ -138,16 +148,20 @@ spec fn account_for(ordered: [PartClass], given: [Item]) -> Bool {
       class.parts.all_distinct(part => part.number)
         and class.parts.all(part => part.describes(given))
         and cover(class.parts, class.rows)
+        and class.rows.size == rows_in(class.parts)
         and class.total == class.parts.sum(part => part.value)
         and class.total == class.rows.sum(row => row.value)
         and is_cutoff(class.parts, class.cutoff)
     }
 }
 
-// The classes are in rank order, and those up to each share have just enough parts to reach it.
-spec fn end_at_shares(ordered: [PartClass], shares: [Share], total: Int) -> Bool {
+// The classes are in rank order, and those up to each share have just enough parts to reach it. A
+// limit lets the first fall short, and `place_each_part` says where it then ends.
+spec fn end_at_shares(ordered: [PartClass], shares: [Share], total: Int, limit: RowLimit?) -> Bool {
   ordered.size == shares.size + 1
-    and (every at, wanted in shares { just_reach(ordered[..at + 1], wanted, total) })
+    and (every at, wanted in shares {
+      (at == 0 and limit is not none) or just_reach(ordered[..at + 1], wanted, total)
+    })
     and every late in 0..ordered.size {
       every early in 0..late { outranks(ordered[early].parts, ordered[late].parts) }
     }
@@ -164,10 +178,43 @@ spec fn just_reach(leading: [PartClass], wanted: Share, total: Int) -> Bool {
 
 spec fn outranks(front: [Part], back: [Part]) -> Bool {
   every a in front {
-    every b in back {
-      a.value > b.value or (a.value == b.value and a.number < b.number)
-    }
+    every b in back { is_ahead(a, b) }
   }
+}
+
+spec fn is_ahead(a: Part, b: Part) -> Bool {
+  a.value > b.value or (a.value == b.value and a.number < b.number)
+}
+
+spec fn place_each_part(
+  ordered: [PartClass],
+  all: [Part],
+  shares: [Share],
+  limit: RowLimit?,
+) -> Bool {
+  ordered.size == shares.size + 1 and every at, class in ordered {
+    class.parts == all.filter(part => belongs_in(part, at, all, shares, limit))
+  }
+}
+
+spec fn belongs_in(part: Part, class: Int, all: [Part], shares: [Share], limit: RowLimit?) -> Bool {
+  is_beyond(part, class - 1, all, shares, limit) and not is_beyond(part, class, all, shares, limit)
+}
+
+// A part is beyond a class if those ahead of it already reach that class's share. It's also beyond
+// the top class if its rows and theirs are more than the limit.
+spec fn is_beyond(part: Part, class: Int, all: [Part], shares: [Share], limit: RowLimit?) -> Bool {
+  wanted = shares.get(class) else return class < 0
+  worth_ahead(all, part) >= amount_for(wanted, total_of(all))
+    or (class == 0 and limit is some(allowed) and rows_through(all, part) > allowed)
+}
+
+spec fn worth_ahead(all: [Part], part: Part) -> Int {
+  all.sum(other => if is_ahead(other, part) { other.value } else { 0 })
+}
+
+spec fn rows_through(all: [Part], part: Part) -> Int {
+  all.sum(other => if is_ahead(part, other) { 0 } else { other.row_count })
 }
 
 // A lookup gives each part as its class lists it, and gives none just if no row has the number.

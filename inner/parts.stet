@@ -95,16 +95,23 @@ pub type RowLimit = Int where it >= 0
 // Ends the top class before the first of its ranked parts that would take it past the limit. So no
 // part is split, and none stays while a better one moves down.
 pub fn Ladder.limit_top(edit self, parts: [Part], limit: RowLimit) {
+  proved require numbers_rise(parts) and rows_in(parts) <= 1 << 48
+
+  claim @limits(old self, parts, limit)
+
   if @lasts.is_empty() { return }
 
   last = @lasts[0]
   var top = parts.filter_map(part => if is_past(part, last) { none } else { Counted { part } })
+  proof top_is_counted(parts, last, top)
   row_count = sum_values(top)
   if row_count <= limit { return }
 
   // The shortest run that has too many rows ends with the first part that doesn't fit.
   too_long = find_boundaries(edit top, row_count, [i128(limit) + 1], ranks_before)[0]
-  @lasts[0] = lowest_ranked(top[..too_long.size - 1])
+  last_kept = lowest_ranked(top[..too_long.size - 1])
+  proof kept_parts_fit(parts, last, top, too_long.size, too_long.total, last_kept, limit)
+  @lasts[0] = last_kept
 }
 
 // A part that ranks as usual, but whose rows the selection adds up in place of its value.
@@ -119,8 +126,12 @@ Counted is Ranked {
 }
 
 fn lowest_ranked(kept: [Counted]) -> Part? {
+  claim is_last_of(kept, result)
+
   var last: Part? = none
-  for each in kept {
+  for done, each in kept {
+    invariant is_last_of(kept[..done], last)
+
     if is_past(each.part, last) { last = each.part }
   }
 
@@ -195,6 +206,26 @@ pub spec fn Ladder.describes(self, parts: [Part], shares: [Share]) -> Bool {
   }
 }
 
+// Whether this is `unlimited`, but with only those parts in its top class that fit within any limit
+// along with all that outrank them.
+pub spec fn Ladder.limits(self, unlimited: Ladder, parts: [Part], limit: RowLimit?) -> Bool {
+  allowed = limit else return @lasts == unlimited.lasts
+  @lasts.size == unlimited.lasts.size
+    and (every at in 1..@lasts.size { @lasts[at] == unlimited.lasts[at] })
+    and (@lasts.is_empty() or is_last_to_fit(parts, @lasts[0], unlimited.lasts[0], allowed))
+}
+
+pub spec fn is_last_to_fit(parts: [Part], last_kept: Part?, last: Part?, limit: Int) -> Bool {
+  rows_down_to(parts, last_kept) <= limit and every part in parts {
+    is_past(part, last_kept) == (is_past(part, last) or rows_down_to(parts, part) > limit)
+  }
+}
+
+spec fn is_last_of(kept: [Counted], last: Part?) -> Bool {
+  (every each in kept { not is_past(each.part, last) })
+    and if last is some(lowest) { kept.has(Counted { part: lowest }) }
+}
+
 // Returns what `class_of` does.
 pub spec fn Ladder.place(self, part: Part) -> Int {
   opaque
@@ -212,4 +243,8 @@ pub spec fn is_last_needed(parts: [Part], last: Part?, amount: Int) -> Bool {
 
 pub spec fn worth_down_to(parts: [Part], last: Part?) -> Int {
   parts.sum(part => if is_past(part, last) { 0 } else { part.value })
+}
+
+pub spec fn rows_down_to(parts: [Part], last: Part?) -> Int {
+  parts.sum(part => if is_past(part, last) { 0 } else { part.row_count })
 }

@@ -18,6 +18,7 @@ fn Pile.add(edit self, part: Part, rows: [Item]) {
   claim @total == old @total + part.value
   claim if (old self).adds_up()
       and part.value == total_of(rows)
+      and part.row_count == rows.size
       and rows.all(row => row.number == part.number) {
     @adds_up()
   }
@@ -72,6 +73,7 @@ pub spec fn parts_at(parts: [Part], ladder: Ladder, class: Int) -> [Part] {
 pub spec fn Pile.adds_up(self) -> Bool {
   @total == total_of(@parts)
     and @total == total_of(@rows)
+    and @rows.size == rows_in(@parts)
     and cover(@parts, @rows)
     and is_cutoff(@parts, @cutoff)
 }

@@ -33,20 +33,36 @@ proof fn piles_follow_the_rules(
   ordered: [PartClass],
   given: [Item],
   shares: [Share],
+  unlimited: Ladder,
+  limit: RowLimit?,
 ) {
   require are_parts(split.catalog, given), total_of(split.catalog) == total_of(given)
-  require split.ladder.describes(split.catalog, shares)
+  require has_no_negative(split.catalog)
+  require unlimited.describes(split.catalog, shares)
+  require split.ladder.limits(unlimited, split.catalog, limit)
   require are_dealt(split.piles, split.catalog, split.ladder),
     is_permutation(rows_of(split.piles), given)
   require show_piles(ordered, split.piles)
 
   claim account_for(ordered, given) by { piles_account_for(split, ordered, given) }
-  claim end_at_shares(ordered, shares, total_of(given)) by {
-    piles_end_at_shares(split, ordered, shares)
+  claim end_at_shares(ordered, shares, total_of(given), limit) by {
+    piles_end_at_shares(split, ordered, shares, unlimited, limit)
   }
 
   claim split.finds_its_parts(ordered, given) by { catalog_finds_parts(split, ordered, given) }
   claim split_no_part(ordered)
+  claim place_each_part(ordered, split.catalog, shares, limit) by {
+    prove every at, class in ordered {
+      class.parts
+        == split.catalog.filter(part => belongs_in(part, at, split.catalog, shares, limit))
+    } by {
+      ladder_places_parts(split.catalog, split.ladder, unlimited, shares, limit, at)
+    }
+  }
+
+  claim if limit is some(allowed) and not shares.is_empty() { ordered[0].rows.size <= allowed } by {
+    rows_of_the_top(split.catalog, split.ladder)
+  }
 }
 
 // What's true of the catalog's parts is true of one class's.
@@ -86,15 +102,24 @@ proof fn piles_account_for(split: PartSplit, ordered: [PartClass], given: [Item]
   }
 }
 
-proof fn piles_end_at_shares(split: PartSplit, ordered: [PartClass], shares: [Share]) {
+proof fn piles_end_at_shares(
+  split: PartSplit,
+  ordered: [PartClass],
+  shares: [Share],
+  unlimited: Ladder,
+  limit: RowLimit?,
+) {
   require are_dealt(split.piles, split.catalog, split.ladder), show_piles(ordered, split.piles)
-  require split.ladder.describes(split.catalog, shares)
+  require unlimited.describes(split.catalog, shares)
+  require split.ladder.limits(unlimited, split.catalog, limit)
 
   spec total = total_of(split.catalog)
-  claim end_at_shares(ordered, shares, total)
+  claim end_at_shares(ordered, shares, total, limit)
 
-  prove every at, wanted in shares { just_reach(ordered[..at + 1], wanted, total) } by {
-    piles_just_reach(split, ordered, at, wanted, total)
+  prove every at, wanted in shares {
+    (at == 0 and limit is not none) or just_reach(ordered[..at + 1], wanted, total)
+  } by {
+    if at > 0 or limit is none { piles_just_reach(split, ordered, at, wanted, total) }
   }
 
   prove every late in 0..ordered.size {
@@ -137,7 +162,7 @@ proof fn classes_are_apart(catalog: [Part], ladder: Ladder, early: Int, late: In
     every b in back { a.number != b.number }
   }
 
-  prove every a in front { not parts.is_past(a, ladder.lasts[early]) }
+  prove every a in front { not is_past(a, ladder.lasts[early]) }
 }
 
 proof fn catalog_finds_parts(split: PartSplit, ordered: [PartClass], given: [Item]) {
@@ -148,5 +173,69 @@ proof fn catalog_finds_parts(split: PartSplit, ordered: [PartClass], given: [Ite
 
   prove every at, class in ordered {
     every part in class.parts { split.catalog.has(part) and split.ladder.place(part) == at }
+  }
+}
+
+proof fn rows_of_the_top(catalog: [Part], ladder: Ladder) {
+  require ladder.lasts.size > 0
+
+  claim rows_in(parts_at(catalog, ladder, 0)) == rows_down_to(catalog, ladder.lasts[0])
+
+  if catalog.size > 0 { rows_of_the_top(catalog[..catalog.size - 1], ladder) }
+}
+
+// What's ahead of a part includes a boundary's parts if it's past that, and otherwise is among
+// them.
+proof fn sums_ahead(catalog: [Part], part: Part, last: Part?) {
+  require has_no_negative(catalog)
+  require every other in catalog { other.number != part.number or other == part }
+
+  claim rows_through(catalog, part) == rows_down_to(catalog, part)
+  claim if is_past(part, last) {
+    worth_ahead(catalog, part) >= worth_down_to(catalog, last)
+  } else {
+    worth_ahead(catalog, part) + (if catalog.has(part) { part.value } else { 0 })
+      <= worth_down_to(catalog, last)
+  }
+
+  if catalog.size > 0 { sums_ahead(catalog[..catalog.size - 1], part, last) }
+}
+
+proof fn ladder_knows_beyond(
+  catalog: [Part],
+  ladder: Ladder,
+  unlimited: Ladder,
+  shares: [Share],
+  limit: RowLimit?,
+  class: Int,
+  part: Part,
+) {
+  require numbers_rise(catalog), has_no_negative(catalog), catalog.has(part)
+  require unlimited.describes(catalog, shares), ladder.limits(unlimited, catalog, limit)
+
+  claim is_beyond(part, class, catalog, shares, limit) == (class < ladder.place(part))
+
+  if 0 <= class < shares.size { sums_ahead(catalog, part, unlimited.lasts[class]) }
+}
+
+proof fn ladder_places_parts(
+  catalog: [Part],
+  ladder: Ladder,
+  unlimited: Ladder,
+  shares: [Share],
+  limit: RowLimit?,
+  class: Int,
+) {
+  require numbers_rise(catalog), has_no_negative(catalog)
+  require unlimited.describes(catalog, shares), ladder.limits(unlimited, catalog, limit)
+
+  claim parts_at(catalog, ladder, class)
+    == catalog.filter(part => belongs_in(part, class, catalog, shares, limit))
+
+  prove every part in catalog {
+    belongs_in(part, class, catalog, shares, limit) == (ladder.place(part) == class)
+  } by {
+    ladder_knows_beyond(catalog, ladder, unlimited, shares, limit, class - 1, part)
+    ladder_knows_beyond(catalog, ladder, unlimited, shares, limit, class, part)
   }
 }
