@@ -6,7 +6,7 @@
 
 pub module
 
-part by_part, laws, proofs/abc, proofs/by_part, proofs/laws
+part by_part, laws, proofs/abc, proofs/by_part, proofs/laws, proofs/limit
 
 import ./inner/classes {
   Extent, Group, Survey, are_classes, are_groups, divide, is_lowest, items_in, one_more_group,

@@ -32,6 +32,39 @@ pub proof fn each_warehouse_is_as_if_alone(items: List<Item>, shares: [Share], n
   }
 }
 
+pub proof fn a_limit_changes_only_two_classes(rows: List<Item>, shares: [Share], limit: RowLimit) {
+  claim if classify_by_part(rows, shares) returns unlimited
+      and classify_by_part(rows, shares, limit) returns limited {
+    differ_only_at_the_top(unlimited.classes(), limited.classes(), limit)
+  }
+
+  if classify_by_part(rows, shares) returns unlimited
+      and classify_by_part(rows, shares, limit) returns limited {
+    catalog_is_unique(unlimited.catalog, limited.catalog, rows)
+    placings_agree(unlimited.classes(), limited.classes(), limited.catalog, rows, shares, limit)
+  }
+}
+
+// Only the first two classes may differ, and only if the top one had too many rows. Together they
+// hold the same.
+spec fn differ_only_at_the_top(unlimited: [PartClass], limited: [PartClass], limit: Int) -> Bool {
+  if unlimited.is_empty() or limited.size != unlimited.size { return false }
+
+  changed = if unlimited.size > 1 and unlimited[0].rows.size > limit { 2 } else { 0 }
+  (every at in changed..limited.size { is_same_class(unlimited[at], limited[at]) })
+    and if changed > 0 {
+      is_permutation(unlimited[0].parts + unlimited[1].parts, limited[0].parts + limited[1].parts)
+        and is_permutation(unlimited[0].rows + unlimited[1].rows, limited[0].rows + limited[1].rows)
+    }
+}
+
+spec fn is_same_class(this: PartClass, that: PartClass) -> Bool {
+  is_permutation(this.parts, that.parts)
+    and is_permutation(this.rows, that.rows)
+    and this.total == that.total
+    and this.cutoff == that.cutoff
+}
+
 // Whether each class has the same items, in any order, and the same total and cutoff.
 spec fn are_the_same(these: [Class], those: [Class]) -> Bool {
   these.size == those.size and every at, class in these {
