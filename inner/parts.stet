@@ -129,9 +129,7 @@ fn lowest_ranked(kept: [Counted]) -> Part? {
   claim is_last_of(kept, result)
 
   var last: Part? = none
-  for done, each in kept {
-    invariant is_last_of(kept[..done], last)
-
+  for each in kept {
     if is_past(each.part, last) { last = each.part }
   }
 

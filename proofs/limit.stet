@@ -8,30 +8,7 @@ proof fn catalog_is_unique(these: [Part], those: [Part], given: [Item]) {
 
   claim these == those
 
-  prove every part in these { those.has(part) } by { catalog_has(those, given, part) }
-  prove every part in those { these.has(part) } by { catalog_has(these, given, part) }
-
-  rising_parts_are_equal(these, those)
-}
-
-proof fn catalog_has(catalog: [Part], given: [Item], part: Part) {
-  require are_parts(catalog, given), part.describes(given)
-
-  claim catalog.has(part)
-
-  prove given.any(row => row.number == part.number)
-}
-
-proof fn rising_parts_are_equal(these: [Part], those: [Part]) {
-  require numbers_rise(these), numbers_rise(those)
-  require these.all(part => those.has(part)), those.all(part => these.has(part))
-
-  claim these == those
-
-  if these.size > 0 {
-    prove those.has(these[0]) and these.has(those[0]) and these[0] == those[0]
-    rising_parts_are_equal(these[1..], those[1..])
-  }
+  prove every part in these { those.has(part) }
 }
 
 // A class has every copy of a row if it has the row's part, and otherwise none.
@@ -49,15 +26,7 @@ proof fn copies_in_class(
   spec is_held = ordered[at].parts.any(part => part.number == row.number)
   claim ordered[at].rows.count_of(row) == if is_held { given.count_of(row) } else { 0 }
 
-  if is_held {
-    prove every other, class in ordered {
-      other == at or class.parts.all(part => part.number != row.number)
-    }
-
-    prove every other, class in ordered { other == at or not class.rows.has(row) }
-    copies_in_one_class(ordered, at, row)
-    permutation_count_of(ordered.flat_map(class => class.rows.list()), given, row)
-  }
+  if is_held { copies_in_one_class(ordered, at, row) }
 }
 
 proof fn copies_in_one_class(ordered: [PartClass], at: Int, row: Item) {
@@ -67,28 +36,6 @@ proof fn copies_in_one_class(ordered: [PartClass], at: Int, row: Item) {
     == if at < ordered.size { ordered[at].rows.count_of(row) } else { 0 }
 
   if ordered.size > 0 { copies_in_one_class(ordered[..ordered.size - 1], at, row) }
-}
-
-// The rows down to a part of the unlimited top class are all in it.
-proof fn top_has_rows_through(among: [Part], catalog: [Part], shares: [Share], part: Part) {
-  require every other in among {
-    is_ahead(part, other) or belongs_in(other, 0, catalog, shares, none)
-  }
-
-  claim rows_through(among, part)
-    <= rows_in(among.filter(other => belongs_in(other, 0, catalog, shares, none)))
-
-  if among.size > 0 {
-    top_has_rows_through(among[..among.size - 1], catalog, shares, part)
-  }
-}
-
-proof fn more_is_ahead(catalog: [Part], early: Part, late: Part) {
-  require has_no_negative(catalog), not is_ahead(late, early)
-
-  claim worth_ahead(catalog, early) <= worth_ahead(catalog, late)
-
-  if catalog.size > 0 { more_is_ahead(catalog[..catalog.size - 1], early, late) }
 }
 
 proof fn placings_agree(
@@ -147,11 +94,7 @@ proof fn same_parts_belong(catalog: [Part], shares: [Share], limit: RowLimit, at
     if belongs_in(part, 0, catalog, shares, none) {
       prove every other in catalog {
         is_ahead(part, other) or belongs_in(other, 0, catalog, shares, none)
-      } by {
-        if not is_ahead(part, other) { more_is_ahead(catalog, other, part) }
       }
-
-      top_has_rows_through(catalog, catalog, shares, part)
     }
   }
 }

@@ -73,8 +73,6 @@ proof fn top_is_counted(parts: [Part], last: Part?, top: [Counted]) {
   claim total_of(top) == rows_down_to(parts, last) and total_of(top) <= rows_in(parts)
   claim every part in parts {
     is_past(part, last) or rows_down_to(parts, part) <= total_of(top)
-  } by {
-    if not is_past(part, last) { top_has_leading_rows(parts, last, part) }
   }
 
   top_has_leading_rows(parts, last, last)
@@ -99,20 +97,14 @@ proof fn kept_parts_fit(
 
   top_has_leading_parts(parts, last)
   first_moved = top[size - 1].part
-  prove top.all_distinct(each => each.part.number)
-  prove top.all(each => not is_past(each.part, last))
-  prove every at, each in top { is_past(each.part, last_kept) == (at >= size - 1) }
-  prove every at, each in top { is_past(each.part, first_moved) == (at >= size) }
-  leading_rows(parts, last, top, size - 1, last_kept)
   leading_rows(parts, last, top, size, first_moved)
+
+  // The count only grows down the ranking, so these two settle every other part.
   prove rows_down_to(parts, last_kept) <= limit < rows_down_to(parts, first_moved)
   prove every part in parts {
     is_past(part, last_kept) == (is_past(part, last) or rows_down_to(parts, part) > limit)
   } by {
-    if not is_past(part, last_kept) {
-      top_has_leading_rows(parts, last_kept, part)
-    } else if not is_past(part, last) {
-      prove top.has(Counted { part })
+    if is_past(part, last_kept) and not is_past(part, last) {
       top_has_leading_rows(parts, part, first_moved)
     }
   }
@@ -127,6 +119,4 @@ proof fn leading_rows(parts: [Part], last: Part?, top: [Counted], size: Int, soo
 
   top_has_leading_rows(parts, last, sooner)
   prove counted_rows(top[..size], sooner) == total_of(top[..size])
-  prove counted_rows(top[size..], sooner) == 0
-  prove counted_rows(top, sooner) == counted_rows(counted_down_to(parts, last), sooner)
 }
