@@ -103,12 +103,34 @@ warehouse 3 has [1, 0, 1] rows
 | Call | What it does |
 |-|-|
 | `classify_by_part(rows, shares)` | Classifies the parts, and returns a `PartSplit`. It takes and refuses the same input as `classify`, row by row. |
+| `classify_by_part(rows, shares, max_top_rows: limit)` | Does the same, with [a limit on the top class's rows](#a-limit-on-the-top-class). |
 | `split.classes()` | Returns the classes, most valuable first. Each has `parts` and `rows` (slices, in no particular order), `total` and `cutoff` (the value of its cheapest part, or none). A `Part` has a `number`, a `value` and a `row_count`. |
 | `split.look_up(number)` | Returns that part's `class` (a position in `classes()`), `value` and `row_count`, or none if no row has the number. It's a binary search. |
 | `split.warehouses()` | Returns each warehouse's `number`, `total` and `classes`, lowest number first. `classes` has a `row_count` and a `value` for every company-wide class, zeros included. Each call takes a pass over the rows, so keep its result. |
 | `split.total`, `split.into_items()` | The whole value, and the list in the order of its classes. |
 
 Parts rank by value, and ties go to the lower item number. A part's value is an `i128`, so it may be more than a row can hold. A part that's worth nothing is in the last class, and a row that's worth nothing goes with its part.
+
+### A limit on the top class
+
+If there's only time to count so many rows, give `max_top_rows`:
+
+```stet
+split = abc.classify_by_part(rows, [90, 99], max_top_rows: 4)
+```
+
+The top class keeps its parts in rank order, up to the first whose rows don't all fit. That part and those after it move to the second class, so the top class falls short of its share. **A part is never split, and a lesser one never takes its place,** so the top class may have fewer rows than the limit, or none. With the rows above and these shares:
+
+| `max_top_rows` | Top class | Second class |
+|-|-|-|
+| Left out, `none`, or 5 or more | Parts 1, 2 and 3, in five rows | Part 4 |
+| 4 | Parts 1 and 2, in four rows | Parts 3 and 4 |
+| 2 | Empty, since part 1 has three rows | Parts 1 to 4 |
+
+- Every row counts, even one that's repeated or worth nothing.
+- Later boundaries stay where they were. With no shares there's only one class, and the limit does nothing.
+- Totals, cutoffs, lookups, the warehouses' figures and `into_items()` all describe the classes after the move.
+- A limit is a `RowLimit`, which is any Int from 0 up. Passing a negative one panics, so check a number from outside with `abc.RowLimit.of(number)`, which gives none for it.
 
 ## Speed
 
@@ -151,6 +173,8 @@ These are for 20 million rows in 40 warehouses and the shares `[80, 95]`, on one
 | All different, in order of number | 1.6 s | 0.2 s | 2.6 µs | 2,250 MB |
 | All different, scattered over every Int | 3.8 s | 0.2 s | 1.6 µs | 2,250 MB |
 
+A limit takes one more selection, among the top class's parts, so the work is linear whatever the limit. With these shares its cost is lost in the noise. With 20 million parts in the top class it adds about half a second, and leaves the peak as it was.
+
 With 500,000 warehouses, `warehouses()` takes about 3 s. To repeat the times, build test/many_parts.stet and run it.
 
 ## What's proved, and what's tested
@@ -164,9 +188,10 @@ Overall and by warehouse, these are proved for any list and any shares, on one c
 - **Reading a share.** `read_share` reads back every share as it's printed, and any share that it returns is the number in the text.
 - **No panic or hang.** `classify`, `classify_by_warehouse`, `classes`, `warehouses` and `read_share` always end, and no index, sum or other guard in them fails.
 
-By part, these are proved for any list and any shares, again with no check at run time:
+By part, these are proved for any list and any shares, with any limit or none, again with no check at run time:
 - **Parts.** Each item number is listed once, in one class, with the exact sum and the count of its rows. All those rows are in that class.
-- **Boundaries.** There's a class for each share and one for the rest. Every part outranks those of later classes, by value and then by lower number. The classes up to each share reach it, and wouldn't without any one of their parts.
+- **Boundaries.** There's a class for each share and one for the rest. Every part outranks those of later classes, by value and then by lower number. The classes up to each share reach it, and wouldn't without any one of their parts, except that a limit may leave the top class short.
+- **The limit.** With at least one share, the top class never has more rows than the limit. It keeps just those of its parts that fit along with all that outrank them. The first two classes together have the parts and rows that they'd have with no limit, and so does each later class. If there are no shares, or the top class is already within the limit, no class changes.
 - **Rows, totals and cutoffs.** No row is lost, repeated or altered, and `into_items` gives them in the order of their classes. A class's total is the sum of its parts, of its rows and of the warehouses' figures for it, and the class totals add exactly to the whole. A cutoff is the value of the class's cheapest part, or none if it's empty.
 - **Lookups.** A lookup gives the class that lists the part, with its value and count of rows. It gives none exactly when no row has the number.
 - **Warehouses.** Just the warehouses that have rows are listed, once each, lowest number first. Each has the total of its rows, and their count and value in every class.
@@ -181,8 +206,8 @@ Your project's first `stet prove` or `stet release` proves again what the packag
 
 Only tested:
 - **That the work is linear.** On one core, tests count comparisons, with an adversary that spoils every pivot. On four, they count the passes over the items, the comparisons and the steps of planning, for every shape of made-up stock and for a sample that misleads. Others limit all the steps of the public calls, for up to 50,000 warehouses and 99 shares.
-- **That the work by part is linear, and a lookup is short.** Tests limit the steps of classifying and of `warehouses()`, for five orders of the rows and five spacings of the numbers, and the steps of a lookup among 100,000 parts. They rely on Stet's own radix sort and hash map.
+- **That the work by part is linear, and a lookup is short.** Tests limit the steps of classifying and of `warehouses()`, for five orders of the rows and five spacings of the numbers, with and without a limit, and the steps of a lookup among 100,000 parts. They rely on Stet's own radix sort and hash map.
 - **That an ordinary large list uses four cores.** Through the public calls, it has to take at most three passes, and a quarter of a comparison for each item.
 - That `read_share` accepts other spellings, such as "80" for "80.0000", and the wording of a refusal.
 
-Tests also compare the classes with those of a plain version that sorts: on generated lists, on every shape at 100,000 items, and on two million items in an optimized build. By part, they compare every answer with a plain version on generated lists, and check the boundaries, the totals and a sample of lookups on 20 million rows. Times and memory are only measured by hand.
+Tests also compare the classes with those of a plain version that sorts: on generated lists, on every shape at 100,000 items, and on two million items in an optimized build. By part, they compare every answer with a plain version on generated lists, and check the boundaries, the totals and a sample of lookups on 20 million rows, both with and without a limit. Times and memory are only measured by hand.
