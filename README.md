@@ -180,7 +180,7 @@ With 500,000 warehouses, `warehouses()` takes about 3 s. To repeat the times, bu
 ## What's proved, and what's tested
 
 Overall and by warehouse, these are proved for any list and any shares, on one core and on four. None of them rests on a check of the answer at run time.
-- **Boundaries.** There's a class for each share and one for the rest. The classes up to each share are the shortest leading set of the ranked items that reaches it, with ties going by item number and then by warehouse.
+- **Boundaries.** There's a class for each share and one for the rest. The classes up to each share are the shortest leading set of the ranked items that reaches it, with ties going to the lower item number, and then the lower warehouse.
 - **Totals and cutoffs.** A class's total is the sum of its own items, and its cutoff is their lowest value, or none if it's empty. No later class has an item worth more than that cutoff. The class totals add exactly to the whole.
 - **Items.** The classes together hold exactly the items that were given, with none lost, repeated or altered. The order of the list never changes which items a class has.
 - **Warehouses.** Each warehouse that has items is listed once, lowest number first, with exactly its own items and their total. It gets the classes that `classify` would give those items alone.
@@ -188,26 +188,28 @@ Overall and by warehouse, these are proved for any list and any shares, on one c
 - **Reading a share.** `read_share` reads back every share as it's printed, and any share that it returns is the number in the text.
 - **No panic or hang.** `classify`, `classify_by_warehouse`, `classes`, `warehouses` and `read_share` always end, and no index, sum or other guard in them fails.
 
-By part, these are proved for any list and any shares, with any limit or none, again with no check at run time:
+By part, these are proved for any list and any shares, with no limit or any limit from 0 up. Again, none rests on a check of the answer at run time.
 - **Parts.** Each item number is listed once, in one class, with the exact sum and the count of its rows. All those rows are in that class.
-- **Boundaries.** There's a class for each share and one for the rest. Every part outranks those of later classes, by value and then by lower number. The classes up to each share reach it, and wouldn't without any one of their parts, except that a limit may leave the top class short.
-- **The limit.** With at least one share, the top class never has more rows than the limit. It keeps just those of its parts that fit along with all that outrank them. The first two classes together have the parts and rows that they'd have with no limit, and so does each later class. If there are no shares, or the top class is already within the limit, no class changes.
+- **Boundaries.** There's a class for each share and one for the rest. Every part outranks those of later classes, by value and then by lower number. The classes up to each share have just enough parts to reach it, except that a limit may leave the top class short.
+- **The limit.** With at least one share, the top class never has more rows than the limit. It keeps its parts in rank order, up to the first that doesn't fit whole, so it may have fewer rows than the limit, or none. Its other parts move to the second class, and no later class changes. If there are no shares, or the top class is already within the limit, no class changes.
 - **Rows, totals and cutoffs.** No row is lost, repeated or altered, and `into_items` gives them in the order of their classes. A class's total is the sum of its parts, of its rows and of the warehouses' figures for it, and the class totals add exactly to the whole. A cutoff is the value of the class's cheapest part, or none if it's empty.
 - **Lookups.** A lookup gives the class that lists the part, with its value and count of rows. It gives none exactly when no row has the number.
 - **Warehouses.** Just the warehouses that have rows are listed, once each, lowest number first. Each has the total of its rows, and their count and value in every class.
-- **Refusals** are exactly those above, and none of the calls panics or hangs.
+- **Refusals** are the same as for `classify`.
+- **No panic or hang.** Every call ends, and none panics. A negative limit isn't covered: passing one panics.
 
 The claims are in abc.stet, by_part.stet and laws.stet. They stop short of these:
 - Running out of memory or stack isn't ruled out. The recursions are proved to end. That they're shallow is only argued, in their comments.
 - The proofs take the claims of Stet's own libraries as given, and that its parallel loops give the results of plain ones.
-- `stet add` still lists about 115 unproved guards and 5 loops that may not end. It counts what a quick check leaves in the compiled code, without the claims that rule those out. `stet prove deps` proves the claims in your project.
+
+`stet add` warns of about 115 unproved guards and 5 loops that may not end. That's from a quick check, which doesn't use the claims that rule them out. To prove those claims yourself, run `stet prove deps` in your project.
 
 Your project's first `stet prove` or `stet release` proves again what the package's functions require of each other. That takes two or three minutes on four cores, and is then cached. `stet run` and `stet build` don't wait for it.
 
 Only tested:
-- **That the work is linear.** On one core, tests count comparisons, with an adversary that spoils every pivot. On four, they count the passes over the items, the comparisons and the steps of planning, for every shape of made-up stock and for a sample that misleads. Others limit all the steps of the public calls, for up to 50,000 warehouses and 99 shares.
+- **That the work is linear, overall and by warehouse.** On one core, tests count comparisons, with an adversary that spoils every pivot. On four, they count the passes over the items, the comparisons and the steps of planning, for every shape of made-up stock and for a sample that misleads. Others limit all the steps of the public calls, for up to 50,000 warehouses and 99 shares.
 - **That the work by part is linear, and a lookup is short.** Tests limit the steps of classifying and of `warehouses()`, for five orders of the rows and five spacings of the numbers, with and without a limit, and the steps of a lookup among 100,000 parts. They rely on Stet's own radix sort and hash map.
-- **That an ordinary large list uses four cores.** Through the public calls, it has to take at most three passes, and a quarter of a comparison for each item.
+- **That an ordinary large list takes the four-core path,** overall and by warehouse. It has to take at most three passes, and a quarter of a comparison for each item.
 - That `read_share` accepts other spellings, such as "80" for "80.0000", and the wording of a refusal.
 
 Tests also compare the classes with those of a plain version that sorts: on generated lists, on every shape at 100,000 items, and on two million items in an optimized build. By part, they compare every answer with a plain version on generated lists, and check the boundaries, the totals and a sample of lookups on 20 million rows, both with and without a limit. Times and memory are only measured by hand.
