@@ -176,6 +176,16 @@ test "a limit changes no refusal" {
   expect classify_by_part(rows, [95, 80], max_top_rows: limit) fails :shares_out_of_order
 }
 
+test "a limit below zero is refused" {
+  limit = each(-1, -100, Int.min_value())
+  expect classify_by_part(thinly_spread(), [90, 99], max_top_rows: limit) fails _
+}
+
+test "so is one that has been through RowLimit.of" {
+  limit = each(-1, -100, Int.min_value())
+  expect classify_by_part(thinly_spread(), [90, 99], max_top_rows: RowLimit.of(limit)) fails _
+}
+
 test "a limit among many parts that tie" {
   set_time_limit(120s)
   split = classify_by_part(many_far_apart(), [80, 95], max_top_rows: 50_000)
