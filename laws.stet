@@ -1,4 +1,4 @@
-// The rules that compare two calls. Nothing here is compiled.
+// The rules that take more than one call to state. Nothing here is compiled.
 
 part of abc
 
@@ -42,6 +42,13 @@ pub proof fn a_limit_changes_only_two_classes(rows: List<Item>, shares: [Share],
       and classify_by_part(rows, shares, limit) returns limited {
     catalog_is_unique(unlimited.catalog, limited.catalog, rows)
     placings_agree(unlimited.classes(), limited.classes(), limited.catalog, rows, shares, limit)
+  }
+}
+
+// The harm to avoid: a caller's number is lost on its way to being a limit, and nothing says so.
+pub proof fn no_number_is_taken_for_no_limit(rows: List<Item>, shares: [Share], number: Int) {
+  claim if classify_by_part(rows, shares, RowLimit.of(number)) returns split {
+    shares.is_empty() or split.classes()[0].rows.size <= number
   }
 }
 

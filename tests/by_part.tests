@@ -284,6 +284,21 @@ test "so do any rows with any limit" (rows: List<Item>, shares: List<Share>, lim
   expect_plain_answers(rows.filter(row => row.value >= 0), shares.sorted(), limit)
 }
 
+test "any number, as a limit, is refused if it's negative and is otherwise kept to" (
+  rows: List<Item>,
+  shares: List<Share>,
+  number: Int,
+) {
+  valid = rows.filter(row => row.value >= 0)
+  limit: RowLimit? = if each(true, false) { RowLimit.of(number) } else { number }
+  if number < 0 {
+    expect classify_by_part(valid, shares.sorted(), limit) fails _
+  } else {
+    top = classify_by_part(valid, shares.sorted(), limit).classes()[0].rows.size
+    expect shares.is_empty() or top <= number
+  }
+}
+
 type Spacing = consecutive | high_bits | scattered | every_scale | both_ends
 
 fn Spacing.numbers(self, count: Size, edit rng: random.Rng) -> List<Int> {
