@@ -8,7 +8,7 @@ An item is one row of the list. A part is all the rows with one item number, wha
 
 However I classify:
 1. No row is lost, repeated or altered, and the class totals add exactly to the whole.
-2. A list with a negative row is refused, even if that row's part adds up to more than nothing. Shares are cumulative, and a list of them that falls is refused. Good input never is, however much a part is worth.
+2. A list with a negative row is refused, even if that row's part adds up to more than nothing. Shares are cumulative, and a list of them that falls is refused. So is a negative limit, even with no shares or no rows. Nothing else ever is, however much a part is worth.
 3. No order of the rows, no spacing of their item numbers and no limit makes the work for a boundary more than linear.
 
 Overall and by warehouse:
@@ -27,7 +27,7 @@ By part:
 
 By part, with a limit on the top class's rows:
 
-12. If I give at least one share, the top class never has more rows than the limit. Every row counts, even one that's repeated or worth nothing.
+12. Whatever whole number I give as a limit, I get a refusal or an answer, and never a crash. If I give at least one share, an answer's top class never has more rows than the limit. Every row counts, even one that's repeated or worth nothing.
 13. Nothing that moves down outranks anything that stays. The top class keeps its parts in rank order, up to the first that doesn't fit, so if it's already within the limit, nothing changes.
 14. A limit changes only the first two classes, and together they hold what they would without it.
 
@@ -35,7 +35,6 @@ By part, with a limit on the top class's rows:
 - Overall and by warehouse, an item number may repeat, and each row counts alone. If two have the same value and number, the lower warehouse ranks first. By part, repeated rows each count toward their part.
 - Items that are worth nothing are always in the last class, even with a share of 100. By part, that goes for parts, and a row that's worth nothing goes with its part. If the total is 0, all the other classes are empty.
 - A share of 0, or one that repeats the share before it, gives an empty class, except that the second class takes whatever a limit moves down.
-- With no shares, a limit does nothing. A negative limit isn't a refusal: its type rules it out, as a share's rules out 101.
 - A negative value refuses the whole list, in every warehouse, and the refusal names the first such item. If the shares also fall, that's what is reported.
 - Item and warehouse numbers may be any Int. A warehouse with no items isn't listed, and one whose items are all worth nothing is.
 - Whether an item is in a class never depends on the order of the list, but its place within the class may.

@@ -57,7 +57,7 @@ The first two work in place and are much faster. They're described next, and the
 - An `Item` has a `number`, a whole-number `value` and a `warehouse`, which is 0 if you leave it out. Totals are `i128`s, so no list overflows them.
 - Shares are cumulative percentages from 0 to 100, with up to four decimal places. Read one from text with `abc.read_share(text)`. There's a class for each share, and a last one for the rest.
 - Items rank by value, and ties go to the lower item number. A class ends with the first item that brings the running total to its share. So a class is empty if the one before has already reached that share, and items that tie with a cutoff may be in a later class.
-- Both calls fail with a `Refusal`: `:negative_value(item)`, or `:shares_out_of_order` if a share is less than the one before it.
+- Both calls fail with a `Refusal`: `:negative_value(item)`, or `:shares_out_of_order` if a share is less than the one before it. A `match` on one also needs an arm for `:negative_limit`, which only `classify_by_part` gives.
 - The split takes over your list. If you go on using your own variable, even to handle a refusal, the list is copied first.
 
 ## By part
@@ -102,8 +102,8 @@ warehouse 3 has [1, 0, 1] rows
 
 | Call | What it does |
 |-|-|
-| `classify_by_part(rows, shares)` | Classifies the parts, and returns a `PartSplit`. It takes and refuses the same input as `classify`, row by row. |
-| `classify_by_part(rows, shares, max_top_rows: limit)` | Does the same, with [a limit on the top class's rows](#a-limit-on-the-top-class). |
+| `classify_by_part(rows, shares)` | Classifies the parts, and returns a `PartSplit`. It takes and refuses the same rows and shares as `classify`. |
+| `classify_by_part(rows, shares, max_top_rows: limit)` | Does the same, with [a limit on the top class's rows](#a-limit-on-the-top-class). It also refuses a negative limit. |
 | `split.classes()` | Returns the classes, most valuable first. Each has `parts` and `rows` (slices, in no particular order), `total` and `cutoff` (the value of its cheapest part, or none). A `Part` has a `number`, a `value` and a `row_count`. |
 | `split.look_up(number)` | Returns that part's `class` (a position in `classes()`), `value` and `row_count`, or none if no row has the number. It's a binary search. |
 | `split.warehouses()` | Returns each warehouse's `number`, `total` and `classes`, lowest number first. `classes` has a `row_count` and a `value` for every company-wide class, zeros included. Each call takes a pass over the rows, so keep its result. |
@@ -128,9 +128,9 @@ The top class keeps its parts in rank order, up to the first whose rows don't al
 | 2 | Empty, since part 1 has three rows | Parts 1 to 4 |
 
 - Every row counts, even one that's repeated or worth nothing.
-- Later boundaries stay where they were. With no shares there's only one class, and the limit does nothing.
+- Later boundaries stay where they were. With no shares there's only one class, and a limit from 0 up does nothing.
 - Totals, cutoffs, lookups, the warehouses' figures and `into_items()` all describe the classes after the move.
-- A limit is a `RowLimit`, which is any Int from 0 up. Passing a negative one panics, so check a number from outside with `abc.RowLimit.of(number)`, which gives none for it.
+- A limit may be any Int (`RowLimit` is another name for one), so pass your number as it is. A negative one is refused with `:negative_limit(limit)`, even with no shares or no rows. Shares that fall are reported first, then the first negative row, and only then the limit.
 
 ## Speed
 
@@ -184,19 +184,19 @@ Overall and by warehouse, these are proved for any list and any shares, on one c
 - **Totals and cutoffs.** A class's total is the sum of its own items, and its cutoff is their lowest value, or none if it's empty. No later class has an item worth more than that cutoff. The class totals add exactly to the whole.
 - **Items.** The classes together hold exactly the items that were given, with none lost, repeated or altered. The order of the list never changes which items a class has.
 - **Warehouses.** Each warehouse that has items is listed once, lowest number first, with exactly its own items and their total. It gets the classes that `classify` would give those items alone.
-- **Refusals.** Input is refused exactly when a value is negative or the shares fall. Shares that fall are reported first, and otherwise the refusal names the first negative item.
+- **Refusals.** Input is refused exactly when a value is negative or the shares fall. Shares that fall are reported first, and otherwise the refusal names the first negative item. It's never `:negative_limit`.
 - **Reading a share.** `read_share` reads back every share as it's printed, and any share that it returns is the number in the text.
 - **No panic or hang.** `classify`, `classify_by_warehouse`, `classes`, `warehouses` and `read_share` always end, and no index, sum or other guard in them fails.
 
-By part, these are proved for any list and any shares, with no limit or any limit from 0 up. Again, none rests on a check of the answer at run time.
+By part, these are proved for any list and any shares, with no limit or any Int as the limit. Again, none rests on a check of the answer at run time.
 - **Parts.** Each item number is listed once, in one class, with the exact sum and the count of its rows. All those rows are in that class.
 - **Boundaries.** There's a class for each share and one for the rest. Every part outranks those of later classes, by value and then by lower number. The classes up to each share have just enough parts to reach it, except that a limit may leave the top class short.
 - **The limit.** With at least one share, the top class never has more rows than the limit. It keeps its parts in rank order, up to the first that doesn't fit whole, so it may have fewer rows than the limit, or none. Its other parts move to the second class, and no later class changes. If there are no shares, or the top class is already within the limit, no class changes.
 - **Rows, totals and cutoffs.** No row is lost, repeated or altered, and `into_items` gives them in the order of their classes. A class's total is the sum of its parts, of its rows and of the warehouses' figures for it, and the class totals add exactly to the whole. A cutoff is the value of the class's cheapest part, or none if it's empty.
 - **Lookups.** A lookup gives the class that lists the part, with its value and count of rows. It gives none exactly when no row has the number.
 - **Warehouses.** Just the warehouses that have rows are listed, once each, lowest number first. Each has the total of its rows, and their count and value in every class.
-- **Refusals** are the same as for `classify`.
-- **No panic or hang.** Every call ends, and none panics. A negative limit isn't covered: passing one panics.
+- **Refusals.** Input is refused exactly when the shares fall, a row is negative or the limit is negative, and they're reported in that order. The refusal carries the first negative row, or the limit.
+- **No panic or hang.** Every call ends, and none panics.
 
 The claims are in abc.stet, by_part.stet and laws.stet. They stop short of these:
 - Running out of memory or stack isn't ruled out. The recursions are proved to end. That they're shallow is only argued, in their comments.

@@ -47,6 +47,7 @@ pub fn read_share(text: Str) -> Share? {
 pub type Refusal =
   | negative_value(Item)  // This is the first such item in the list.
   | shares_out_of_order
+  | negative_limit(Int)  // Only `classify_by_part` takes a limit.
 
 Refusal is Shown {
   fn text(self) -> Text {
@@ -54,6 +55,7 @@ Refusal is Shown {
       :negative_value(bad) =>
         "item {bad.number} in warehouse {bad.warehouse} has the negative value {bad.value}"
       :shares_out_of_order => "shares are cumulative, as in 80 and then 95, so they can't fall"
+      :negative_limit(limit) => "the limit on the top class's rows is {limit}, which is negative"
     }
   }
 }
@@ -73,7 +75,7 @@ pub type Split { items: List<Item>, extents: List<Extent>, pub readonly total: i
 // caller goes on using it.
 pub fn classify(take items: List<Item>, shares: [Share]) -> Split fails Refusal {
   claim fails == ((old items).any(each => each.value < 0) or not shares.is_sorted())
-  claim if fails refusal { is_due(refusal, old items, shares) }
+  claim if fails refusal { is_due(refusal, old items, shares, limit: none) }
   claim if succeeds { is_permutation(result.items, old items) }
   claim never panics except ["deep recursion"]
   claim terminates
@@ -123,7 +125,7 @@ pub type WarehouseSplit { items: List<Item>, groups: List<Group>, pub readonly t
 pub fn classify_by_warehouse(take items: List<Item>, shares: [Share]) -> WarehouseSplit
     fails Refusal {
   claim fails == ((old items).any(each => each.value < 0) or not shares.is_sorted())
-  claim if fails refusal { is_due(refusal, old items, shares) }
+  claim if fails refusal { is_due(refusal, old items, shares, limit: none) }
   claim if succeeds { is_permutation(result.items, old items) }
   claim never panics except ["deep recursion"]
   claim terminates
@@ -266,11 +268,14 @@ fn slice_classes(items: [Item], extents: [Extent]) -> List<Class> {
 
 // The claims above are written in terms of these definitions, which are never compiled.
 
-// Shares that fall are reported first, and otherwise the first item whose value is negative.
-spec fn is_due(refusal: Refusal, items: [Item], shares: [Share]) -> Bool {
+// Shares that fall are reported first, then the first item whose value is negative, and only then a
+// negative limit.
+spec fn is_due(refusal: Refusal, items: [Item], shares: [Share], limit: Int?) -> Bool {
   match refusal {
     :shares_out_of_order => not shares.is_sorted()
     :negative_value(bad) => shares.is_sorted() and items.first_where(each => each.value < 0) == bad
+    :negative_limit(bad) =>
+      shares.is_sorted() and items.all(each => each.value >= 0) and limit == bad and bad < 0
   }
 }
 

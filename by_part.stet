@@ -4,9 +4,12 @@
 part of abc
 
 pub type Part = parts.Part
-pub type RowLimit = parts.RowLimit
 pub type Site = tallies.Site
 pub type Tally = tallies.Tally
+
+// This has no range, so that a negative limit reaches `classify_by_part` and is refused. With one,
+// `RowLimit.of` would turn it into none, which means no limit.
+pub type RowLimit = Int
 
 // The parts and the rows are in no particular order. `cutoff` is the value of the cheapest part, or
 // none if the class is empty.
@@ -25,8 +28,8 @@ pub type PartSplit {
   claim numbers_rise(@catalog)
   claim rows_of(@piles).size <= 1 << 48
 
-// Ranks the parts by the sums of their rows, and gives each row its part's class. It takes and
-// refuses the same input as `classify`.
+// Ranks the parts by the sums of their rows, and gives each row its part's class. It refuses
+// what `classify` does, and after that a negative limit.
 //
 // If the top class would have more than `max_top_rows`, it keeps its parts in rank order, up to the
 // first that doesn't fit whole, and the rest move to the second class. With no shares, nothing
@@ -36,8 +39,12 @@ pub fn classify_by_part(
   shares: [Share],
   max_top_rows: RowLimit? = none,
 ) -> PartSplit fails Refusal {
-  claim fails == ((old rows).any(row => row.value < 0) or not shares.is_sorted())
-  claim if fails refusal { is_due(refusal, old rows, shares) }
+  claim fails
+    == ((old rows).any(row => row.value < 0)
+      or not shares.is_sorted()
+      or (max_top_rows is some(limit) and limit < 0))
+
+  claim if fails refusal { is_due(refusal, old rows, shares, max_top_rows) }
   claim never panics except ["deep recursion"]
   claim terminates
   claim if succeeds { result.total == total_of(old rows) }
@@ -59,6 +66,7 @@ pub fn classify_by_part(
   }
 
   whole = check(rows, shares)
+  if max_top_rows is some(limit) and limit < 0 { fail :negative_limit(limit) }
 
   // This is a radix sort, which is linear however the numbers are spaced.
   rows.sort_by_int(row => row.number)

@@ -47,6 +47,9 @@ pub proof fn a_limit_changes_only_two_classes(rows: List<Item>, shares: [Share],
 
 // The harm to avoid: a caller's number is lost on its way to being a limit, and nothing says so.
 pub proof fn no_number_is_taken_for_no_limit(rows: List<Item>, shares: [Share], number: Int) {
+  // This is every Int that a program can hold. A lemma's would otherwise have no bounds.
+  require Int.min_value() <= number <= Int.max_value()
+
   claim if classify_by_part(rows, shares, RowLimit.of(number)) returns split {
     shares.is_empty() or split.classes()[0].rows.size <= number
   }

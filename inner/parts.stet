@@ -89,13 +89,10 @@ pub fn Ladder.new(parts: [Part], total: i128, shares: [Share]) -> Ladder {
   Ladder { lasts }
 }
 
-// This isn't a Size, since it may be as large as any Int.
-pub type RowLimit = Int where it >= 0
-
 // Ends the top class before the first of its ranked parts that would take it past the limit. So no
 // part is split, and none stays while a better one moves down.
-pub fn Ladder.limit_top(edit self, parts: [Part], limit: RowLimit) {
-  proved require numbers_rise(parts) and rows_in(parts) <= 1 << 48
+pub fn Ladder.limit_top(edit self, parts: [Part], limit: Int) {
+  proved require numbers_rise(parts) and rows_in(parts) <= 1 << 48 and limit >= 0
 
   claim @limits(old self, parts, limit)
 
@@ -206,7 +203,7 @@ pub spec fn Ladder.describes(self, parts: [Part], shares: [Share]) -> Bool {
 
 // Whether this is `unlimited`, but with only those parts in its top class that fit within any limit
 // along with all that outrank them.
-pub spec fn Ladder.limits(self, unlimited: Ladder, parts: [Part], limit: RowLimit?) -> Bool {
+pub spec fn Ladder.limits(self, unlimited: Ladder, parts: [Part], limit: Int?) -> Bool {
   allowed = limit else return @lasts == unlimited.lasts
   @lasts.size == unlimited.lasts.size
     and (every at in 1..@lasts.size { @lasts[at] == unlimited.lasts[at] })

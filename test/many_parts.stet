@@ -133,7 +133,7 @@ fn main() {
   args = Env.args()
   size = (args.get(0) else "20000000").to_int() else panic("the first argument is a number of rows")
   if args.get(1) is some(name) {
-    limit = args.get(2).map(arg => RowLimit(arg.to_int() else panic("the third is a limit")))
+    limit = args.get(2).map(arg => arg.to_int() else panic("the third is a limit"))
     run(Range.from_name(name) else panic("the second is a range of stock"), size, limit)
   } else {
     for range in Range.all { run(range, size, none) }

@@ -170,20 +170,60 @@ test "repeated and worthless rows count toward a limit, and ties go by number, i
   expect outline(split) == [([7, 8], 4, 100, 50), ([6, 9], 2, 50, 0)]
 }
 
-test "a limit changes no refusal" {
-  (rows, limit) = (listed([(5, 100, 1), (5, -5, 2)]), each(0, most))
+test "a limit changes no other refusal" {
+  (rows, limit) = (listed([(5, 100, 1), (5, -5, 2)]), each(-1, 0, most))
   expect classify_by_part(rows, [80], max_top_rows: limit) fails :negative_value(_)
   expect classify_by_part(rows, [95, 80], max_top_rows: limit) fails :shares_out_of_order
 }
 
+// Returns the limit that's refused, and the wording of the refusal.
+fn refused_limit(rows: [Item], shares: [Share], limit: RowLimit?) -> (Int, Text)? {
+  _ = classify_by_part(copy rows, shares, limit) catch refusal {
+    if refusal is :negative_limit(number) { return (number, "{refusal}") }
+  }
+
+  none
+}
+
 test "a limit below zero is refused" {
   limit = each(-1, -100, Int.min_value())
-  expect classify_by_part(thinly_spread(), [90, 99], max_top_rows: limit) fails _
+  expect refused_limit(thinly_spread(), [90, 99], limit)
+    == (limit, "the limit on the top class's rows is {limit}, which is negative")
 }
 
 test "so is one that has been through RowLimit.of" {
   limit = each(-1, -100, Int.min_value())
-  expect classify_by_part(thinly_spread(), [90, 99], max_top_rows: RowLimit.of(limit)) fails _
+  expect refused_limit(thinly_spread(), [90, 99], RowLimit.of(limit))?.0 == limit
+}
+
+test "so is one with nothing to limit" {
+  expect classify_by_part(thinly_spread(), [], max_top_rows: -1) fails :negative_limit(-1)
+  expect classify_by_part([], [90, 99], max_top_rows: -1) fails :negative_limit(-1)
+  expect outline(classify_by_part([], [90, 99], max_top_rows: 0))
+    == [([], 0, 0, none), ([], 0, 0, none), ([], 0, 0, none)]
+}
+
+test "shares that fall are reported first, then the first negative row, and only then the limit" {
+  rows = thinly_spread() + listed([(5, -7, 2), (6, -1, 1)])
+  expect classify_by_part(rows, [99, 90], max_top_rows: -1) fails :shares_out_of_order
+  expect classify_by_part(rows, [90, 99], max_top_rows: -1) fails :negative_value(Item {
+    number: 5,
+    value: -7,
+    warehouse: 2,
+  })
+}
+
+test "every limit from zero up gets an answer, and so does none" {
+  rows = thinly_spread()
+  expect outline(classify_by_part(rows, [90, 99], max_top_rows: each(0, 2)))
+    == [([], 0, 0, none), ([1, 2, 3, 4], 7, 1000, 50), ([], 0, 0, none)]
+  expect outline(classify_by_part(rows, [90, 99], max_top_rows: 3))
+    == [([1], 3, 600, 600), ([2, 3, 4], 4, 400, 50), ([], 0, 0, none)]
+
+  unlimited = outline(classify_by_part(rows, [90, 99]))
+  expect unlimited == [([1, 2, 3], 5, 950, 100), ([4], 2, 50, 50), ([], 0, 0, none)]
+  expect outline(classify_by_part(rows, [90, 99], max_top_rows: none)) == unlimited
+  expect outline(classify_by_part(rows, [90, 99], max_top_rows: most)) == unlimited
 }
 
 test "a limit among many parts that tie" {
@@ -280,7 +320,9 @@ test "any rows get the plain version's answers, or are refused" (
   expect_plain_answers(rows.filter(row => row.value >= 0), shares.sorted())
 }
 
-test "so do any rows with any limit" (rows: List<Item>, shares: List<Share>, limit: RowLimit) {
+type ValidLimit = Int where it >= 0
+
+test "so do any rows with any limit" (rows: List<Item>, shares: List<Share>, limit: ValidLimit) {
   expect_plain_answers(rows.filter(row => row.value >= 0), shares.sorted(), limit)
 }
 
@@ -292,7 +334,7 @@ test "any number, as a limit, is refused if it's negative and is otherwise kept 
   valid = rows.filter(row => row.value >= 0)
   limit: RowLimit? = if each(true, false) { RowLimit.of(number) } else { number }
   if number < 0 {
-    expect classify_by_part(valid, shares.sorted(), limit) fails _
+    expect refused_limit(valid, shares.sorted(), limit)?.0 == number
   } else {
     top = classify_by_part(valid, shares.sorted(), limit).classes()[0].rows.size
     expect shares.is_empty() or top <= number
@@ -353,7 +395,7 @@ test "any company gets the plain version's answers, with a limit somewhere among
   company: Company,
   size: StockSize,
   shares: List<Share>,
-  drawn: RowLimit,
+  drawn: ValidLimit,
 ) {
   expect_plain_answers(company.rows(size), shares.sorted(), drawn % (size + 1))
 }
@@ -427,7 +469,7 @@ test "so does a large one, with one part or many, however the numbers are spaced
 test "a limit needs no more steps than are allowed without one" (
   company: Company,
   order: Order,
-  drawn: RowLimit,
+  drawn: ValidLimit,
 ) {
   set_time_limit(120s)
   expect_linear_work(company, 20_000, order, [99], drawn % 20_000)
