@@ -1,8 +1,5 @@
 # Notes
 
-## Open questions
-- **Should a limit that falls inside a part split it?** The ticket for the limit says that the top class "keeps that many" rows, but rule 8 says that a part is never split. The ticket doesn't lift that rule, and none of its cases has such a limit. So rule 8 stands: the whole part moves down, with every part that it outranks, and the top class has fewer rows than the limit. With that ticket's rows and a limit of 2, the top class is empty, since part 1 has three rows.
-
 ## Rules that must always hold
 An item is one row of the list. A part is all the rows with one item number, whatever their warehouses.
 
@@ -28,7 +25,7 @@ By part:
 By part, with a limit on the top class's rows:
 
 12. Whatever whole number I give as a limit, I get a refusal or an answer, and never a crash. If I give at least one share, an answer's top class never has more rows than the limit. Every row counts, even one that's repeated or worth nothing.
-13. Nothing that moves down outranks anything that stays. The top class keeps its parts in rank order, up to the first that doesn't fit, so if it's already within the limit, nothing changes.
+13. Nothing that moves down outranks anything that stays. The top class keeps its parts in rank order, up to the first that doesn't fit, so if it's already within the limit, nothing changes. A part that the limit falls inside moves down whole, with all that it outranks, even if that empties the top class.
 14. A limit changes only the first two classes, and together they hold what they would without it.
 
 ## Other rules
