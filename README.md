@@ -51,7 +51,7 @@ The first two work in place and are much faster. They're described next, and the
 | `classify(items, shares)` | Classifies all the items together, and returns a `Split`. |
 | `split.classes()` | Returns the classes, most valuable first. Each has `items` (a slice, in no particular order), `total` and `cutoff` (its lowest value). |
 | `classify_by_warehouse(items, shares)` | Classifies each warehouse against its own total, and returns a `WarehouseSplit`. |
-| `split.warehouses()` | Returns each warehouse's `number`, `total` and `classes`, lowest number first. |
+| `split.warehouses()` | Returns each warehouse's `number`, `total` and `classes`, lowest number first. With many warehouses and shares, that [takes a lot of memory](#memory-for-many-warehouses). |
 | `split.total`, `split.into_items()` | On either kind of split, the whole value, and the rearranged list. |
 
 - An `Item` has a `number`, a whole-number `value` and a `warehouse`, which is 0 if you leave it out. Totals are `i128`s, so no list overflows them.
@@ -106,7 +106,7 @@ warehouse 3 has [1, 0, 1] rows
 | `classify_by_part(rows, shares, max_top_rows: limit)` | Does the same, with [a limit on the top class's rows](#a-limit-on-the-top-class). It also refuses a negative limit. |
 | `split.classes()` | Returns the classes, most valuable first. Each has `parts` and `rows` (slices, in no particular order), `total` and `cutoff` (the value of its cheapest part, or none). A `Part` has a `number`, a `value` and a `row_count`. |
 | `split.look_up(number)` | Returns that part's `class` (a position in `classes()`), `value` and `row_count`, or none if no row has the number. It's a binary search. |
-| `split.warehouses()` | Returns each warehouse's `number`, `total` and `classes`, lowest number first. `classes` has a `row_count` and a `value` for every company-wide class, zeros included. Each call takes a pass over the rows, so keep its result. |
+| `split.warehouses()` | Returns each warehouse's `number`, `total` and `classes`, lowest number first. `classes` has a `row_count` and a `value` for every company-wide class, zeros included. Each call takes a pass over the rows, so keep its result. It too [can be large](#memory-for-many-warehouses). |
 | `split.total`, `split.into_items()` | The whole value, and the list in the order of its classes. |
 
 Parts rank by value, and ties go to the lower item number. A part's value is an `i128`, so it may be more than a row can hold. A part that's worth nothing is in the last class, and a row that's worth nothing goes with its part.
@@ -138,7 +138,7 @@ The top class keeps its parts in rank order, up to the first whose rows don't al
 
 The work for each boundary is linear, and the list is never copied.
 
-- **A list of 100,000 items or more uses four cores.** One pass adds up the items in narrow bands of value, for each warehouse, which shows the bands that hold a boundary. One partition then moves every item to its warehouse and class, and only those bands are followed further. The speed of memory sets the pace. The tables usually take a few megabytes, but can take tens if hundreds of warehouses are too small to be in a sample, and over a hundred if there are dozens of shares too.
+- **A list of 100,000 items or more uses four cores.** One pass adds up the items in narrow bands of value, for each warehouse, which shows the bands that hold a boundary. One partition then moves every item to its warehouse and class, and only those bands are followed further. The speed of memory sets the pace. The tables usually take a few megabytes, but can take tens if hundreds of warehouses are too small to be in a sample, and over a hundred if there are dozens of shares too. The answer is extra, and [can take gigabytes](#memory-for-many-warehouses).
 - **One core does the rest:** a shorter list or band, most lists with over 256 warehouses, and a band that still has three quarters of what was partitioned, as when its items are identical, or have values above 10^15 that differ only in their last digits. Its pivots come from a small sample, and after two poor ones in a row the median of medians takes over.
 
 The result is the same on any number of cores. `STET_CORES=1` keeps a program to one, where a large list takes about three times as long. Stet also uses one core for a call inside a server's request or `tasks.isolated`.
@@ -176,6 +176,20 @@ These are for 20 million rows in 40 warehouses and the shares `[80, 95]`, on one
 A limit takes one more selection, among the top class's parts, so the work is linear whatever the limit. With these shares its cost is lost in the noise. With 20 million parts in the top class it adds about half a second, and leaves the peak as it was.
 
 With 500,000 warehouses, `warehouses()` takes about 3 s. To repeat the times, build test/many_parts.stet and run it.
+
+### Memory for many warehouses
+
+**Memory grows with warehouses times classes, so the answer itself can take gigabytes.** Every warehouse gets every class, even an empty one, both by warehouse and in the warehouses' figures by part. These are the program's peaks for two million items (48 MB) in about 490,000 warehouses, with one call of `warehouses()`:
+
+| Shares | `classify_by_warehouse` | `classify_by_part` |
+|-:|-:|-:|
+| 2 | 260 MB | 320 MB |
+| 9 | 740 MB | 500 MB |
+| 99 | 9.3 GB | 2.8 GB |
+
+To size a job, multiply its warehouses by its classes, which are one more than its shares. By warehouse, allow 140 to 210 bytes for each, on top of the list. By part, allow 50 to 60 bytes, on top of what classifying takes, which was about 240 MB here.
+
+To repeat a figure, build bench/warehouses.stet and run it under `time -v`, with arguments such as `by_warehouse 99` or `by_part 9`.
 
 ## What's proved, and what's tested
 
