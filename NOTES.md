@@ -35,4 +35,4 @@ By part, with a limit on the top class's rows:
 - A negative value refuses the whole list, in every warehouse, and the refusal names the first such item. If the shares also fall, that's what is reported.
 - Item and warehouse numbers may be any Int. A warehouse with no items isn't listed, and one whose items are all worth nothing is.
 - Whether an item is in a class never depends on the order of the list, but its place within the class may.
-- There's no limit on memory, or on the time for each item, beyond linear work. The large tables, large answers and slow spacings that README.md describes are accepted, and so is the 12% that the proofs seem to cost on lists with many ties.
+- There's no limit on memory, or on the time for each item, beyond linear work. The large tables, large answers and slow warehouse numbers that README.md describes are accepted, and so is the 12% that the proofs seem to cost on lists with many ties.

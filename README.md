@@ -143,7 +143,7 @@ The work for each boundary is linear, and the list is never copied.
 
 The result is the same on any number of cores. `STET_CORES=1` keeps a program to one, where a large list takes about three times as long. Stet also uses one core for a call inside a server's request or `tasks.isolated`.
 
-Warehouse numbers that are far apart are looked up by a hash, and a few spacings collide. With 256 warehouses, numbers 100,000,000 apart take about four times as long as consecutive ones, and the worst spacing about 14 times.
+Warehouse numbers that don't all lie within a range of 256 are looked up by a hash, and some sets of them collide. They needn't be evenly spaced, or large. With 256 warehouses, numbers 100,000,000 apart take about four times as long as consecutive ones. The slowest sets that we know take **about 10 to 35 times as long,** depending on the machine and the order of the list, which is 1 to 2 s for 10 million items on a shared Intel Xeon. Numbers 1,346,269 apart are one such set, and some unevenly spaced numbers below 524,000 are another. To repeat these times, build bench/warehouses.stet and run it.
 
 These times are for 10 million items and the shares `[80, 95]`, on four cores of an AMD EPYC:
 
