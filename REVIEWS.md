@@ -1,5 +1,7 @@
 # Reviews
 
+The owner has since decided all three questions below. A limit never splits a part, a negative limit is refused, and README.md warns of the memory.
+
 ## 2027-01-08, at 023a49a: no bug found
 
 ### For the owner to decide
