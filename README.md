@@ -175,7 +175,7 @@ These are for 20 million rows in 40 warehouses and the shares `[80, 95]`, on one
 
 A limit takes one more selection, among the top class's parts, so the work is linear whatever the limit. With these shares its cost is lost in the noise. With 20 million parts in the top class it adds about half a second, and leaves the peak as it was.
 
-With 500,000 warehouses, `warehouses()` takes about 3 s. To repeat the times, build test/many_parts.stet and run it.
+With 500,000 warehouses, `warehouses()` takes about 3 s. To repeat the times, build slow/many_parts.stet and run it.
 
 ### Memory for many warehouses
 
@@ -226,4 +226,4 @@ Only tested:
 - **That an ordinary large list takes the four-core path,** overall and by warehouse. It has to take at most three passes, and a quarter of a comparison for each item.
 - That `read_share` accepts other spellings, such as "80" for "80.0000", and the wording of a refusal.
 
-Tests also compare the classes with those of a plain version that sorts: on generated lists, on every shape at 100,000 items, and on two million items in an optimized build. By part, they compare every answer with a plain version on generated lists, and check the boundaries, the totals and a sample of lookups on 20 million rows, both with and without a limit. Times and memory are only measured by hand.
+Tests also compare the classes with those of a plain version that sorts: on generated lists, on every shape at 100,000 items, and on two million items in an optimized build. By part, they compare every answer with a plain version on generated lists, and check the boundaries, the totals and a sample of lookups on two million rows, both with and without a limit, and on 20 million with one. slow/many_parts.stet, which is run by hand, has every case at 20 million. Times and memory are only measured by hand.
