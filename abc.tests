@@ -2,7 +2,7 @@ import random
 import tasks
 import ./inner/census { sampled_places }
 import ./inner/grid { Grid, window_size }
-import ./inner/stock { Shape, ranked, stock, worth }
+import ./inner/stock { Shape, listed, ranked, stock, worth }
 
 // Numbers the items from 1.
 fn valued(values: [Int]) -> List<Item> {
@@ -11,6 +11,11 @@ fn valued(values: [Int]) -> List<Item> {
 
 fn numbers_in(split: Split) -> List<List<Int>> {
   split.classes().map(class => class.items.map(each => each.number).sorted())
+}
+
+// Returns each class's item numbers, total and cutoff.
+fn outline(ordered: [Class]) -> List<(List<Int>, i128, Int?)> {
+  ordered.map(class => (class.items.map(each => each.number).sorted(), class.total, class.cutoff))
 }
 
 test "the usual three classes" {
@@ -30,6 +35,19 @@ test "ties go to the lower item number" {
   split = classify(valued([5, 5, 5, 5]).reversed(), [50])
   expect numbers_in(split) == [[1, 2], [3, 4]]
   expect split.classes().map(class => class.cutoff) == [5, 5]
+}
+
+test "a tie between rows with one item number goes to the lower warehouse" {
+  split = classify(listed([(7, 10, 3), (7, 10, -2), (7, 10, 1), (6, 10, 9)]), [50])
+  expect outline(split.classes()) == [([6, 7], 20, 10), ([7, 7], 20, 10)]
+  expect split.classes().map(class => ranked(class.items))
+    == [listed([(6, 10, 9), (7, 10, -2)]), listed([(7, 10, 1), (7, 10, 3)])]
+}
+
+test "identical rows each count alone" {
+  row = Item { number: 7, value: 5, warehouse: 1 }
+  split = classify([row, row, row], [50])
+  expect outline(split.classes()) == [([7, 7], 10, 5), ([7], 5, 5)]
 }
 
 test "an item that passes two shares leaves a class empty" {
@@ -154,9 +172,38 @@ test "an item that's minor overall can be in its own warehouse's top class" {
   expect split.into_items() == [items[1], items[3], items[0], items[2]]
 }
 
+test "a warehouse that's worth nothing is listed, with its items in the last class" {
+  (least, most) = (Int.min_value(), Int.max_value())
+  items = listed([(1, 0, most), (2, 8, least), (3, 0, most), (4, 2, least)])
+  split = classify_by_warehouse(items, [80, 100])
+  found = split.warehouses()
+  expect found.map(each => (each.number, each.total)) == [(least, 10), (most, 0)]
+  expect outline(found[0].classes) == [([2], 8, 8), ([4], 2, 2), ([], 0, none)]
+  expect outline(found[1].classes) == [([], 0, none), ([], 0, none), ([1, 3], 0, 0)]
+}
+
+test "a warehouse may be worth more than a row can hold" {
+  most = Int.max_value()
+  split = classify_by_warehouse(listed([(1, most, 1), (2, most, 1), (3, 1, 1), (1, most, 2)]), [50])
+  expect split.total == 27_670_116_110_564_327_422
+  expect split.warehouses().map(each => (each.number, outline(each.classes))) == [
+    (1, [([1, 2], 18_446_744_073_709_551_614, most), ([3], 1, 1)]),
+    (2, [([1], most, most), ([], 0, none)]),
+  ]
+}
+
 test "classifying by warehouse refuses the same input" {
   expect classify_by_warehouse(valued([9, -1]), [80]) fails :negative_value(Item { number: 2, .. })
   expect classify_by_warehouse([], [95, 80]) fails :shares_out_of_order
+}
+
+test "by warehouse, the refusal names the list's first negative row, whatever its warehouse" {
+  items = listed([(1, 5, 1), (2, -1, 9), (3, -50, 1)])
+  expect classify_by_warehouse(items, [80]) fails :negative_value(Item {
+    number: 2,
+    value: -1,
+    warehouse: 9,
+  })
 }
 
 fn expect_plain_warehouses(items: [Item], shares: [Share]) {
@@ -209,6 +256,19 @@ test "a list that's large enough for several cores is refused in the same way" {
   items[90_000].value = -2
   expect classify(items, [80]) fails :negative_value(Item { number: 40_000, .. })
   expect classify_by_warehouse(items, [80]) fails :negative_value(Item { number: 40_000, .. })
+}
+
+test "256 warehouses, which fit the four-core tables, get the same classes as 257" {
+  set_time_limit(120s)
+  count = each(256, 257)
+  items =
+    List.filled_by(400 * count, number => Item { number, value: 1, warehouse: number % count })
+  split = classify_by_warehouse(items, [25])
+  expect split.warehouses().map(each => each.number) == List.filled_by(count, at => at)
+  for warehouse in split.warehouses() {
+    own = List.filled_by(400, at => at * count + warehouse.number)
+    expect outline(warehouse.classes) == [(copy own[..100], 100, 1), (copy own[100..], 300, 1)]
+  }
 }
 
 test "every shape gets the plain version's classes, at the size where four cores take over" {

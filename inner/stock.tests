@@ -54,3 +54,8 @@ pub fn ranked(items: [Item]) -> List<Item> {
 }
 
 pub fn worth(items: [Item]) -> i128 { items.sum(item => i128(item.value)) }
+
+// A row is written (item number, value, warehouse).
+pub fn listed(rows: [(Int, Int, Int)]) -> List<Item> {
+  rows.map(((number, value, warehouse)) => Item { number, value, warehouse })
+}

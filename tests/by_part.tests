@@ -1,14 +1,9 @@
 import abc { Item, Part, PartSplit, Placing, RowLimit, Share, classify_by_part }
 import random
 import tasks
-import ../inner/stock { Shape, ranked, stock, worth }
+import ../inner/stock { Shape, listed, ranked, stock, worth }
 
 const most = Int.max_value()
-
-// A row is written (item number, value, warehouse).
-fn listed(rows: [(Int, Int, Int)]) -> List<Item> {
-  rows.map(((number, value, warehouse)) => Item { number, value, warehouse })
-}
 
 // Returns each class's part numbers, count of rows, total and cutoff.
 fn outline(split: PartSplit) -> List<(List<Int>, Int, i128, i128?)> {
@@ -146,6 +141,18 @@ test "a part that doesn't fit moves down whole, and no lesser part takes its pla
   split = classify_by_part(to_be_counted(), [90, 99], max_top_rows: each(1, 2))
   expect outline(split) == [([], 0, 0, none), ([1, 2, 3, 4], 7, 990, 40), ([5], 1, 10, 10)]
   expect split.look_up(1) == Placing { class: 1, value: 600, row_count: 3 }
+}
+
+test "a smaller part doesn't take the room that's left beside those that stay" {
+  rows = listed([(1, 30, 1), (2, 10, 1), (2, 10, 2), (2, 5, 3), (3, 20, 2), (4, 5, 3)])
+  split = classify_by_part(rows, [90], max_top_rows: 3)
+  expect outline(split) == [([1], 1, 30, 30), ([2, 3, 4], 5, 50, 5)]
+}
+
+test "if no part is worth anything, all are in the last class despite a limit" {
+  split = classify_by_part(listed([(1, 0, 1), (1, 0, 2), (2, 0, 2)]), [80, 95], max_top_rows: 1)
+  expect outline(split) == [([], 0, 0, none), ([], 0, 0, none), ([1, 2], 3, 0, 0)]
+  expect split.look_up(1) == Placing { class: 2, value: 0, row_count: 2 }
 }
 
 test "a repeated share's class takes what a limit moves down" {
