@@ -331,8 +331,8 @@ test "so does a list that repeats with any period, even one that divides its siz
   classify_on_four_cores(items, :whole)
 }
 
-// Returns shares that cut the whole into this many equal parts.
-fn equal_parts(count: Size) -> List<Share> {
+// Returns evenly spaced shares that make this many classes.
+fn even_shares(count: Size) -> List<Share> {
   List.filled_by(count - 1, at => Share(Percent.units((at + 1) * 1_000_000 / count)))
 }
 
@@ -360,7 +360,7 @@ test "a depot's dead stock, listed ahead of many small shops, takes linear work"
     if at < 380_000 { item = Item { ..item, value: 0, warehouse: 900 } }
   }
 
-  expect_linear_work(items, :by_warehouse, equal_parts(100))
+  expect_linear_work(items, :by_warehouse, even_shares(100))
 }
 
 // Drawn numbers lean toward the small, so these name the sizes that take different paths.
@@ -412,7 +412,7 @@ test "any firm's stock takes linear work, in any order" (firm: Firm) {
   set_time_limit(120s)
   items = firm.items()
   for scope in Scope.all {
-    for class_count in [2, 100] { expect_linear_work(items, scope, equal_parts(class_count)) }
+    for class_count in [2, 100] { expect_linear_work(items, scope, even_shares(class_count)) }
   }
 }
 

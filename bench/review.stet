@@ -48,8 +48,8 @@ fn fresh_stock(size: Size, tail: Tail, seed: Int) -> List<Item> {
 fn digest(start: Int, classes: [Class]) -> Int {
   var hash = start
   for class in classes {
-    for part in [class.items.size, Int.wrap(class.total), class.cutoff else -1] {
-      hash = hash *% 1_000_003 +% part
+    for figure in [class.items.size, Int.wrap(class.total), class.cutoff else -1] {
+      hash = hash *% 1_000_003 +% figure
     }
   }
 

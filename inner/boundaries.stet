@@ -1,6 +1,6 @@
 // Weighted selection: finds where the running total of the ranked items reaches each threshold.
 //
-// Each round splits a piece around a pivot. The parts' totals show which of them hold a boundary,
+// Each round splits a piece around a pivot. The sides' totals show which of them hold a boundary,
 // and the others are never looked at again.
 //
 // A sample's pivot can be a poor one. After two poor splits in a row the median of medians takes
@@ -75,9 +75,9 @@ spec fn leaves_room<T: Ranked>(ahead: Prefix, items: [T]) -> Bool {
   ahead.size + items.size <= 1 << 48 and 0 <= ahead.total <= max_total - total_of(items)
 }
 
-// A split was poor for a part that kept more than three quarters of the items.
-fn Piece.poor_splits_after(self, size: Size, part_size: Size) -> Int {
-  if part_size * 4 > size * 3 { @poor_splits + 1 } else { 0 }
+// A split was poor for a side that kept more than three quarters of the items.
+fn Piece.poor_splits_after(self, size: Size, side_size: Size) -> Int {
+  if side_size * 4 > size * 3 { @poor_splits + 1 } else { 0 }
 }
 
 // Adds the boundary of each threshold to `found`. They all lie in this piece.
@@ -107,7 +107,7 @@ fn search<T: Ranked>(
     return
   }
 
-  parts = if piece.poor_splits >= max_poor_splits {
+  sides = if piece.poor_splits >= max_poor_splits {
     split_evenly(edit items, before)
   } else {
     end = piece.ahead.total + piece.total
@@ -115,21 +115,21 @@ fn search<T: Ranked>(
     split_around(edit items, pivot_at, before)
   }
 
-  higher_end = parts.higher.size
-  lower_start = parts.lower_start()
+  higher_end = sides.higher.size
+  lower_start = sides.lower_start()
   proof totals_of_pieces(old items, items, higher_end, lower_start)
-  prove 0 <= piece.ahead.total + parts.higher.total + parts.pivots.total <= max_total
-  to_pivots = piece.ahead.plus(parts.higher)
-  to_lower = to_pivots.plus(parts.pivots)
+  prove 0 <= piece.ahead.total + sides.higher.total + sides.pivots.total <= max_total
+  to_pivots = piece.ahead.plus(sides.higher)
+  to_lower = to_pivots.plus(sides.pivots)
   higher = Piece {
     ahead: piece.ahead,
-    total: parts.higher.total,
+    total: sides.higher.total,
     poor_splits: piece.poor_splits_after(items.size, higher_end),
   }
 
   lower = Piece {
     ahead: to_lower,
-    total: piece.total - parts.higher.total - parts.pivots.total,
+    total: piece.total - sides.higher.total - sides.pivots.total,
     poor_splits: piece.poor_splits_after(items.size, items.size - lower_start),
   }
 
@@ -137,7 +137,7 @@ fn search<T: Ranked>(
   (in_pivots, in_lower) = split_after(later, to_lower.total)
 
   spec split = items
-  prove parts.describes(split) and has_no_negative(split)
+  prove sides.describes(split) and has_no_negative(split)
   prove total_of(split) == piece.total
   prove lower.total == total_of(split[lower_start..])
 
@@ -156,7 +156,7 @@ fn search<T: Ranked>(
     prove items[higher_end..lower_start] == split[higher_end..lower_start]
     prove items[..higher_end].all(item => ranks_before(item, pivot))
     prove items[lower_start..].all(item => not ranks_before(item, pivot))
-    prove parts.describes(items)
+    prove sides.describes(items)
     prove has_no_negative(items)
     own = found[old found.size..]
     prove are_boundaries(items[..higher_end], piece.ahead, in_higher, own[..in_higher.size])

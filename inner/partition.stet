@@ -1,4 +1,4 @@
-// The inner loop: one pass that splits items in two, and adds up the front part.
+// The inner loop: one pass that splits items in two, and adds up those in front.
 //
 // It works a block at a time from both ends, as BlockQuicksort does. It first notes which items of
 // a block are on the wrong side, with no branch that depends on the answer, and then swaps only

@@ -37,7 +37,7 @@ pub fn arrange(edit items: [Item], census: Census, pieces: [Piece]) {
     proof buckets_are_pieces(items, lanes, census, pieces)
   }
 
-  proof parts_are_whole(items, pieces, census)
+  proof pieces_are_whole(items, pieces, census)
 }
 
 // Makes a bucket of each piece, for the lane at `at`.
@@ -84,13 +84,13 @@ pub spec fn share_out(pieces: [Piece], census: Census) -> Bool {
     and every item in census.items { is_held(item, pieces, census) }
 }
 
-// Returns the places of the piece at `at`.
-pub spec fn part_of(items: [Item], pieces: [Piece], at: Int) -> [Item] {
+// Returns the items of the piece at `at`.
+pub spec fn items_of(items: [Item], pieces: [Piece], at: Int) -> [Item] {
   if not (0 <= at < pieces.size) { return [] }
   slice_of(items, size_in(pieces[..at]), size_in(pieces[..at]) + pieces[at].own.size)
 }
 
 pub spec fn are_arranged(items: [Item], pieces: [Piece], census: Census) -> Bool {
   size_in(pieces) == items.size
-    and every at, piece in pieces { piece.is_made_of(part_of(items, pieces, at), census) }
+    and every at, piece in pieces { piece.is_made_of(items_of(items, pieces, at), census) }
 }

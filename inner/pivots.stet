@@ -6,11 +6,11 @@ import ./partition { Prefix, partition }
 
 // A piece after a split. The items that rank ahead of the pivot come first, then one or more copies
 // of the pivot, and then the rest.
-pub data Parts { higher: Prefix, pivots: Prefix }
+pub data Sides { higher: Prefix, pivots: Prefix }
 
-pub fn Parts.lower_start(self) -> Int { @higher.size + @pivots.size }
+pub fn Sides.lower_start(self) -> Int { @higher.size + @pivots.size }
 
-pub spec fn Parts.describes<T: Ranked>(self, items: [T]) -> Bool {
+pub spec fn Sides.describes<T: Ranked>(self, items: [T]) -> Bool {
   (start, end) = (@higher.size, @higher.size + @pivots.size)
   start < end <= items.size
     and @higher.total == total_of(items[..start])
@@ -21,7 +21,7 @@ pub spec fn Parts.describes<T: Ranked>(self, items: [T]) -> Bool {
 }
 
 // Takes one pass. If the pivot has copies, they're left among the lower items.
-pub fn split_around<T: Ranked>(edit items: [T], pivot_at: Size, before: fn(T, T) -> Bool) -> Parts {
+pub fn split_around<T: Ranked>(edit items: [T], pivot_at: Size, before: fn(T, T) -> Bool) -> Sides {
   require pivot_at < items.size
   proved require is_summable(items)
 
@@ -35,12 +35,12 @@ pub fn split_around<T: Ranked>(edit items: [T], pivot_at: Size, before: fn(T, T)
   proof slice_is_summable(old items, items, 0, last)
   higher = partition(edit items[..last], item => before(item, pivot))
   items.swap(higher.size, last)
-  Parts { higher, pivots: Prefix { size: 1, total: pivot.worth() } }
+  Sides { higher, pivots: Prefix { size: 1, total: pivot.worth() } }
 }
 
 // Splits around the median of the medians of groups of five. That takes linear time, and leaves
 // little more than 70% of the items on either side, whatever they are.
-pub fn split_evenly<T: Ranked>(edit items: [T], before: fn(T, T) -> Bool) -> Parts {
+pub fn split_evenly<T: Ranked>(edit items: [T], before: fn(T, T) -> Bool) -> Sides {
   require items.size >= 5
   decreases (items.size, 0)
   proved require is_summable(items)
@@ -61,23 +61,23 @@ pub fn split_evenly<T: Ranked>(edit items: [T], before: fn(T, T) -> Bool) -> Par
   select(edit items[..groups], groups / 2, before)
   pivot = items[groups / 2]
   proof slice_is_summable(old items, items, 0, items.size)
-  parts = split_around(edit items, groups / 2, before)
+  sides = split_around(edit items, groups / 2, before)
 
   // Without this, a piece of identical items would only shrink by one.
   spec split = items
-  proof slice_is_summable(old items, items, parts.lower_start(), items.size)
-  copies = partition(edit items[parts.lower_start()..], item => not before(pivot, item))
+  proof slice_is_summable(old items, items, sides.lower_start(), items.size)
+  copies = partition(edit items[sides.lower_start()..], item => not before(pivot, item))
   proof {
-    end = parts.lower_start()
+    end = sides.lower_start()
     prove items[..end] == split[..end] and is_permutation(items[end..], split[end..])
-    prove parts.describes(items)
+    prove sides.describes(items)
     prove copies.total == total_of(items[end..end + copies.size])
-    slice_is_summable(old items, items, parts.higher.size, end)
+    slice_is_summable(old items, items, sides.higher.size, end)
     slice_is_summable(old items, items, end, end + copies.size)
-    prove -(1 << 112) <= parts.pivots.total + copies.total <= 1 << 112
+    prove -(1 << 112) <= sides.pivots.total + copies.total <= 1 << 112
   }
 
-  Parts { higher: parts.higher, pivots: parts.pivots.plus(copies) }
+  Sides { higher: sides.higher, pivots: sides.pivots.plus(copies) }
 }
 
 // Puts at `rank` the item that a sort would put there.
@@ -92,11 +92,11 @@ fn select<T: Ranked>(edit items: [T], rank: Size, before: fn(T, T) -> Bool) {
     return
   }
 
-  parts = split_evenly(edit items, before)
-  lower_start = parts.lower_start()
-  if rank < parts.higher.size {
-    proof slice_is_summable(old items, items, 0, parts.higher.size)
-    select(edit items[..parts.higher.size], rank, before)
+  sides = split_evenly(edit items, before)
+  lower_start = sides.lower_start()
+  if rank < sides.higher.size {
+    proof slice_is_summable(old items, items, 0, sides.higher.size)
+    select(edit items[..sides.higher.size], rank, before)
   } else if rank >= lower_start {
     proof slice_is_summable(old items, items, lower_start, items.size)
     select(edit items[lower_start..], rank - lower_start, before)

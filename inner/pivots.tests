@@ -9,14 +9,14 @@ test "an even split has at most 70% and a few more on each side" (
   seed: Int,
 ) {
   var items = stock(shape, size, seed)
-  parts = split_evenly(edit items, ranks_before)
+  sides = split_evenly(edit items, ranks_before)
 
-  pivot = items[parts.higher.size]
-  higher = items[..parts.higher.size]
-  pivots = items[parts.higher.size..parts.lower_start()]
-  lower = items[parts.lower_start()..]
-  expect higher.all(item => ranks_before(item, pivot)) and parts.higher.total == worth(higher)
-  expect pivots.all(item => item == pivot) and parts.pivots.total == worth(pivots)
+  pivot = items[sides.higher.size]
+  higher = items[..sides.higher.size]
+  pivots = items[sides.higher.size..sides.lower_start()]
+  lower = items[sides.lower_start()..]
+  expect higher.all(item => ranks_before(item, pivot)) and sides.higher.total == worth(higher)
+  expect pivots.all(item => item == pivot) and sides.pivots.total == worth(pivots)
   expect lower.all(item => ranks_before(pivot, item))
   expect max(higher.size, lower.size) <= size * 7 / 10 + 2
 }

@@ -1,6 +1,6 @@
 // Plans how several cores can sort one list into buckets, in place.
 //
-// A core may only edit its own part of the list, which is its lane, and handing single items to
+// A core may only edit its own slice of the list, which is its lane, and handing single items to
 // another core costs more than sorting them. So each lane first puts its items in runs of one
 // bucket, at places that are planned here. Swapping whole runs between lanes then finishes the job.
 //

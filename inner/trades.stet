@@ -6,7 +6,7 @@ import parallel
 import ./item { Item }
 import ./routes { Swap, destination }
 
-// A trade is halved among the cores until its parts have at most this many items.
+// A trade is halved among the cores until each half has at most this many items.
 pub const max_trade_size = 32_768
 
 // Makes the swaps from the last to the first. Those that are in rising order don't touch each
@@ -72,7 +72,7 @@ fn last_trade(swaps: [Swap]) -> Size {
   start
 }
 
-// Makes the swaps between two parts of the list, which start at the given positions in it.
+// Makes the swaps between two slices of the list, which start at the given positions in it.
 fn trade(
   edit front: [Item],
   front_start: Size,

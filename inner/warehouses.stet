@@ -71,7 +71,7 @@ pub fn group_by_warehouse(edit items: [Item]) {
 // Returns `high - low`, which may not fit in an Int.
 fn distance(low: Int, high: Int) -> u64 { u64.wrap(high -% low) }
 
-// The part of a warehouse's number that one level sorts by.
+// The bits of a warehouse's number that one level sorts by.
 data Digits { lowest: Int, shift: Int where 0 <= it <= 64 - digit_bits }
 
 inline fn Digits.bucket_of(self, item: Item) -> u8 {

@@ -19,7 +19,7 @@ import ./cuts {
 }
 import ./item { Item, Scope, has_no_negative, ranks_ahead, ranks_before, total_of }
 import ./partition { Prefix }
-import ./pieces { are_arranged, arrange, part_of, parts_follow_each_other, share_out }
+import ./pieces { are_arranged, arrange, items_of, pieces_follow_each_other, share_out }
 import ./scale { cells_follow_ranks }
 import ./share { Share, amounts_for, never_fall, thresholds_for }
 
@@ -167,11 +167,11 @@ fn follow(
   wide = pieces.map(piece => piece.is_wide(items.size, min_size))
   counted: ProofOnly<Census> = proof_only(census)
   spec arranged = items
-  var found = parallel.map_parts(edit items, bounds, (at, edit part) => {
+  var found = parallel.map_parts(edit items, bounds, (at, edit own) => {
     invariant is_permutation(items, arranged) and are_arranged(items, pieces, census)
 
-    prove part == part_of(items, pieces, at)
-    if wide[at] { List<Prefix>() } else { search(edit part, pieces[at], counted) }
+    prove own == items_of(items, pieces, at)
+    if wide[at] { List<Prefix>() } else { search(edit own, pieces[at], counted) }
   })
 
   prove every at, ends in found {
@@ -185,7 +185,7 @@ fn follow(
       and found.size == pieces.size
     invariant every each in 0..pieces.size {
       if each < at or not wide[each] {
-        is_solved(part_of(items, pieces, each), pieces[each], found[each])
+        is_solved(items_of(items, pieces, each), pieces[each], found[each])
       }
     }
 
@@ -195,7 +195,7 @@ fn follow(
 
     // allow(deep-input): each level has less than 3/4 of the items of the one above.
     found[at] = search_widely(edit items[bounds[at]..bounds[at + 1]], piece, min_size, counted)
-    proof other_parts_stay(items, before, pieces, at)
+    proof other_pieces_stay(items, before, pieces, at)
   }
 
   found

@@ -1,4 +1,4 @@
-// Why the rules leave only one set of classes: each boundary ends the same part of the sorted list.
+// Why the rules leave only one set of classes: each boundary ends the same prefix of the ranking.
 
 part of abc
 

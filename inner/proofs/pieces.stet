@@ -153,7 +153,7 @@ proof fn buckets_are_pieces(items: [Item], lanes: [Lane], census: Census, pieces
     every at, item in items { belongs_at(item, at, lanes) }
 
   claim every at, piece in pieces {
-    every item in part_of(items, pieces, at) { piece.holds(item, census) }
+    every item in items_of(items, pieces, at) { piece.holds(item, census) }
   }
 
   prove every at, piece in pieces {
@@ -170,13 +170,13 @@ proof fn buckets_are_pieces(items: [Item], lanes: [Lane], census: Census, pieces
       bucket = lanes[lane].bucket_of(item)
       bucket_is_piece(lanes, census, pieces, lane, item)
       buckets_start_with_pieces(lanes, census, pieces, bucket)
-      parts_follow_each_other(pieces, at, bucket)
-      parts_follow_each_other(pieces, bucket, at)
+      pieces_follow_each_other(pieces, at, bucket)
+      pieces_follow_each_other(pieces, bucket, at)
     }
   }
 }
 
-pub proof fn parts_follow_each_other(pieces: [Piece], early: Int, late: Int) {
+pub proof fn pieces_follow_each_other(pieces: [Piece], early: Int, late: Int) {
   require 0 <= early < pieces.size, 0 <= late <= pieces.size
 
   claim size_in(pieces[..early + 1]) == size_in(pieces[..early]) + pieces[early].own.size
@@ -184,27 +184,27 @@ pub proof fn parts_follow_each_other(pieces: [Piece], early: Int, late: Int) {
   claim if early < late { size_in(pieces[..early + 1]) <= size_in(pieces[..late]) }
 }
 
-// A part has as many items as its band, so it has all of them, and their total.
-proof fn parts_are_whole(items: [Item], pieces: [Piece], census: Census) {
+// A piece has as many items as its band, so it has all of them, and their total.
+proof fn pieces_are_whole(items: [Item], pieces: [Piece], census: Census) {
   require share_out(pieces, census),
     is_permutation(items, census.items),
     size_in(pieces) == items.size
   require every at, piece in pieces {
-    every item in part_of(items, pieces, at) { piece.holds(item, census) }
+    every item in items_of(items, pieces, at) { piece.holds(item, census) }
   }
 
   claim are_arranged(items, pieces, census)
 
   prove has_no_negative(items)
-  prove every at, piece in pieces { piece.is_made_of(part_of(items, pieces, at), census) } by {
+  prove every at, piece in pieces { piece.is_made_of(items_of(items, pieces, at), census) } by {
     (start, band) = (size_in(pieces[..at]), piece.band)
     end = start + piece.own.size
     (scope, scale) = (census.scope, census.scale)
-    part_is_whole(items, start, end, band, scope, scale)
+    piece_is_whole(items, start, end, band, scope, scale)
   }
 }
 
-proof fn part_is_whole(
+proof fn piece_is_whole(
   items: [Item],
   start: Int,
   end: Int,
@@ -217,7 +217,7 @@ proof fn part_is_whole(
 
   claim total_of(items[start..end]) == band.total_in(items, scope, scale)
 
-  (before, part, after) = (items[..start], items[start..end], items[end..])
+  (before, own, after) = (items[..start], items[start..end], items[end..])
   prove band.size_in(before + after, scope, scale) == 0
   sum_bounds(
     before + after,
@@ -226,7 +226,7 @@ proof fn part_is_whole(
     0,
   )
   sum_same(
-    part,
+    own,
     item => if band.holds(item, scope, scale) { item.value } else { 0 },
     item => item.value,
   )

@@ -11,7 +11,7 @@ spec fn are_rising(swaps: [Swap]) -> Bool {
   }
 }
 
-// Whether each swap has been made between two parts of the list, and nothing else has moved.
+// Whether each swap has been made between two slices of the list, and nothing else has moved.
 spec fn is_traded(
   front: [Item],
   back: [Item],

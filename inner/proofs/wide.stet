@@ -17,7 +17,7 @@ spec fn is_solved(items: [Item], piece: Piece, found: [Prefix]) -> Bool {
 spec fn are_solved(items: [Item], pieces: [Piece], found: [List<Prefix>], census: Census) -> Bool {
   are_arranged(items, pieces, census)
     and found.size == pieces.size
-    and every at, piece in pieces { is_solved(part_of(items, pieces, at), piece, found[at]) }
+    and every at, piece in pieces { is_solved(items_of(items, pieces, at), piece, found[at]) }
 }
 
 proof fn cells_add_up(census: Census, warehouse: Int, cells: [Prefix]) {
@@ -41,7 +41,7 @@ proof fn cut_in_pieces(cuts: [Cut], at: Int) {
   claim pieces_of(cuts) == pieces_of(cuts[..at]) + cuts[at].pieces + pieces_of(cuts[at + 1..])
 }
 
-proof fn other_parts_stay(items: [Item], before: [Item], pieces: [Piece], at: Int) {
+proof fn other_pieces_stay(items: [Item], before: [Item], pieces: [Piece], at: Int) {
   require 0 <= at < pieces.size, items.size == before.size, size_in(pieces) == items.size
 
   spec start = size_in(pieces[..at])
@@ -51,7 +51,7 @@ proof fn other_parts_stay(items: [Item], before: [Item], pieces: [Piece], at: In
   }
 
   claim every other in 0..pieces.size {
-    other == at or part_of(items, pieces, other) == part_of(before, pieces, other)
+    other == at or items_of(items, pieces, other) == items_of(before, pieces, other)
   }
 }
 
@@ -71,14 +71,14 @@ proof fn some_are_solved(
   claim are_solved(items[start..start + size], pieces[first..end], found[first..end], census)
 
   prove every at in 0..end - first {
-    part_of(items[start..start + size], pieces[first..end], at)
-      == part_of(items, pieces, first + at)
+    items_of(items[start..start + size], pieces[first..end], at)
+      == items_of(items, pieces, first + at)
   }
 }
 
 // The items of the pieces from `first` up to `end` are in those pieces' cells, and have their
 // total.
-proof fn parts_join(
+proof fn pieces_span_their_cells(
   items: [Item],
   cut: Cut,
   thresholds: [Int],
@@ -104,7 +104,7 @@ proof fn parts_join(
   if first < end {
     last = cut.pieces[end - 1]
     middle = size_in(cut.pieces[..end - 1])
-    parts_join(items, cut, thresholds, census, first, end - 1)
+    pieces_span_their_cells(items, cut, thresholds, census, first, end - 1)
     prove last.is_made_of(items[middle..to], census) and last.describes(census)
     if first < end - 1 {
       prove cut.pieces[first].is_before(last)
@@ -115,7 +115,7 @@ proof fn parts_join(
 }
 
 // What's before a piece ranks ahead of it, and it ranks ahead of what's after it.
-proof fn part_is_in_rank(items: [Item], cut: Cut, thresholds: [Int], census: Census, at: Int) {
+proof fn piece_is_in_rank(items: [Item], cut: Cut, thresholds: [Int], census: Census, at: Int) {
   require cut.describes(census, thresholds),
     are_arranged(items, cut.pieces, census),
     0 <= at < cut.pieces.size
@@ -124,14 +124,14 @@ proof fn part_is_in_rank(items: [Item], cut: Cut, thresholds: [Int], census: Cen
   spec start = piece.ahead.size
   spec end = start + piece.own.size
   claim end <= items.size
-    and part_of(items, cut.pieces, at) == items[start..end]
+    and items_of(items, cut.pieces, at) == items[start..end]
     and total_of(items[..start]) == piece.ahead.total
   claim ranks_ahead(items[..start], items[start..end])
     and ranks_ahead(items[start..end], items[end..])
 
-  parts_follow_each_other(cut.pieces, at, at)
-  parts_join(items, cut, thresholds, census, 0, at)
-  parts_join(items, cut, thresholds, census, at + 1, cut.pieces.size)
+  pieces_follow_each_other(cut.pieces, at, at)
+  pieces_span_their_cells(items, cut, thresholds, census, 0, at)
+  pieces_span_their_cells(items, cut, thresholds, census, at + 1, cut.pieces.size)
   prove piece.is_made_of(items[start..end], census)
   if at > 0 { prove cut.pieces[at - 1].is_before(piece) }
   if at + 1 < cut.pieces.size { prove piece.is_before(cut.pieces[at + 1]) }
@@ -181,7 +181,7 @@ proof fn first_pieces_are_solved(
   if count > 0 {
     (at, piece) = (count - 1, cut.pieces[count - 1])
     first_pieces_are_solved(items, cut, thresholds, found, census, at)
-    part_is_in_rank(items, cut, thresholds, census, at)
+    piece_is_in_rank(items, cut, thresholds, census, at)
     boundaries_in_piece(
       items,
       piece.ahead.size,
@@ -211,7 +211,7 @@ proof fn cut_is_solved(
   claim are_boundaries(items, Prefix {}, thresholds, found.flat_map(ends => ends))
   claim last_start < items.size and ranks_ahead(items[..last_start], items[last_start..])
 
-  parts_join(items, cut, thresholds, census, 0, cut.pieces.size)
+  pieces_span_their_cells(items, cut, thresholds, census, 0, cut.pieces.size)
   first_pieces_are_solved(items, cut, thresholds, found, census, found.size)
-  part_is_in_rank(items, cut, thresholds, census, cut.pieces.size - 1)
+  piece_is_in_rank(items, cut, thresholds, census, cut.pieces.size - 1)
 }
