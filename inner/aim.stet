@@ -1,15 +1,15 @@
 // Chooses a pivot from a sample, as Floyd and Rivest's selection does, but by value and not by
 // count.
 //
-// A median only halves a piece. A pivot just past the boundaries drops everything beyond them at
+// A median only halves a region. A pivot just past the boundaries drops everything beyond them at
 // once. A bad guess costs time, and never changes the answer.
 
 import random
 import ./insertion { sort_few }
 import ./item { Ranked, is_summable, slice_is_summable, total_of }
 
-// Returns the position of a pivot. `after_first` and `after_last` are how much of the piece's value
-// lies beyond its first and last thresholds.
+// Returns the position of a pivot. `after_first` and `after_last` are how much of the region's
+// value lies beyond its first and last thresholds.
 pub fn aim<T: Ranked>(
   edit items: [T],
   after_first: i128,

@@ -1,10 +1,10 @@
 // Weighted selection: finds where the running total of the ranked items reaches each threshold.
 //
-// Each round splits a piece around a pivot. The sides' totals show which of them hold a boundary,
-// and the others are never looked at again.
+// Each round splits a region of the list around a pivot. The sides' totals show which of them hold
+// a boundary, and the others are never looked at again.
 //
 // A sample's pivot can be a poor one. After two poor splits in a row the median of medians takes
-// over for a round, so a piece loses a quarter of its items at least every third round. That keeps
+// over for a round, so a region loses a quarter of its items at least every third round. That keeps
 // the work for each boundary linear.
 
 part proofs/boundaries
@@ -38,7 +38,7 @@ pub fn find_boundaries<T: Ranked>(
   claim are_boundaries(items, Prefix {}, thresholds, result)
 
   var found = List<Prefix>()
-  search(edit items, Piece { ahead: Prefix {}, total }, thresholds, edit found, before)
+  search(edit items, Region { ahead: Prefix {}, total }, thresholds, edit found, before)
   found
 }
 
@@ -66,9 +66,9 @@ pub spec fn are_boundaries<T: Ranked>(
   }
 }
 
-// What's known about a piece of the list: what ranks ahead of it, its own total, and how many poor
+// What's known about a region of the list: what ranks ahead of it, its own total, and how many poor
 // splits in a row have led to it.
-data Piece { ahead: Prefix, total: i128, poor_splits: Int = 0 }
+data Region { ahead: Prefix, total: i128, poor_splits: Int = 0 }
 
 // Whether one list could hold both, so that their sums can't overflow.
 spec fn leaves_room<T: Ranked>(ahead: Prefix, items: [T]) -> Bool {
@@ -76,61 +76,64 @@ spec fn leaves_room<T: Ranked>(ahead: Prefix, items: [T]) -> Bool {
 }
 
 // A split was poor for a side that kept more than three quarters of the items.
-fn Piece.poor_splits_after(self, size: Size, side_size: Size) -> Int {
+fn Region.poor_splits_after(self, size: Size, side_size: Size) -> Int {
   if side_size * 4 > size * 3 { @poor_splits + 1 } else { 0 }
 }
 
-// Adds the boundary of each threshold to `found`. They all lie in this piece.
+// Adds the boundary of each threshold to `found`. They all lie in this region.
 fn search<T: Ranked>(
   edit items: [T],
-  piece: Piece,
+  region: Region,
   thresholds: [i128],
   edit found: List<Prefix>,
   before: fn(T, T) -> Bool,
 ) {
   decreases items.size
   proved require has_no_negative(items)
-  proved require piece.total == total_of(items) and never_fall(thresholds)
-  proved require every threshold in thresholds { 0 <= threshold <= piece.ahead.total + piece.total }
-  proved require leaves_room(piece.ahead, items)
-    and 0 <= piece.poor_splits <= (1 << 48) - items.size
+  proved require region.total == total_of(items) and never_fall(thresholds)
+  proved require every threshold in thresholds {
+    0 <= threshold <= region.ahead.total + region.total
+  }
+
+  proved require leaves_room(region.ahead, items)
+    and 0 <= region.poor_splits <= (1 << 48) - items.size
 
   claim is_permutation(items, old items)
   claim found.size == old found.size + thresholds.size and found[..old found.size] == old found
-  claim are_boundaries(items, piece.ahead, thresholds, found[old found.size..])
+  claim are_boundaries(items, region.ahead, thresholds, found[old found.size..])
   claim terminates
 
   if thresholds.is_empty() { return }
   if items.size <= max_few {
     sort_few(edit items, before)
-    walk(items, piece.ahead, thresholds, edit found)
+    walk(items, region.ahead, thresholds, edit found)
     return
   }
 
-  sides = if piece.poor_splits >= max_poor_splits {
+  sides = if region.poor_splits >= max_poor_splits {
     split_evenly(edit items, before)
   } else {
-    end = piece.ahead.total + piece.total
+    end = region.ahead.total + region.total
     pivot_at = aim(edit items, end - thresholds[0], end - thresholds[thresholds.size - 1], before)
     split_around(edit items, pivot_at, before)
   }
 
   higher_end = sides.higher.size
   lower_start = sides.lower_start()
-  proof totals_of_pieces(old items, items, higher_end, lower_start)
-  prove 0 <= piece.ahead.total + sides.higher.total + sides.pivots.total <= max_total
-  to_pivots = piece.ahead.plus(sides.higher)
+  proof totals_of_sides(old items, items, higher_end, lower_start)
+  prove 0 <= region.ahead.total + sides.higher.total + sides.pivots.total <= max_total
+  to_pivots = region.ahead.plus(sides.higher)
   to_lower = to_pivots.plus(sides.pivots)
-  higher = Piece {
-    ahead: piece.ahead,
+  higher = Region {
+    ahead: region.ahead,
     total: sides.higher.total,
-    poor_splits: piece.poor_splits_after(items.size, higher_end),
+    poor_splits: region.poor_splits_after(items.size, higher_end),
   }
 
-  lower = Piece {
+  lower = Region {
     ahead: to_lower,
-    total: piece.total - sides.higher.total - sides.pivots.total,
-    poor_splits: piece.poor_splits_after(items.size, items.size - lower_start),
+    total: region.total - sides.higher.total - sides.pivots.total,
+    poor_splits: region.poor_splits_after(items.size, items.size - lower_start),
   }
 
   (in_higher, later) = split_after(thresholds, to_pivots.total)
@@ -138,10 +141,10 @@ fn search<T: Ranked>(
 
   spec split = items
   prove sides.describes(split) and has_no_negative(split)
-  prove total_of(split) == piece.total
+  prove total_of(split) == region.total
   prove lower.total == total_of(split[lower_start..])
 
-  // allow(deep-input): a piece loses a quarter of its items at least every third level.
+  // allow(deep-input): a region loses a quarter of its items at least every third level.
   search(edit items[..higher_end], higher, in_higher, edit found, before)
   prove items[higher_end..] == split[higher_end..]
   prove items[higher_end..lower_start] == split[higher_end..lower_start]
@@ -159,7 +162,7 @@ fn search<T: Ranked>(
     prove sides.describes(items)
     prove has_no_negative(items)
     own = found[old found.size..]
-    prove are_boundaries(items[..higher_end], piece.ahead, in_higher, own[..in_higher.size])
+    prove are_boundaries(items[..higher_end], region.ahead, in_higher, own[..in_higher.size])
     prove are_boundaries(
       items[higher_end..lower_start],
       to_pivots,
@@ -172,29 +175,29 @@ fn search<T: Ranked>(
       in_lower,
       own[in_higher.size + in_pivots.size..],
     )
-    boundaries_in_piece(
+    boundaries_in_slice(
       items,
       0,
       higher_end,
-      piece.ahead,
-      piece.ahead,
+      region.ahead,
+      region.ahead,
       in_higher,
       own[..in_higher.size],
     )
-    boundaries_in_piece(
+    boundaries_in_slice(
       items,
       higher_end,
       lower_start,
-      piece.ahead,
+      region.ahead,
       to_pivots,
       in_pivots,
       own[in_higher.size..in_higher.size + in_pivots.size],
     )
-    boundaries_in_piece(
+    boundaries_in_slice(
       items,
       lower_start,
       items.size,
-      piece.ahead,
+      region.ahead,
       to_lower,
       in_lower,
       own[in_higher.size + in_pivots.size..],

@@ -184,19 +184,19 @@ pub fn Census.cells(self, warehouse: Int) -> List<Prefix> {
 
 // One lane's table. Narrow totals are quicker to add to. One that would overflow is first moved to
 // `spilled`, which only grows if that happens.
-pub type Count { pub readonly grid: Grid, tallies: List<Tally>, spilled: List<i128> = [] }
-data Tally { size: Int = 0, total: Int = 0 }
+pub type Count { pub readonly grid: Grid, subtotals: List<Subtotal>, spilled: List<i128> = [] }
+data Subtotal { size: Int = 0, total: Int = 0 }
 
 pub spec fn Count.describes(self, items: [Item]) -> Bool {
-  @tallies.size == @grid.place_count()
+  @subtotals.size == @grid.place_count()
     and (every item in items { @grid.has(item) })
-    and are_tallies(@tallies, @spilled, @grid, items)
+    and are_subtotals(@subtotals, @spilled, @grid, items)
 }
 
-spec fn are_tallies(tallies: [Tally], spilled: [i128], grid: Grid, items: [Item]) -> Bool {
-  spilled.size <= tallies.size and every place, tally in tallies {
-    tally.size == size_at(items, grid, place)
-      and (spilled.get(place) else 0) + tally.total == total_at(items, grid, place)
+spec fn are_subtotals(subtotals: [Subtotal], spilled: [i128], grid: Grid, items: [Item]) -> Bool {
+  spilled.size <= subtotals.size and every place, subtotal in subtotals {
+    subtotal.size == size_at(items, grid, place)
+      and (spilled.get(place) else 0) + subtotal.total == total_at(items, grid, place)
   }
 }
 
@@ -217,20 +217,23 @@ spec fn total_at(items: [Item], grid: Grid, place: Int) -> Int {
   items.sum(item => if grid.place_of(item) == place { item.value } else { 0 })
 }
 
-pub spec fn Count.size_of(self, place: Int) -> Int { @tallies.get(place)?.size else 0 }
+pub spec fn Count.size_of(self, place: Int) -> Int { @subtotals.get(place)?.size else 0 }
 
 pub spec fn Count.total_of(self, place: Int) -> Int {
-  (@spilled.get(place) else 0) + (@tallies.get(place)?.total else 0)
+  (@spilled.get(place) else 0) + (@subtotals.get(place)?.total else 0)
 }
 
 pub fn Count.cell(self, place: Size) -> Prefix {
-  proved require place < @tallies.size
+  proved require place < @subtotals.size
     and 0 <= @size_of(place) <= 1 << 48
     and -(1 << 111) <= @total_of(place) <= 1 << 111
 
   claim result.size == @size_of(place) and result.total == @total_of(place)
 
-  Prefix { size: @tallies[place].size, total: (@spilled.get(place) else 0) + @tallies[place].total }
+  Prefix {
+    size: @subtotals[place].size,
+    total: (@spilled.get(place) else 0) + @subtotals[place].total,
+  }
 }
 
 // Returns how many of the lane's items are in a band, whose row starts at `start`.
@@ -248,12 +251,12 @@ pub fn Count.size_of_band(self, band: Band, start: Size, items: ProofOnly<List<I
   for cell in band.first..band.end {
     invariant size == Band { ..band, end: cell }.size_in(items, @grid.scope(), @grid.scale)
 
-    prove @tallies[start + cell].size
+    prove @subtotals[start + cell].size
       == Band { ..band, first: cell, end: cell + 1 }.size_in(items, @grid.scope(), @grid.scale)
     prove Band { ..band, end: cell + 1 }.size_in(items, @grid.scope(), @grid.scale)
       == size
         + Band { ..band, first: cell, end: cell + 1 }.size_in(items, @grid.scope(), @grid.scale)
-    size += @tallies[start + cell].size
+    size += @subtotals[start + cell].size
   }
 
   size
@@ -262,7 +265,7 @@ pub fn Count.size_of_band(self, band: Band, start: Size, items: ProofOnly<List<I
 fn Count.new(take grid: Grid) -> Count {
   claim result.grid == grid and result.describes([])
 
-  Count { tallies: List.filled(grid.size(), Tally {}), grid }
+  Count { subtotals: List.filled(grid.size(), Subtotal {}), grid }
 }
 
 // Returns false if a value is negative, or there are too many warehouses.
@@ -287,19 +290,19 @@ fn Count.add_all(edit self, items: [Item]) -> Bool {
       spec before = self
       edit directory = @grid.directory else return false
       if not directory.add_all(window) { return false }
-      @tallies.grow_to(@grid.size(), Tally {})
+      @subtotals.grow_to(@grid.size(), Subtotal {})
       proof new_rows_are_empty(before, self, items[..start])
       if not @grid.locate(window, edit cells) { return false }
     }
 
-    prove every item in window { 0 <= @grid.place_of(item) < @tallies.size } by {
+    prove every item in window { 0 <= @grid.place_of(item) < @subtotals.size } by {
       rows_are_apart(@grid, @grid.scope().warehouse_of(item), @grid.scope().warehouse_of(item))
     }
 
     add_up(
       items[start..],
       cells[..window.size],
-      edit @tallies,
+      edit @subtotals,
       edit @spilled,
       proof_only(@grid),
       proof_only(items[..start]),
@@ -314,33 +317,33 @@ fn Count.add_all(edit self, items: [Item]) -> Bool {
 fn add_up(
   items: [Item],
   cells: [u32],
-  edit tallies: [Tally],
+  edit subtotals: [Subtotal],
   edit spilled: List<i128>,
   grid: ProofOnly<Grid>,
   counted: ProofOnly<List<Item>>,
 ) {
   require cells.size <= items.size
   proved require counted.size + cells.size <= 1 << 48
-  proved require are_tallies(tallies, spilled, grid, counted)
+  proved require are_subtotals(subtotals, spilled, grid, counted)
   proved require every at, cell in cells {
-    cell == grid.place_of(items[at]) and cell < tallies.size
+    cell == grid.place_of(items[at]) and cell < subtotals.size
   }
 
-  claim are_tallies(tallies, spilled, grid, counted + items[..cells.size])
+  claim are_subtotals(subtotals, spilled, grid, counted + items[..cells.size])
 
   for at, cell in cells {
-    invariant are_tallies(tallies, spilled, grid, counted + items[..at])
+    invariant are_subtotals(subtotals, spilled, grid, counted + items[..at])
 
     proof one_more_item(counted + items[..at], items[at], grid)
     items.prefetch(at + lookahead)
     value = items[at].value
-    edit tally = tallies[cell]
-    tally.size += 1
-    if tally.total.checked_add(value) is some(total) {
-      tally.total = total
+    edit subtotal = subtotals[cell]
+    subtotal.size += 1
+    if subtotal.total.checked_add(value) is some(total) {
+      subtotal.total = total
     } else {
       spilled.grow_to(cell + 1, 0)
-      spilled[cell] += replace(edit tally.total, value)
+      spilled[cell] += replace(edit subtotal.total, value)
     }
   }
 }

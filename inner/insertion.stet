@@ -1,6 +1,6 @@
 import ./item { Ranked }
 
-// A piece of up to this many items is sorted, since that's quicker than splitting it.
+// A region of up to this many items is sorted, since that's quicker than splitting it.
 pub const max_few = 16
 
 // An insertion sort, which takes quadratic time, and is the fastest way for a handful of items.

@@ -1,11 +1,11 @@
-// Splits a piece around a pivot: either the caller's, or one that's sure to be near the middle.
+// Splits a region around a pivot: either the caller's, or one that's sure to be near the middle.
 
 import ./insertion { max_few, sort_few }
 import ./item { Ranked, is_summable, ranks_before, slice_is_summable, total_of }
 import ./partition { Prefix, partition }
 
-// A piece after a split. The items that rank ahead of the pivot come first, then one or more copies
-// of the pivot, and then the rest.
+// A region after a split. The items that rank ahead of the pivot come first, then one or more
+// copies of the pivot, and then the rest.
 pub data Sides { higher: Prefix, pivots: Prefix }
 
 pub fn Sides.lower_start(self) -> Int { @higher.size + @pivots.size }
@@ -63,7 +63,7 @@ pub fn split_evenly<T: Ranked>(edit items: [T], before: fn(T, T) -> Bool) -> Sid
   proof slice_is_summable(old items, items, 0, items.size)
   sides = split_around(edit items, groups / 2, before)
 
-  // Without this, a piece of identical items would only shrink by one.
+  // Without this, a region of identical items would only shrink by one.
   spec split = items
   proof slice_is_summable(old items, items, sides.lower_start(), items.size)
   copies = partition(edit items[sides.lower_start()..], item => not before(pivot, item))

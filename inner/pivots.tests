@@ -1,11 +1,11 @@
 import ./item { ranks_before }
 import ./stock { Shape, ranked, stock, worth }
 
-type PieceSize = Int where 5 <= it <= 1000
+type RegionSize = Int where 5 <= it <= 1000
 
 test "an even split has at most 70% and a few more on each side" (
   shape: Shape,
-  size: PieceSize,
+  size: RegionSize,
   seed: Int,
 ) {
   var items = stock(shape, size, seed)

@@ -36,7 +36,7 @@ test "whole lanes are moved to any others, in cycles of every length" {
   expect follow(sizes) == in_order(sizes)
 }
 
-test "a long run is swapped in pieces" {
+test "a long run takes several swaps" {
   sizes: List<List<Size>> = [[0, max_swap_size + 1], [max_swap_size + 1, 0], [0, 0], [0, 0]]
   expect plan_routes(sizes).swaps.map(each => each.size) == [max_swap_size, 1]
   expect follow(sizes) == in_order(sizes)

@@ -10,7 +10,7 @@
 part proofs/wide
 
 import parallel
-import ./boundaries { are_boundaries, boundaries_in_piece, find_boundaries, is_boundary }
+import ./boundaries { are_boundaries, boundaries_in_slice, find_boundaries, is_boundary }
 import ./census { Band, Census, fits_an_int, take_census }
 import ./classes { Division, Group, Survey, are_groups, is_lowest, one_more_group }
 import ./cuts {

@@ -2,8 +2,8 @@
 
 part of boundaries
 
-// A boundary in a piece is one in the whole list, if the pieces are in rank order.
-pub proof fn boundaries_in_piece<T: Ranked>(
+// A boundary in a slice is one in the whole list, if the slices are in rank order.
+pub proof fn boundaries_in_slice<T: Ranked>(
   items: [T],
   start: Int,
   end: Int,
@@ -30,7 +30,7 @@ pub proof fn boundaries_never_fall<T: Ranked>(items: [T], thresholds: [Int], fou
   claim every at in 1..found.size { found[at - 1].size <= found[at].size }
 }
 
-proof fn totals_of_pieces<T: Ranked>(given: [T], items: [T], start: Int, end: Int) {
+proof fn totals_of_sides<T: Ranked>(given: [T], items: [T], start: Int, end: Int) {
   require has_no_negative(given), is_permutation(items, given), 0 <= start <= end <= items.size
 
   claim total_of(items[..start]) >= 0 and total_of(items[start..end]) >= 0

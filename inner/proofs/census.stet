@@ -36,15 +36,18 @@ proof fn new_rows_are_empty(count: Count, grown: Count, items: [Item]) {
     count.grid.scale == grown.grid.scale,
     count.grid.scope() == grown.grid.scope()
   require count.grid.rows().is_prefix_of(grown.grid.rows()), grown.spilled == count.spilled
-  require grown.tallies.size == grown.grid.place_count(), count.tallies.is_prefix_of(grown.tallies)
-  require every place in count.tallies.size..grown.tallies.size { grown.tallies[place] == Tally {} }
+  require grown.subtotals.size == grown.grid.place_count(),
+    count.subtotals.is_prefix_of(grown.subtotals)
+  require every place in count.subtotals.size..grown.subtotals.size {
+    grown.subtotals[place] == Subtotal {}
+  }
 
   claim grown.describes(items)
 
   prove every item in items {
     grown.grid.has(item)
       and grown.grid.place_of(item) == count.grid.place_of(item)
-      and count.grid.place_of(item) < count.tallies.size
+      and count.grid.place_of(item) < count.subtotals.size
   } by {
     rows_stay(count.grid, grown.grid, item)
   }

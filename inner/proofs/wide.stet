@@ -182,7 +182,7 @@ proof fn first_pieces_are_solved(
     (at, piece) = (count - 1, cut.pieces[count - 1])
     first_pieces_are_solved(items, cut, thresholds, found, census, at)
     piece_is_in_rank(items, cut, thresholds, census, at)
-    boundaries_in_piece(
+    boundaries_in_slice(
       items,
       piece.ahead.size,
       piece.ahead.size + piece.own.size,
