@@ -1,4 +1,4 @@
-// Chooses a pivot from a sample, as Floyd and Rivest's selection does, but by value and not by
+// Chooses a pivot from a sample, as Floyd and Rivest's selection does, but by weight and not by
 // count.
 //
 // A median only halves a region. A pivot just past the boundaries drops everything beyond them at
@@ -9,7 +9,7 @@ import ./insertion { sort_few }
 import ./item { Ranked, is_summable, slice_is_summable, total_of }
 
 // Returns the position of a pivot. `after_first` and `after_last` are how much of the region's
-// value lies beyond its first and last thresholds.
+// weight lies beyond its first and last thresholds.
 pub fn aim<T: Ranked>(
   edit items: [T],
   after_first: i128,
@@ -39,9 +39,9 @@ pub fn aim<T: Ranked>(
   max(first - margin, min(count / 2, last + margin))
 }
 
-// Returns the position in a ranked sample that has about `after` of value beyond it, if each of its
-// items stands for `stride` others. It adds from the cheap end, since a sample usually misses the
-// few giants that decide the total at the other.
+// Returns the position in a ranked sample that has about `after` of weight beyond it, if each of
+// its items stands for `stride` others. It adds from the cheap end, since a sample usually misses
+// the few giants that decide the total at the other.
 fn estimate_boundary<T: Ranked>(sample: [T], stride: Size, after: i128) -> Size {
   proved require is_summable(sample) and stride > 0
 
@@ -53,7 +53,7 @@ fn estimate_boundary<T: Ranked>(sample: [T], stride: Size, after: i128) -> Size 
     invariant beyond == total_of(sample[at..])
 
     proof slice_is_summable(sample, sample, at, sample.size)
-    beyond += item.worth()
+    beyond += item.weight()
     if beyond > sampled_after { return at + 1 }
   }
 

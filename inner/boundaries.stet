@@ -42,14 +42,14 @@ pub fn find_boundaries<T: Ranked>(
   found
 }
 
-// Whether the first `size` items are worth `total`, and are the shortest leading set of the ranking
+// Whether the first `size` items weigh `total`, and are the shortest leading set of the ranking
 // that reaches the threshold, with its lowest-ranked item last.
 pub spec fn is_boundary<T: Ranked>(items: [T], threshold: Int, size: Int, total: Int) -> Bool {
   if threshold <= 0 { return size == 0 and total == 0 }
 
   0 < size <= items.size
     and total == total_of(items[..size])
-    and total - items[size - 1].worth() < threshold <= total
+    and total - items[size - 1].weight() < threshold <= total
     and (every at in 0..size { not ranks_before(items[size - 1], items[at]) })
     and every at in size..items.size { not ranks_before(items[at], items[size - 1]) }
 }
@@ -231,13 +231,13 @@ fn walk<T: Ranked>(ranked: [T], ahead: Prefix, thresholds: [i128], edit found: L
   var size = 0, total = ahead.total
   for done, threshold in thresholds {
     invariant 0 <= size <= ranked.size and total == ahead.total + total_of(ranked[..size])
-    invariant size == 0 or done > 0 and total - ranked[size - 1].worth() < thresholds[done - 1]
+    invariant size == 0 or done > 0 and total - ranked[size - 1].weight() < thresholds[done - 1]
 
     while total < threshold {
       invariant 0 <= size <= ranked.size and total == ahead.total + total_of(ranked[..size])
-      invariant size == 0 or total - ranked[size - 1].worth() < threshold
+      invariant size == 0 or total - ranked[size - 1].weight() < threshold
 
-      total += ranked[size].worth()
+      total += ranked[size].weight()
       size += 1
     }
 

@@ -15,29 +15,29 @@ pub spec fn Scope.warehouse_of(self, item: Item) -> Int {
 
 // What the selection needs of the things that it ranks, all of which it calls items.
 pub trait Ranked: Plain + Equal {
-  // A worth fits in this many bits and a sign.
-  const worth_bits: Int
+  // A weight fits in this many bits and a sign.
+  const weight_bits: Int
 
-  // What an item adds to the running total.
-  worth(self) -> i128 uses nothing
+  // What an item adds to the running total. That's its value, except where a limit counts rows.
+  weight(self) -> i128 uses nothing
 
-  // What it ranks by.
-  score(self) -> i128 uses nothing
+  // What it ranks by, highest first. This is never added up.
+  rank_key(self) -> i128 uses nothing
 
-  // Orders those of equal score. Of two that differ, one has to win.
+  // Orders those whose keys are equal. Of two that differ, one has to win.
   wins_tie(self, other: Self) -> Bool uses nothing
 }
 
 pub Item is Ranked {
-  worth_bits = 63
+  weight_bits = 63
 
-  fn worth(self) -> i128 {
+  fn weight(self) -> i128 {
     claim result == @value
 
     @value
   }
 
-  fn score(self) -> i128 {
+  fn rank_key(self) -> i128 {
     claim result == @value
 
     @value
@@ -51,13 +51,13 @@ pub Item is Ranked {
   }
 }
 
-// Higher scores rank first, and only identical items tie.
+// Higher keys rank first, and only identical items tie.
 pub fn ranks_before<T: Ranked>(a: T, b: T) -> Bool {
-  claim if a.score() != b.score() { result == (a.score() > b.score()) }
-  claim if a.score() == b.score() { result == a.wins_tie(b) }
+  claim if a.rank_key() != b.rank_key() { result == (a.rank_key() > b.rank_key()) }
+  claim if a.rank_key() == b.rank_key() { result == a.wins_tie(b) }
 
   // Most scores differ from a pivot's, so this branch is predictable.
-  if a.score() != b.score() { return a.score() > b.score() }
+  if a.rank_key() != b.rank_key() { return a.rank_key() > b.rank_key() }
   a.wins_tie(b)
 }
 
@@ -70,15 +70,15 @@ pub proof fn ranking_is_a_total_order(a: Item, b: Item, c: Item) {
 
 pub spec fn total_of<T: Ranked>(items: [T]) -> Int {
   // So an i128 holds the total of any list of Items.
-  claim -items.size * (1 << T.worth_bits) <= result <= items.size * (1 << T.worth_bits) by {
-    sum_bounds(items, item => item.worth(), -(1 << T.worth_bits), 1 << T.worth_bits)
+  claim -items.size * (1 << T.weight_bits) <= result <= items.size * (1 << T.weight_bits) by {
+    sum_bounds(items, item => item.weight(), -(1 << T.weight_bits), 1 << T.weight_bits)
   }
 
-  items.sum(item => item.worth())
+  items.sum(item => item.weight())
 }
 
 pub spec fn has_no_negative<T: Ranked>(items: [T]) -> Bool {
-  every item in items { item.worth() >= 0 }
+  every item in items { item.weight() >= 0 }
 }
 
 // Whether no sum of any of these items can overflow an i128. That holds for every list of Items.
@@ -92,7 +92,7 @@ pub spec fn is_summable<T: Ranked>(items: [T]) -> Bool {
 }
 
 spec fn gross_of<T: Ranked>(items: [T]) -> Int {
-  items.sum(item => max(item.worth(), -item.worth()))
+  items.sum(item => max(item.weight(), -item.weight()))
 }
 
 proof fn total_is_within_gross<T: Ranked>(items: [T]) {

@@ -8,7 +8,7 @@ import ./item { Ranked, is_summable, slice_is_summable, total_of }
 
 const block_size = 128
 
-// Some leading items of a list: how many there are, and what they're worth.
+// Some leading items of a list: how many there are, and their total weight.
 pub data Prefix { size: Size = 0, total: i128 = 0 }
 
 pub fn Prefix.plus(self, next: Prefix) -> Prefix {
@@ -105,7 +105,7 @@ pub fn partition<T: Ranked>(edit items: [T], leads: fn(T) -> Bool) -> Prefix {
     if front.count() == 0 {
       proof slice_is_summable(old items, items, low, low + block_size)
       proof slice_is_summable(old items, items, 0, low + block_size)
-      total += sum_values(items[low..low + block_size])
+      total += sum_weights(items[low..low + block_size])
       low += block_size
     }
   }
@@ -135,10 +135,10 @@ fn partition_few<T: Ranked>(edit items: [T], leads: fn(T) -> Bool) -> Prefix {
   }
 
   proof slice_is_summable(old items, items, 0, size)
-  Prefix { size, total: sum_values(items[..size]) }
+  Prefix { size, total: sum_weights(items[..size]) }
 }
 
-pub fn sum_values<T: Ranked>(items: [T]) -> i128 {
+pub fn sum_weights<T: Ranked>(items: [T]) -> i128 {
   proved require is_summable(items)
 
   claim result == total_of(items)
@@ -146,7 +146,7 @@ pub fn sum_values<T: Ranked>(items: [T]) -> i128 {
   var total: i128 = 0
   for at, item in items {
     proof slice_is_summable(items, items, 0, at + 1)
-    total += item.worth()
+    total += item.weight()
   }
 
   total

@@ -4,17 +4,17 @@ part proofs/parts
 
 import ./boundaries { find_boundaries, is_boundary }
 import ./item { Item, Ranked, has_no_negative, max_total, ranks_before, total_of }
-import ./partition { sum_values }
+import ./partition { sum_weights }
 import ./share { Share, amount_for, thresholds_for }
 
 // `value` is the exact sum of the part's rows.
 pub data Part { number: Int, value: i128, row_count: Size }
 
 pub Part is Ranked {
-  worth_bits = 127
+  weight_bits = 127
 
-  fn worth(self) -> i128 { @value }
-  fn score(self) -> i128 { @value }
+  fn weight(self) -> i128 { @value }
+  fn rank_key(self) -> i128 { @value }
 
   // No two parts of a list have the same number. The count only makes this an order of all Parts.
   fn wins_tie(self, other: Part) -> Bool { (@number, @row_count) < (other.number, other.row_count) }
@@ -101,7 +101,7 @@ pub fn Ladder.limit_top(edit self, parts: [Part], limit: Int) {
   last = @lasts[0]
   var top = parts.filter_map(part => if is_past(part, last) { none } else { Counted { part } })
   proof top_is_counted(parts, last, top)
-  row_count = sum_values(top)
+  row_count = sum_weights(top)
   if row_count <= limit { return }
 
   // The shortest run that has too many rows ends with the first part that doesn't fit.
@@ -115,10 +115,10 @@ pub fn Ladder.limit_top(edit self, parts: [Part], limit: Int) {
 data Counted { part: Part }
 
 Counted is Ranked {
-  worth_bits = 63
+  weight_bits = 63
 
-  fn worth(self) -> i128 { @part.row_count }
-  fn score(self) -> i128 { @part.score() }
+  fn weight(self) -> i128 { @part.row_count }
+  fn rank_key(self) -> i128 { @part.rank_key() }
   fn wins_tie(self, other: Counted) -> Bool { @part.wins_tie(other.part) }
 }
 

@@ -35,7 +35,7 @@ pub fn split_around<T: Ranked>(edit items: [T], pivot_at: Size, before: fn(T, T)
   proof slice_is_summable(old items, items, 0, last)
   higher = partition(edit items[..last], item => before(item, pivot))
   items.swap(higher.size, last)
-  Sides { higher, pivots: Prefix { size: 1, total: pivot.worth() } }
+  Sides { higher, pivots: Prefix { size: 1, total: pivot.weight() } }
 }
 
 // Splits around the median of the medians of groups of five. That takes linear time, and leaves
