@@ -13,13 +13,12 @@ import ./inner/classes {
   size_of, survey,
 }
 import ./inner/item { Scope, has_no_negative, ranks_before, total_of }
-import ./inner/parts {
-  Ladder, add_up_parts, are_parts, cover, is_last_needed, is_past, numbers_rise, rows_down_to,
-  rows_in, worth_down_to,
-}
+import ./inner/ladders { Ladder, is_last_needed, is_past, worth_down_to }
+import ./inner/parts { add_up_parts, are_parts, cover, numbers_rise, rows_in }
 import ./inner/piles {
   Pile, are_dealt, deal, is_cutoff, leading_total, parts_at, pile_is_within, rows_of,
 }
+import ./inner/row_limit { is_limited, limit_top, rows_down_to }
 import ./inner/share { amount_for }
 import ./inner/tallies { are_listed, held_in, sites_add_up, stocks, tally_sites }
 import ./inner/boundaries

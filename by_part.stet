@@ -73,7 +73,7 @@ pub fn classify_by_part(
   catalog = add_up_parts(rows)
   var ladder = Ladder(catalog, whole.total, shares)
   spec unlimited = ladder
-  if max_top_rows is some(limit) { ladder.limit_top(catalog, limit) }
+  if max_top_rows is some(limit) { limit_top(edit ladder, catalog, limit) }
   piles = deal(rows, catalog, ladder)
   proof parts_of_any_order(catalog, rows, old rows)
   split = PartSplit { piles, catalog, ladder, total: whole.total }

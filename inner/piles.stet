@@ -3,7 +3,8 @@
 part proofs/piles
 
 import ./item { Item, total_of }
-import ./parts { Ladder, Part, are_runs, cover, rows_in, worth_down_to }
+import ./ladders { Ladder, worth_down_to }
+import ./parts { Part, are_runs, cover, rows_in }
 
 // A class, which owns its parts and its rows.
 pub data Pile {

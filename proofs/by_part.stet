@@ -39,7 +39,7 @@ proof fn piles_follow_the_rules(
   require are_parts(split.catalog, given), total_of(split.catalog) == total_of(given)
   require has_no_negative(split.catalog)
   require unlimited.describes(split.catalog, shares)
-  require split.ladder.limits(unlimited, split.catalog, limit)
+  require is_limited(split.ladder, unlimited, split.catalog, limit)
   require are_dealt(split.piles, split.catalog, split.ladder),
     is_permutation(rows_of(split.piles), given)
   require show_piles(ordered, split.piles)
@@ -111,7 +111,7 @@ proof fn piles_end_at_shares(
 ) {
   require are_dealt(split.piles, split.catalog, split.ladder), show_piles(ordered, split.piles)
   require unlimited.describes(split.catalog, shares)
-  require split.ladder.limits(unlimited, split.catalog, limit)
+  require is_limited(split.ladder, unlimited, split.catalog, limit)
 
   spec total = total_of(split.catalog)
   claim end_at_shares(ordered, shares, total, limit)
@@ -211,7 +211,7 @@ proof fn ladder_knows_beyond(
   part: Part,
 ) {
   require numbers_rise(catalog), has_no_negative(catalog), catalog.has(part)
-  require unlimited.describes(catalog, shares), ladder.limits(unlimited, catalog, limit)
+  require unlimited.describes(catalog, shares), is_limited(ladder, unlimited, catalog, limit)
 
   claim is_beyond(part, class, catalog, shares, limit) == (class < ladder.place(part))
 
@@ -227,7 +227,7 @@ proof fn ladder_places_parts(
   class: Int,
 ) {
   require numbers_rise(catalog), has_no_negative(catalog)
-  require unlimited.describes(catalog, shares), ladder.limits(unlimited, catalog, limit)
+  require unlimited.describes(catalog, shares), is_limited(ladder, unlimited, catalog, limit)
 
   claim parts_at(catalog, ladder, class)
     == catalog.filter(part => belongs_in(part, class, catalog, shares, limit))
