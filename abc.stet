@@ -9,7 +9,7 @@ pub module
 part by_part, laws, proofs/abc, proofs/by_part, proofs/laws, proofs/limit
 
 import ./inner/classes {
-  Extent, Group, Survey, are_classes, are_groups, divide, is_lowest, items_in, one_more_group,
+  Extent, Group, Survey, are_classes, are_groups, divide, divide_by_warehouse, is_lowest, items_in,
   size_of, survey,
 }
 import ./inner/item { Scope, has_no_negative, ranks_before, total_of }
@@ -22,7 +22,6 @@ import ./inner/row_limit { is_limited, limit_top, rows_down_to }
 import ./inner/share { amount_for }
 import ./inner/tallies { are_listed, held_in, sites_add_up, stocks, tally_sites }
 import ./inner/boundaries
-import ./inner/warehouses { group_by_warehouse, is_grouped }
 import ./inner/wide { divide_widely, min_wide_size }
 
 pub type Item = item.Item
@@ -156,37 +155,7 @@ pub fn classify_by_warehouse(take items: List<Item>, shares: [Share]) -> Warehou
   }
 
   whole = check(items, shares)
-  group_by_warehouse(edit items)
-
-  spec grouped = items
-  var groups = List<Group>(), start = 0
-  while start < items.size {
-    invariant 0 <= start <= items.size and items[start..] == grouped[start..]
-    invariant is_permutation(items, old items) and has_no_negative(items)
-    invariant are_groups(items[..start], groups, :by_warehouse, shares)
-    invariant start == items.size
-      or every group in groups { group.warehouse < grouped[start].warehouse }
-    decreases items.size - start
-    invariant groups.sum(group => group.division.total) == total_of(items[..start])
-
-    warehouse = items[start].warehouse
-    size = items[start..].partition_point(each => each.warehouse == warehouse)
-    end = start + size
-    prove size > 0 and grouped[end - 1].warehouse == warehouse
-    prove end == items.size or grouped[end].warehouse > warehouse
-    prove every at in start..end { grouped[at].warehouse == warehouse }
-    spec before = items
-    own = survey(items[start..end])
-    division = divide(edit items[start..end], own, shares)
-    prove items[..start] == before[..start]
-    prove total_of(items[start..end]) == own.total
-    prove before[start..end].all(each => each.warehouse == warehouse)
-    prove items[start..end].all(each => each.warehouse == warehouse)
-    proof one_more_group(items, start, groups, Group { warehouse, division }, :by_warehouse, shares)
-    groups.push(Group { warehouse, division })
-    start = end
-  }
-
+  groups = divide_by_warehouse(edit items, shares)
   WarehouseSplit { items, groups, total: whole.total }
 }
 

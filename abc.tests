@@ -3,6 +3,7 @@ import tasks
 import ./inner/census { sampled_places }
 import ./inner/grid { Grid, window_size }
 import ./inner/stock { Shape, listed, ranked, stock, worth }
+import ./inner/warehouses { group_by_warehouse }
 
 // Numbers the items from 1.
 fn valued(values: [Int]) -> List<Item> {

@@ -1,9 +1,10 @@
-// Divides one group of items into classes, in place.
+// Divides a list, or each of its warehouses, into classes, in place and on one core.
 
 import ./boundaries { are_boundaries, boundaries_never_fall, find_boundaries, is_boundary }
 import ./item { Item, Scope, has_no_negative, ranks_before, total_of }
 import ./partition { Prefix }
 import ./share { Share, amount_for, amounts_for, amounts_never_fall, thresholds_for }
+import ./warehouses { group_by_warehouse }
 
 // A class, without its items. It's the next `size` items after the classes before it.
 pub data Extent { size: Size, total: i128, cutoff: Int? }
@@ -124,6 +125,48 @@ pub fn divide(edit items: [Item], whole: Survey, shares: [Share]) -> Division {
   thresholds = thresholds_for(shares, whole.total)
   found = find_boundaries(edit items, whole.total, thresholds, ranks_before)
   Division.new(items, whole, found, proof_only(shares))
+}
+
+// Brings each warehouse's items together, lowest number first, and divides each by itself.
+pub fn divide_by_warehouse(edit items: [Item], shares: [Share]) -> List<Group> {
+  proved require has_no_negative(items) and shares.is_sorted()
+
+  claim is_permutation(items, old items)
+  claim are_groups(items, result, :by_warehouse, shares)
+  claim result.sum(group => group.division.total) == total_of(items)
+
+  group_by_warehouse(edit items)
+
+  spec grouped = items
+  var groups = List<Group>(), start = 0
+  while start < items.size {
+    invariant 0 <= start <= items.size and items[start..] == grouped[start..]
+    invariant is_permutation(items, old items) and has_no_negative(items)
+    invariant are_groups(items[..start], groups, :by_warehouse, shares)
+    invariant start == items.size
+      or every group in groups { group.warehouse < grouped[start].warehouse }
+    decreases items.size - start
+    invariant groups.sum(group => group.division.total) == total_of(items[..start])
+
+    warehouse = items[start].warehouse
+    size = items[start..].partition_point(each => each.warehouse == warehouse)
+    end = start + size
+    prove size > 0 and grouped[end - 1].warehouse == warehouse
+    prove end == items.size or grouped[end].warehouse > warehouse
+    prove every at in start..end { grouped[at].warehouse == warehouse }
+    spec before = items
+    own = survey(items[start..end])
+    division = divide(edit items[start..end], own, shares)
+    prove items[..start] == before[..start]
+    prove total_of(items[start..end]) == own.total
+    prove before[start..end].all(each => each.warehouse == warehouse)
+    prove items[start..end].all(each => each.warehouse == warehouse)
+    proof one_more_group(items, start, groups, Group { warehouse, division }, :by_warehouse, shares)
+    groups.push(Group { warehouse, division })
+    start = end
+  }
+
+  groups
 }
 
 // Returns the classes that the shares' boundaries make.
