@@ -13,7 +13,7 @@ import ./aim { aim }
 import ./insertion { max_few, sort_few }
 import ./item { Ranked, has_no_negative, max_total, ranks_ahead, ranks_before, total_of }
 import ./partition { Prefix }
-import ./pivots { split_around, split_evenly }
+import ./pivots { Sides, split_around, split_evenly }
 import ./share { never_fall }
 
 const max_poor_splits = 2
@@ -140,9 +140,6 @@ fn search<T: Ranked>(
   (in_pivots, in_lower) = split_after(later, to_lower.total)
 
   spec split = items
-  prove sides.describes(split) and has_no_negative(split)
-  prove total_of(split) == region.total
-  prove lower.total == total_of(split[lower_start..])
 
   // allow(deep-input): a region loses a quarter of its items at least every third level.
   search(edit items[..higher_end], higher, in_higher, edit found, before)
@@ -152,57 +149,9 @@ fn search<T: Ranked>(
   walk(items[higher_end..lower_start], to_pivots, in_pivots, edit found)
   search(edit items[lower_start..], lower, in_lower, edit found, before)
 
-  proof {
-    pivot = split[higher_end]
-    prove is_permutation(items[..higher_end], split[..higher_end])
-    prove is_permutation(items[lower_start..], split[lower_start..])
-    prove items[higher_end..lower_start] == split[higher_end..lower_start]
-    prove items[..higher_end].all(item => ranks_before(item, pivot))
-    prove items[lower_start..].all(item => not ranks_before(item, pivot))
-    prove sides.describes(items)
-    prove has_no_negative(items)
-    own = found[old found.size..]
-    prove are_boundaries(items[..higher_end], region.ahead, in_higher, own[..in_higher.size])
-    prove are_boundaries(
-      items[higher_end..lower_start],
-      to_pivots,
-      in_pivots,
-      own[in_higher.size..in_higher.size + in_pivots.size],
-    )
-    prove are_boundaries(
-      items[lower_start..],
-      to_lower,
-      in_lower,
-      own[in_higher.size + in_pivots.size..],
-    )
-    boundaries_in_slice(
-      items,
-      0,
-      higher_end,
-      region.ahead,
-      region.ahead,
-      in_higher,
-      own[..in_higher.size],
-    )
-    boundaries_in_slice(
-      items,
-      higher_end,
-      lower_start,
-      region.ahead,
-      to_pivots,
-      in_pivots,
-      own[in_higher.size..in_higher.size + in_pivots.size],
-    )
-    boundaries_in_slice(
-      items,
-      lower_start,
-      items.size,
-      region.ahead,
-      to_lower,
-      in_lower,
-      own[in_higher.size + in_pivots.size..],
-    )
-  }
+  spec own = found[old found.size..]
+  proof sides_stay_apart(items, split, sides)
+  proof sides_join(items, sides, region.ahead, in_higher, in_pivots, in_lower, own)
 }
 
 // Returns the thresholds that `amount` reaches, and the rest.
