@@ -12,7 +12,7 @@ import ./inner/classes {
   Extent, Group, Survey, are_classes, are_groups, divide, divide_by_warehouse, is_lowest, items_in,
   size_of, survey,
 }
-import ./inner/item { Scope, has_no_negative, ranks_before, total_of }
+import ./inner/item { Scope, has_no_negative, max_items, ranks_before, total_of }
 import ./inner/ladders { Ladder, is_last_needed, is_past, worth_down_to }
 import ./inner/parts { add_up_parts, are_parts, cover, numbers_rise, rows_in }
 import ./inner/piles {

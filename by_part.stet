@@ -26,7 +26,7 @@ pub type PartSplit {
   pub readonly total: i128,
 }
   claim numbers_rise(@catalog)
-  claim rows_of(@piles).size <= 1 << 48
+  claim rows_of(@piles).size <= max_items
 
 // Ranks the parts by the sums of their rows, and gives each row its part's class. It refuses
 // what `classify` does, and after that a negative limit.

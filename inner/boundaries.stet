@@ -11,7 +11,7 @@ part proofs/boundaries
 
 import ./aim { aim }
 import ./insertion { max_few, sort_few }
-import ./item { Ranked, has_no_negative, max_total, ranks_ahead, ranks_before, total_of }
+import ./item { Ranked, has_no_negative, max_items, max_total, ranks_ahead, ranks_before, total_of }
 import ./partition { Prefix }
 import ./pivots { Sides, split_around, split_evenly }
 import ./share { never_fall }
@@ -72,7 +72,7 @@ data Region { ahead: Prefix, total: i128, poor_splits: Int = 0 }
 
 // Whether one list could hold both, so that their sums can't overflow.
 spec fn leaves_room<T: Ranked>(ahead: Prefix, items: [T]) -> Bool {
-  ahead.size + items.size <= 1 << 48 and 0 <= ahead.total <= max_total - total_of(items)
+  ahead.size + items.size <= max_items and 0 <= ahead.total <= max_total - total_of(items)
 }
 
 // A split was poor for a side that kept more than three quarters of the items.
@@ -96,7 +96,7 @@ fn search<T: Ranked>(
   }
 
   proved require leaves_room(region.ahead, items)
-    and 0 <= region.poor_splits <= (1 << 48) - items.size
+    and 0 <= region.poor_splits <= max_items - items.size
 
   claim is_permutation(items, old items)
   claim found.size == old found.size + thresholds.size and found[..old found.size] == old found

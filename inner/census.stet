@@ -7,7 +7,7 @@ import parallel
 import random
 import ./directory { Directory, max_warehouses }
 import ./grid { Grid, rows_are_apart, rows_stay, window_size }
-import ./item { Item, Scope, has_no_negative, total_of }
+import ./item { Item, Scope, has_no_negative, max_items, max_total, total_of }
 import ./partition { Prefix }
 import ./routes { lane_count }
 import ./scale { Scale }
@@ -25,7 +25,7 @@ pub type Census {
   pub readonly lanes: List<Count>,
   pub readonly items: ProofOnly<List<Item>>,
 }
-  claim @lanes.size == lane_count and @items.size <= 1 << 48 and has_no_negative(@items)
+  claim @lanes.size == lane_count and @items.size <= max_items and has_no_negative(@items)
   claim every at, lane in @lanes {
     lane.grid.scale == @scale
       and lane.grid.scope() == @scope
@@ -225,8 +225,8 @@ pub spec fn Count.total_of(self, place: Int) -> Int {
 
 pub fn Count.cell(self, place: Size) -> Prefix {
   proved require place < @subtotals.size
-    and 0 <= @size_of(place) <= 1 << 48
-    and -(1 << 111) <= @total_of(place) <= 1 << 111
+    and 0 <= @size_of(place) <= max_items
+    and -max_total <= @total_of(place) <= max_total
 
   claim result.size == @size_of(place) and result.total == @total_of(place)
 
@@ -239,7 +239,7 @@ pub fn Count.cell(self, place: Size) -> Prefix {
 // Returns how many of the lane's items are in a band, whose row starts at `start`.
 pub fn Count.size_of_band(self, band: Band, start: Size, items: ProofOnly<List<Item>>) -> Size {
   proved require @describes(items)
-    and items.size <= 1 << 48
+    and items.size <= max_items
     and 0 <= band.first <= band.end <= @grid.scale.cell_count
   proved require @grid.rows().has(band.warehouse) and start == @grid.row_start(band.warehouse)
 
@@ -323,7 +323,7 @@ fn add_up(
   counted: ProofOnly<List<Item>>,
 ) {
   require cells.size <= items.size
-  proved require counted.size + cells.size <= 1 << 48
+  proved require counted.size + cells.size <= max_items
   proved require are_subtotals(subtotals, spilled, grid, counted)
   proved require every at, cell in cells {
     cell == grid.place_of(items[at]) and cell < subtotals.size

@@ -3,7 +3,7 @@
 part proofs/cuts
 
 import ./census { Band, Census, fits_an_int }
-import ./item { Item, has_no_negative, total_of }
+import ./item { Item, has_no_negative, max_items, max_total, total_of }
 import ./partition { Prefix }
 import ./share { never_fall }
 
@@ -151,8 +151,8 @@ pub spec fn Piece.describes(self, census: Census) -> Bool {
     and @own.size > 0
     and never_fall(@thresholds)
     and 0 <= @ahead.total
-    and @ahead.total + @own.total <= 1 << 111
-    and @ahead.size + @own.size <= 1 << 48
+    and @ahead.total + @own.total <= max_total
+    and @ahead.size + @own.size <= max_items
     and every threshold in @thresholds {
       0 <= threshold <= @own.total and (threshold > 0 or @ahead.size == 0)
     }

@@ -3,8 +3,12 @@
 // `value` is what was spent on the item, in any whole unit, such as cents.
 pub data Item { number: Int, value: Int, warehouse: Int = 0 }
 
-// No list of Items is worth more, since it has at most 2^48 of them.
-pub const max_total: i128 = 1 << 111
+// No list in Stet is longer, so this refuses nothing. A proof's lists and sums have no limit, which
+// is why claims have to say it.
+pub const max_items = 1 << 48
+
+// No list of Items is worth more, since each value is an Int.
+pub const max_total: i128 = i128(max_items) << 63
 
 // A list that's taken as a whole counts as the one warehouse 0.
 pub type Scope = whole | by_warehouse

@@ -1,7 +1,7 @@
 // Splits a region around a pivot: either the caller's, or one that's sure to be near the middle.
 
 import ./insertion { max_few, sort_few }
-import ./item { Ranked, is_summable, ranks_before, slice_is_summable, total_of }
+import ./item { Ranked, is_summable, max_total, ranks_before, slice_is_summable, total_of }
 import ./partition { Prefix, partition }
 
 // A region after a split. The items that rank ahead of the pivot come first, then one or more
@@ -74,7 +74,7 @@ pub fn split_evenly<T: Ranked>(edit items: [T], before: fn(T, T) -> Bool) -> Sid
     prove copies.total == total_of(items[end..end + copies.size])
     slice_is_summable(old items, items, sides.higher.size, end)
     slice_is_summable(old items, items, end, end + copies.size)
-    prove -(1 << 112) <= sides.pivots.total + copies.total <= 1 << 112
+    prove -2 * max_total <= sides.pivots.total + copies.total <= 2 * max_total
   }
 
   Sides { higher: sides.higher, pivots: sides.pivots.plus(copies) }

@@ -9,7 +9,13 @@
 
 part proofs/routes
 
+import ./item { max_items }
+
 // Four cores come close to all that memory can deliver, and each further lane needs its own tables.
+//
+// This can't be changed by itself. Four lanes are spelled out in `assign_places`, in `is_balanced`,
+// `flows_add_up` and `buckets_follow_each_other` (proofs/routes.stet), in `lanes_cover`
+// (proofs/census.stet), and in the examples of routes.tests and trades.tests.
 pub const lane_count = 4
 
 // A longer swap is cut up, so that cores can share it.
@@ -54,7 +60,7 @@ pub fn plan_routes(sizes: [List<Size>]) -> Routes {
 pub spec fn are_sizes(sizes: [List<Size>]) -> Bool {
   sizes.size == lane_count
     and (every own in sizes { own.size == sizes[0].size })
-    and start_of_lane(sizes, lane_count) <= 1 << 48
+    and start_of_lane(sizes, lane_count) <= max_items
 }
 
 pub spec fn start_of_lane(sizes: [List<Size>], lane: Int) -> Int {
@@ -152,6 +158,8 @@ fn assign_places(sizes: [List<Size>]) -> List<Run> {
     invariant every lane in 0..lane_count { gives(runs, lane) == sizes[lane][..bucket].sum() }
 
     proof buckets_follow_each_other(sizes, bucket)
+
+    // This has to have an entry for each of the `lane_count` lanes.
     counts = [sizes[0][bucket], sizes[1][bucket], sizes[2][bucket], sizes[3][bucket]]
     own = place_bucket(bucket, start, counts, starts)
     proof one_more_bucket(runs, own, bucket)
@@ -184,7 +192,7 @@ fn place_bucket(
   starts: [Size; lane_count + 1],
 ) -> List<Run> {
   spec end = start + counts.sum()
-  proved require starts[0] == 0 and end <= starts[lane_count] <= 1 << 48
+  proved require starts[0] == 0 and end <= starts[lane_count] <= max_items
   proved require every lane in 0..lane_count { starts[lane] <= starts[lane + 1] }
 
   claim are_apart(result)

@@ -3,7 +3,7 @@
 part proofs/row_limit
 
 import ./boundaries { find_boundaries, is_boundary }
-import ./item { Ranked, ranks_before, total_of }
+import ./item { Ranked, max_items, ranks_before, total_of }
 import ./ladders { Ladder, is_past }
 import ./partition { sum_weights }
 import ./parts { Part, numbers_rise, rows_in }
@@ -11,7 +11,7 @@ import ./parts { Part, numbers_rise, rows_in }
 // Ends the top class before the first of its ranked parts that would take it past the limit. So no
 // part is split, and none stays while a better one moves down.
 pub fn limit_top(edit ladder: Ladder, parts: [Part], limit: Int) {
-  proved require numbers_rise(parts) and rows_in(parts) <= 1 << 48 and limit >= 0
+  proved require numbers_rise(parts) and rows_in(parts) <= max_items and limit >= 0
 
   claim is_limited(ladder, old ladder, parts, limit)
 

@@ -8,7 +8,10 @@ part proofs/scale
 
 import ./item { Item, ranks_before }
 
-pub type CellCount = Int where 4 <= it <= 1 << 16
+// With no more cells than this for each warehouse, a place in a table fits in a u32.
+pub const max_cell_count = 1 << 16
+
+pub type CellCount = Int where 4 <= it <= max_cell_count
 
 // Keys have bits to spare, so that their differences fit in an Int.
 type Key = Int where 0 <= it < 1 << 62

@@ -3,7 +3,7 @@
 part proofs/staging
 
 import ./grid { Grid, rows_are_apart, window_size }
-import ./item { Item }
+import ./item { Item, max_items }
 import ./routes { Run, are_apart, room_for }
 
 // Each bucket's next places are fetched this many items ahead. The processor can't follow hundreds
@@ -126,7 +126,7 @@ fn Places.new(
 ) -> Places {
   proved require are_apart(runs)
     and bucket_count == work.lane.sizes.size
-    and work.pending.size <= 1 << 48
+    and work.pending.size <= max_items
   proved require every run in runs {
     if run.from == number and run.size > 0 {
       run.bucket < bucket_count

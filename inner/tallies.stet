@@ -2,7 +2,7 @@
 
 part proofs/tallies
 
-import ./item { Item, total_of }
+import ./item { Item, max_items, max_total, total_of }
 import ./piles { Pile, pile_is_within, rows_of }
 
 // How many of a warehouse's rows are in one class, and what they're worth.
@@ -13,7 +13,7 @@ pub data Site { number: Int, total: i128, classes: List<Tally> }
 
 // Returns each warehouse that has any rows, lowest number first.
 pub fn tally_sites(piles: [Pile]) -> List<Site> {
-  proved require rows_of(piles).size <= 1 << 48
+  proved require rows_of(piles).size <= max_items
 
   claim are_sites(result, piles)
 

@@ -17,10 +17,12 @@ import ./cuts {
   Cut, Piece, are_in_order, band_is_worth_its_items, bands_join, cut_pieces, is_held, size_in,
   thresholds_of, total_in,
 }
-import ./item { Item, Scope, has_no_negative, ranks_ahead, ranks_before, total_of }
+import ./item {
+  Item, Scope, has_no_negative, max_items, max_total, ranks_ahead, ranks_before, total_of,
+}
 import ./partition { Prefix }
 import ./pieces { are_arranged, arrange, items_of, pieces_follow_each_other, share_out }
-import ./scale { cells_follow_ranks }
+import ./scale { cells_follow_ranks, max_cell_count }
 import ./share { Share, amounts_for, never_fall, thresholds_for }
 
 // A shorter list doesn't repay its tables, or the waking of other cores.
@@ -103,7 +105,7 @@ fn cut_warehouses(census: Census, shares: [Share]) -> List<Cut> {
       every early in 0..late { cuts[early].warehouse < cuts[late].warehouse }
     }
 
-    invariant pieces_of(cuts).size <= done * (1 << 16) and are_in_order(pieces_of(cuts))
+    invariant pieces_of(cuts).size <= done * max_cell_count and are_in_order(pieces_of(cuts))
     invariant every piece in pieces_of(cuts) {
       piece.describes(census)
         and (done == warehouses.size or piece.band.warehouse < warehouses[done])
@@ -203,7 +205,7 @@ fn follow(
 
 // Returns where each piece starts, and where the last one ends.
 fn bounds_of(pieces: [Piece]) -> List<Int> {
-  proved require size_in(pieces) <= 1 << 48
+  proved require size_in(pieces) <= max_items
 
   claim result.size == pieces.size + 1
     and every at, bound in result { bound == size_in(pieces[..at]) }

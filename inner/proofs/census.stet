@@ -17,6 +17,7 @@ pub spec fn is_cell(
     and cell.total == band.total_in(items, scope, scale)
 }
 
+// The claim needs a term for each of the `lane_count` lanes.
 pub proof fn lanes_cover(items: [Item]) {
   claim items == lane_of(items, 0) + lane_of(items, 1) + lane_of(items, 2) + lane_of(items, 3)
 }

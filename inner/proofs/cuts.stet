@@ -18,13 +18,13 @@ pub proof fn bands_join(census: Census, warehouse: Int, first: Size, middle: Siz
   claim census.total_of(both) == census.total_of(early) + census.total_of(late)
   claim census.size_of(both) <= census.items.size
     and 0 <= census.total_of(early)
-    and census.total_of(both) <= 1 << 111
+    and census.total_of(both) <= max_total
 
   band_is_worth_its_items(census, early)
 }
 
 pub proof fn band_is_worth_its_items(census: Census, band: Band) {
-  claim 0 <= census.total_of(band) <= 1 << 111
+  claim 0 <= census.total_of(band) <= max_total
   claim if census.size_of(band) == 0 {
     census.total_of(band) == 0
       and every item in census.items { not band.holds(item, census.scope, census.scale) }

@@ -17,6 +17,7 @@ spec fn gets(runs: [Run], lane: Int) -> Int {
   runs.sum(run => if run.to == lane { run.size } else { 0 })
 }
 
+// Whether a lane gives as many items as it gets. Each side needs `lane_count` terms.
 spec fn is_balanced(runs: [Run], lane: Int) -> Bool {
   flow(runs, lane, 0) + flow(runs, lane, 1) + flow(runs, lane, 2) + flow(runs, lane, 3)
     == flow(runs, 0, lane) + flow(runs, 1, lane) + flow(runs, 2, lane) + flow(runs, 3, lane)

@@ -15,7 +15,7 @@ spec fn are_counted(classes: [Tally], number: Int, piles: [Pile], class: Int, do
 
 spec fn can_add_up(classes: [Tally]) -> Bool {
   every end in 0..classes.size + 1 {
-    -(1 << 111) <= classes[..end].sum(tally => tally.value) <= 1 << 111
+    -max_total <= classes[..end].sum(tally => tally.value) <= max_total
   }
 }
 
@@ -67,16 +67,16 @@ proof fn pile_is_counted(classes: [Tally], number: Int, piles: [Pile], class: In
 }
 
 proof fn all_are_counted(classes: [Tally], number: Int, piles: [Pile]) {
-  require are_counted(classes, number, piles, piles.size, 0), rows_of(piles).size <= 1 << 48
+  require are_counted(classes, number, piles, piles.size, 0), rows_of(piles).size <= max_items
 
   claim are_tallies(classes, number, piles) and can_add_up(classes)
 
   tallies_add_up(classes, number, piles, piles.size)
   prove every end in 0..classes.size + 1 {
-    -(1 << 111) <= classes[..end].sum(tally => tally.value) <= 1 << 111
+    -max_total <= classes[..end].sum(tally => tally.value) <= max_total
   } by {
     tallies_add_up(classes, number, piles, end)
-    prove rows_of(piles[..end]).size <= 1 << 48
+    prove rows_of(piles[..end]).size <= max_items
   }
 }
 

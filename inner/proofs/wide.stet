@@ -25,7 +25,7 @@ proof fn cells_add_up(census: Census, warehouse: Int, cells: [Prefix]) {
 
   claim every end in 0..cells.size + 1 {
     total = cells[..end].sum(cell => cell.total)
-    total == census.total_of(Band { warehouse, first: 0, end }) and 0 <= total <= 1 << 111
+    total == census.total_of(Band { warehouse, first: 0, end }) and 0 <= total <= max_total
   } by {
     if end > 0 { bands_join(census, warehouse, 0, end - 1, end) }
   }
