@@ -19,14 +19,16 @@ fn figures(split: PartSplit) -> List<(Int, i128, List<(Int, i128)>)> {
   })
 }
 
+// Parts 1 to 5 are worth 600, 250, 100, 40 and 10, and have 3, 1, 1, 2 and 1 rows.
 fn thinly_spread() -> List<Item> {
-  listed([(1, 200, 1), (2, 250, 1), (4, 30, 1), (1, 200, 2), (3, 100, 2), (1, 200, 3), (4, 20, 3)])
+  listed([(1, 200, 1), (2, 250, 1), (4, 25, 1), (1, 200, 2)])
+    + listed([(3, 100, 2), (1, 200, 3), (4, 15, 3), (5, 10, 3)])
 }
 
 test "a part that's spread thinly counts as a whole" {
   split = classify_by_part(thinly_spread(), [60, 95])
   expect split.total == 1000
-  expect outline(split) == [([1], 3, 600, 600), ([2, 3], 2, 350, 100), ([4], 2, 50, 50)]
+  expect outline(split) == [([1], 3, 600, 600), ([2, 3], 2, 350, 100), ([4, 5], 3, 50, 10)]
 
   overall = abc.classify(thinly_spread(), [60, 95])
   expect ranked(overall.classes()[0].items) == listed([(2, 250, 1), (1, 200, 1), (1, 200, 2)])
@@ -36,15 +38,15 @@ test "a lookup gives a part's class, value and count of rows" {
   split = classify_by_part(thinly_spread(), [60, 95])
   expect split.look_up(1) == Placing { class: 0, value: 600, row_count: 3 }
   expect split.look_up(3) == Placing { class: 1, value: 100, row_count: 1 }
-  expect split.look_up(4) == Placing { class: 2, value: 50, row_count: 2 }
-  expect split.look_up(each(0, 5)) is none
+  expect split.look_up(4) == Placing { class: 2, value: 40, row_count: 2 }
+  expect split.look_up(each(0, 6)) is none
 }
 
 test "each warehouse has figures for every class, zeros included" {
   expect figures(classify_by_part(thinly_spread(), [60, 95])) == [
-    (1, 480, [(1, 200), (1, 250), (1, 30)]),
+    (1, 475, [(1, 200), (1, 250), (1, 25)]),
     (2, 300, [(1, 200), (1, 100), (0, 0)]),
-    (3, 220, [(1, 200), (0, 0), (1, 20)]),
+    (3, 225, [(1, 200), (0, 0), (2, 25)]),
   ]
 }
 
@@ -114,31 +116,31 @@ test "many parts whose numbers are far apart" {
   expect figures(split) == List.filled_by(5, at => (at + 1, i128(200_000), copy tallies))
 }
 
-fn to_be_counted() -> List<Item> {
-  listed([(1, 200, 1), (2, 250, 1), (4, 25, 1), (1, 200, 2)])
-    + listed([(3, 100, 2), (1, 200, 3), (4, 15, 3), (5, 10, 3)])
-}
-
 test "a top class that's within its limit is left alone" {
   limits: List<RowLimit?> = [none, 5, most]
-  split = classify_by_part(to_be_counted(), [90, 99], max_top_rows: each(limits))
+  split = classify_by_part(thinly_spread(), [90, 99], max_top_rows: each(limits))
   expect outline(split) == [([1, 2, 3], 5, 950, 100), ([4], 2, 40, 40), ([5], 1, 10, 10)]
 }
 
 test "with one row too many, the top class's last part moves down" {
-  split = classify_by_part(to_be_counted(), [90, 99], max_top_rows: 4)
+  split = classify_by_part(thinly_spread(), [90, 99], max_top_rows: 4)
   expect outline(split) == [([1, 2], 4, 850, 250), ([3, 4], 3, 140, 40), ([5], 1, 10, 10)]
   expect split.look_up(3) == Placing { class: 1, value: 100, row_count: 1 }
   expect figures(split)[1] == (2, 300, [(1, 200), (1, 100), (0, 0)])
 }
 
+test "a limit that just fits the best part moves all the others down" {
+  split = classify_by_part(thinly_spread(), [90, 99], max_top_rows: 3)
+  expect outline(split) == [([1], 3, 600, 600), ([2, 3, 4], 4, 390, 40), ([5], 1, 10, 10)]
+}
+
 test "a limit of 0 empties the top class" {
-  split = classify_by_part(to_be_counted(), [90, 99], max_top_rows: 0)
+  split = classify_by_part(thinly_spread(), [90, 99], max_top_rows: 0)
   expect outline(split) == [([], 0, 0, none), ([1, 2, 3, 4], 7, 990, 40), ([5], 1, 10, 10)]
 }
 
 test "a part that doesn't fit moves down whole, and no lesser part takes its place" {
-  split = classify_by_part(to_be_counted(), [90, 99], max_top_rows: each(1, 2))
+  split = classify_by_part(thinly_spread(), [90, 99], max_top_rows: each(1, 2))
   expect outline(split) == [([], 0, 0, none), ([1, 2, 3, 4], 7, 990, 40), ([5], 1, 10, 10)]
   expect split.look_up(1) == Placing { class: 1, value: 600, row_count: 3 }
 }
@@ -156,12 +158,24 @@ test "if no part is worth anything, all are in the last class despite a limit" {
 }
 
 test "a repeated share's class takes what a limit moves down" {
-  split = classify_by_part(to_be_counted(), [90, 90], max_top_rows: 3)
+  split = classify_by_part(thinly_spread(), [90, 90], max_top_rows: 3)
   expect outline(split) == [([1], 3, 600, 600), ([2, 3], 2, 350, 100), ([4, 5], 3, 50, 10)]
 }
 
+test "an empty last class stays empty at every limit" {
+  limits: List<RowLimit?> = [none, 0, 2, 3, most]
+  limit = each(limits)
+  found = outline(classify_by_part(thinly_spread(), [90, 100], max_top_rows: limit))
+  expect found[2..] == [([], 0, 0, none)]
+  match limit {
+    some(0) | some(2) => expect found[..2] == [([], 0, 0, none), ([1, 2, 3, 4, 5], 8, 1000, 10)]
+    some(3) => expect found[..2] == [([1], 3, 600, 600), ([2, 3, 4, 5], 5, 400, 10)]
+    else => expect found[..2] == [([1, 2, 3], 5, 950, 100), ([4, 5], 3, 50, 10)]
+  }
+}
+
 test "with no shares, a limit does nothing" {
-  split = classify_by_part(to_be_counted(), [], max_top_rows: 0)
+  split = classify_by_part(thinly_spread(), [], max_top_rows: 0)
   expect outline(split) == [([1, 2, 3, 4, 5], 8, 1000, 10)]
 }
 
@@ -175,12 +189,6 @@ test "repeated and worthless rows count toward a limit, and ties go by number, i
 
   split = classify_by_part(rows, [100], max_top_rows: 4)
   expect outline(split) == [([7, 8], 4, 100, 50), ([6, 9], 2, 50, 0)]
-}
-
-test "a limit changes no other refusal" {
-  (rows, limit) = (listed([(5, 100, 1), (5, -5, 2)]), each(-1, 0, most))
-  expect classify_by_part(rows, [80], max_top_rows: limit) fails :negative_value(_)
-  expect classify_by_part(rows, [95, 80], max_top_rows: limit) fails :shares_out_of_order
 }
 
 // Returns the limit that's refused, and the wording of the refusal.
@@ -212,25 +220,14 @@ test "so is one with nothing to limit" {
 
 test "shares that fall are reported first, then the first negative row, and only then the limit" {
   rows = thinly_spread() + listed([(5, -7, 2), (6, -1, 1)])
-  expect classify_by_part(rows, [99, 90], max_top_rows: -1) fails :shares_out_of_order
-  expect classify_by_part(rows, [90, 99], max_top_rows: -1) fails :negative_value(Item {
+  limit = each(-1, 0, most)
+  rising: List<List<Share>> = [[80], [90, 99]]
+  expect classify_by_part(rows, [99, 90], max_top_rows: limit) fails :shares_out_of_order
+  expect classify_by_part(rows, each(rising), max_top_rows: limit) fails :negative_value(Item {
     number: 5,
     value: -7,
     warehouse: 2,
   })
-}
-
-test "every limit from zero up gets an answer, and so does none" {
-  rows = thinly_spread()
-  expect outline(classify_by_part(rows, [90, 99], max_top_rows: each(0, 2)))
-    == [([], 0, 0, none), ([1, 2, 3, 4], 7, 1000, 50), ([], 0, 0, none)]
-  expect outline(classify_by_part(rows, [90, 99], max_top_rows: 3))
-    == [([1], 3, 600, 600), ([2, 3, 4], 4, 400, 50), ([], 0, 0, none)]
-
-  unlimited = outline(classify_by_part(rows, [90, 99]))
-  expect unlimited == [([1, 2, 3], 5, 950, 100), ([4], 2, 50, 50), ([], 0, 0, none)]
-  expect outline(classify_by_part(rows, [90, 99], max_top_rows: none)) == unlimited
-  expect outline(classify_by_part(rows, [90, 99], max_top_rows: most)) == unlimited
 }
 
 test "a limit among many parts that tie" {
