@@ -2,7 +2,7 @@ import random
 import tasks
 import ./inner/census { sampled_places }
 import ./inner/grid { Grid, window_size }
-import ./inner/stock { Shape, listed, ranked, stock, worth }
+import ./inner/stock { Order, Shape, StockSize, listed, ranked, stock, worth }
 import ./inner/warehouses { group_by_warehouse }
 
 // Numbers the items from 1.
@@ -139,8 +139,6 @@ test "any items get the plain version's classes, or are refused" (
   valid = items.filter(each => each.value >= 0)
   expect_plain_classes(classify(valid, shares.sorted()).classes(), valid, shares.sorted())
 }
-
-type StockSize = Int where 0 <= it <= 1500
 
 test "made-up stock gets the plain version's classes" (
   shape: Shape,
@@ -377,8 +375,6 @@ table Chain | shops: Size {
   stalls    | 50_000
 }
 
-type Order = as_made | backward | cheapest_first | by_warehouse
-
 // If a firm has a depot, its dead stock is the first 95% of the list as it's made.
 data Firm {
   shape: Shape,
@@ -399,13 +395,7 @@ fn Firm.items(self) -> List<Item> {
     for edit item in items[..end] { item = Item { ..item, value: 0, warehouse } }
   }
 
-  match @order {
-    :as_made => {}
-    :backward => items.reverse()
-    :cheapest_first => items.sort_by_int(each => each.value)
-    :by_warehouse => items.sort_by_int(each => each.warehouse)
-  }
-
+  @order.apply(edit items)
   items
 }
 

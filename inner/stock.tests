@@ -18,6 +18,9 @@ pub type Shape =
   | peak
   | sawtooth
 
+// This is long enough for several rounds of a search, and short enough to try many times.
+pub type StockSize = Int where 0 <= it <= 1500
+
 pub fn stock(shape: Shape, size: Size, seed: Int) -> List<Item> {
   var rng = random.new(seed)
   var numbers = List.filled_by(size, at => at - size / 2)
@@ -46,6 +49,19 @@ pub fn stock(shape: Shape, size: Size, seed: Int) -> List<Item> {
 
     Item { number, value, warehouse: if shape is :identical { 0 } else { rng.below(3) } }
   })
+}
+
+pub type Order = as_made | backward | by_number | by_number_backward | cheapest_first | by_warehouse
+
+pub fn Order.apply(self, edit items: [Item]) {
+  match self {
+    :as_made => {}
+    :backward => items.reverse()
+    :by_number => items.sort_by_int(item => item.number)
+    :by_number_backward => items.sort_by_int(item => ~item.number)
+    :cheapest_first => items.sort_by_int(item => item.value)
+    :by_warehouse => items.sort_by_int(item => item.warehouse)
+  }
 }
 
 // The ranking, from the spec's words and with none of the package's code.

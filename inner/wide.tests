@@ -2,7 +2,7 @@ import ./census { sampled_places }
 import ./classes { divide, survey }
 import ./grid { Grid, window_size }
 import ./routes { Run }
-import ./stock { Shape, ranked, stock }
+import ./stock { Shape, StockSize, ranked, stock }
 
 // Compares with the one-core version, which abc.tests compares with a sort. The small limit makes
 // pieces take further rounds, as they would in a list of millions.
@@ -31,8 +31,6 @@ test "any items get the same classes as on one core" (
 ) {
   expect_same_classes(items.filter(item => item.value >= 0), scope, shares.sorted())
 }
-
-type StockSize = Int where 0 <= it <= 1500
 
 test "made-up stock gets the same classes as on one core" (
   shape: Shape,

@@ -1,7 +1,7 @@
 import abc { Item, Part, PartSplit, Placing, RowLimit, Share, classify_by_part }
 import random
 import tasks
-import ../inner/stock { Shape, listed, ranked, stock, worth }
+import ../inner/stock { Order, Shape, StockSize, listed, ranked, stock, worth }
 
 const most = Int.max_value()
 
@@ -378,8 +378,6 @@ fn Company.rows(self, size: Size) -> List<Item> {
   rows
 }
 
-type StockSize = Int where 0 <= it <= 1500
-
 test "any company gets the plain version's answers" (
   company: Company,
   size: StockSize,
@@ -419,8 +417,6 @@ test "so does stock of every shape, at every limit" {
   for limit in 0..=rows.size { expect_plain_answers(rows, [90, 99], limit) }
 }
 
-type Order = as_made | by_number | by_number_backward | cheapest_first | by_warehouse
-
 // A test's CPU time is a count of calls and passes of loops, so this limits every kind of work, and
 // is the same on any machine. The costliest stock takes about half of what's allowed.
 fn expect_linear_work(
@@ -431,14 +427,7 @@ fn expect_linear_work(
   limit: RowLimit? = none,
 ) {
   var rows = company.rows(size)
-  match order {
-    :as_made => {}
-    :by_number => rows.sort_by_int(row => row.number)
-    :by_number_backward => rows.sort_by_int(row => ~row.number)
-    :cheapest_first => rows.sort_by_int(row => row.value)
-    :by_warehouse => rows.sort_by_int(row => row.warehouse)
-  }
-
+  order.apply(edit rows)
   allowed = 1us * (size + size * shares.size / 20)
   total = tasks.isolated(limits: tasks.Limits { cpu: :total(allowed) }, () => {
     classify_by_part(rows, shares, limit).warehouses().sum(site => site.total)
