@@ -191,7 +191,7 @@ test "a warehouse may be worth more than a row can hold" {
   ]
 }
 
-test "classifying by warehouse refuses the same input" {
+test "classifying by warehouse refuses a negative value, and shares that fall" {
   expect classify_by_warehouse(valued([9, -1]), [80]) fails :negative_value(Item { number: 2, .. })
   expect classify_by_warehouse([], [95, 80]) fails :shares_out_of_order
 }
@@ -236,7 +236,7 @@ fn enough_for_several_cores() -> List<Item> {
   })
 }
 
-test "a list that's large enough for several cores gets the same rules" {
+test "a list that's large enough for several cores is cut at its shares" {
   split = classify(enough_for_several_cores(), [50, 75])
   expect split.total == 200_000
   expect split.classes().map(class => class.items.size) == [1, 50_000, 50_000]
@@ -248,7 +248,7 @@ test "a list that's large enough for several cores gets the same rules" {
   expect by_warehouse.warehouses().map(each => each.classes[0].items.size) == [1, 25_000]
 }
 
-test "a list that's large enough for several cores is refused in the same way" {
+test "falling shares and a negative value are refused in a list that's large enough for four cores" {
   var items = enough_for_several_cores()
   expect classify(items, [95, 80]) fails :shares_out_of_order
   items[40_000].value = -1
@@ -299,7 +299,7 @@ test "an ordinary large list leaves little to the one-core code" {
   classify_on_four_cores(stock(shape, min_wide_size, 1), each(Scope.all))
 }
 
-test "so does one with warehouses that are far apart, or too small to be in a sample" {
+test "four cores take a list whose warehouses are far apart, or too small to be in a sample" {
   set_time_limit(120s)
   step = each(1, 1 << 40)
   var items = stock(:long_tail, min_wide_size, 1)
@@ -310,7 +310,7 @@ test "so does one with warehouses that are far apart, or too small to be in a sa
   classify_on_four_cores(items, :by_warehouse)
 }
 
-test "so does one that lists each part for five warehouses in turn, of which one has closed" {
+test "four cores take a list that goes through five warehouses in turn, of which one has closed" {
   set_time_limit(120s)
   var items = stock(:uniform, 102_400, 1)
   for at, edit item in items {
@@ -321,7 +321,7 @@ test "so does one that lists each part for five warehouses in turn, of which one
   classify_on_four_cores(items, each(Scope.all))
 }
 
-test "so does a list that repeats with any period, even one that divides its size many times" {
+test "four cores take a list that repeats with any period, even one that divides its size" {
   set_time_limit(120s)
   period = each(2..=12)
   odd_one = each(0, period / 2, period - 1)
@@ -407,7 +407,7 @@ test "any firm's stock takes linear work, in any order" (firm: Firm) {
   }
 }
 
-test "so do thousands of tiny warehouses whose numbers are scattered" {
+test "thousands of tiny warehouses whose numbers are scattered take linear work" {
   set_time_limit(120s)
   firm = Firm {
     shape: :huge,
@@ -422,7 +422,7 @@ test "so do thousands of tiny warehouses whose numbers are scattered" {
   expect_linear_work(firm.items(), :by_warehouse, [50])
 }
 
-test "so do warehouses whose numbers take every level of the grouping to tell apart" {
+test "warehouses that need every level of the grouping to be told apart take linear work" {
   set_time_limit(120s)
   var items = stock(:uniform, each(6000, 24_000), 1)
   for at, edit item in items {

@@ -97,7 +97,7 @@ test "an aimed pivot finds the top class of typical stock in little more than on
 }
 
 // By the luck of its sample, one list takes from 1.3 to 1.6 passes, whether or not it repeats.
-test "on average, it does so in a list that repeats with any period" {
+test "on average, a list that repeats with any period takes little more than one pass" {
   period = each(2..=12)
   odd_one = each(0, period / 2, period - 1)
   size = 300.round_up(2 * period).pow(2)

@@ -206,12 +206,12 @@ test "a limit below zero is refused" {
     == (limit, "the limit on the top class's rows is {limit}, which is negative")
 }
 
-test "so is one that has been through RowLimit.of" {
+test "a limit below zero is still refused after RowLimit.of" {
   limit = each(-1, -100, Int.min_value())
   expect refused_limit(thinly_spread(), [90, 99], RowLimit.of(limit))?.0 == limit
 }
 
-test "so is one with nothing to limit" {
+test "a limit below zero is refused even with no shares or no rows" {
   expect classify_by_part(thinly_spread(), [], max_top_rows: -1) fails :negative_limit(-1)
   expect classify_by_part([], [90, 99], max_top_rows: -1) fails :negative_limit(-1)
   expect outline(classify_by_part([], [90, 99], max_top_rows: 0))
@@ -326,7 +326,11 @@ test "any rows get the plain version's answers, or are refused" (
 
 type ValidLimit = Int where it >= 0
 
-test "so do any rows with any limit" (rows: List<Item>, shares: List<Share>, limit: ValidLimit) {
+test "any rows with any limit get the plain version's answers" (
+  rows: List<Item>,
+  shares: List<Share>,
+  limit: ValidLimit,
+) {
   expect_plain_answers(rows.filter(row => row.value >= 0), shares.sorted(), limit)
 }
 
@@ -386,7 +390,7 @@ test "any company gets the plain version's answers" (
   expect_plain_answers(company.rows(size), shares.sorted())
 }
 
-test "so do a few thousand rows of every shape and spacing" {
+test "a few thousand rows of every shape and spacing get the plain version's answers" {
   set_time_limit(120s)
   (shape, spacing) = (each(Shape.all), each(Spacing.all))
   company = Company { shape, spacing, rows_per_part: 3, rows_per_warehouse: 100, seed: 1 }
@@ -402,7 +406,7 @@ test "any company gets the plain version's answers, with a limit somewhere among
   expect_plain_answers(company.rows(size), shares.sorted(), drawn % (size + 1))
 }
 
-test "so does stock of every shape, at every limit" {
+test "stock of every shape gets the plain version's answers at every limit" {
   set_time_limit(120s)
   shape = each(Shape.all)
   company = Company {
@@ -445,7 +449,7 @@ test "any company takes linear work, in any order" (
   expect_linear_work(company, 20_000, order, shares.sorted())
 }
 
-test "so does a large one, with one part or many, however the numbers are spaced" {
+test "a large company takes linear work, with one part or many, however the numbers are spaced" {
   set_time_limit(120s)
   spacing = each(Spacing.all)
   company = Company {
@@ -468,7 +472,7 @@ test "a limit needs no more steps than are allowed without one" (
   expect_linear_work(company, 20_000, order, [99], drawn % 20_000)
 }
 
-test "nor does it in a large company, whether few parts move or nearly all" {
+test "a limit in a large company takes linear work, whether few parts move or nearly all" {
   set_time_limit(120s)
   shape = each(Shape.huge, :same_value)
   company = Company { shape, spacing: :high_bits, rows_per_part: 1, rows_per_warehouse: 1, seed: 1 }
