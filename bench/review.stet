@@ -1,5 +1,6 @@
-// Times a large distributor's stock review, as TICKET.md describes it. Only the classifying and the
-// reading of the classes are timed.
+// Times a large distributor's stock review: 160 lists, each of 20 million items in 60 warehouses.
+// Every other list is classified by warehouse, and a quarter have six shares in place of two. Only
+// the classifying and the reading of the classes are timed.
 //
 // The arguments, all optional, are the number of lists, the items in each, and the kind of tail.
 import abc { Class, Item, Share }

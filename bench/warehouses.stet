@@ -6,11 +6,12 @@
 // `time -v` to see its peak.
 import abc { Item, Percent, Share }
 import random
+import ./long_tail
 
 fn stock(size: Size, warehouses: [Int]) -> List<Item> {
   var rng = random.new(1)
   List.filled_by(size, number => {
-    value = (9.0 + 1.7 * rng.normal()).exp().to_int() else panic("a value fits in an Int")
+    value = long_tail.draw_value(edit rng)
     Item { number, value, warehouse: warehouses[rng.below(warehouses.size)] }
   })
 }

@@ -1,11 +1,11 @@
 // Classifies 20 million rows by part, checks the answers, and prints the times. The arguments, all
-// optional, are another number of rows, the one range of stock to try, and a limit on its top
+// optional, are another number of rows, the one shape of stock to try, and a limit on its top
 // class.
 import abc { Item, Part, PartClass, PartSplit, RowLimit, Share }
 
 const shares: List<Share> = [80, 95]
 
-type Range =
+type Shape =
   | one_part
   | ten_rows_each
   | far_apart
@@ -21,7 +21,7 @@ fn scramble(number: Int) -> Int {
 }
 
 // A row can be made again, so the checks need no copy of the list.
-fn Range.row(self, at: Size, size: Size) -> Item {
+fn Shape.row(self, at: Size, size: Size) -> Item {
   drawn = scramble(at).floor_mod(size / 10 + 1)
   number = match self {
     :one_part => 7
@@ -75,10 +75,10 @@ fn verify_boundaries(split: PartSplit, limit: RowLimit?) {
   }
 }
 
-fn verify_totals(split: PartSplit, sites: [abc.Site], range: Range, size: Size) {
+fn verify_totals(split: PartSplit, sites: [abc.Site], shape: Shape, size: Size) {
   var whole: i128 = 0, unmatched = 0
   for at in 0..size {
-    row = range.row(at, size)
+    row = shape.row(at, size)
     whole += row.value
     unmatched = unmatched +% fingerprint(row)
   }
@@ -113,8 +113,8 @@ fn verify_lookups(split: PartSplit) -> Int {
   (Clock.monotonic() - start).micros() * 1000 / count
 }
 
-fn run(range: Range, size: Size, limit: RowLimit?) {
-  rows = List.filled_by(size, at => range.row(at, size))
+fn run(shape: Shape, size: Size, limit: RowLimit?) {
+  rows = List.filled_by(size, at => shape.row(at, size))
   start = Clock.monotonic()
   split = abc.classify_by_part(rows, shares, max_top_rows: limit)
   classified = Clock.monotonic()
@@ -122,11 +122,11 @@ fn run(range: Range, size: Size, limit: RowLimit?) {
   tallied = Clock.monotonic()
 
   verify_boundaries(split, limit)
-  verify_totals(split, sites, range, size)
+  verify_totals(split, sites, shape, size)
   lookup = verify_lookups(split)
   times = "{(classified - start).ms()} ms, warehouses {(tallied - classified).ms()} ms"
   limited = if limit is some(allowed) { ", with a limit of {allowed}" } else { "" }
-  Console.print("{range.name.pad_end(24)} {times}, a lookup {lookup} ns{limited}")
+  Console.print("{shape.name.pad_end(24)} {times}, a lookup {lookup} ns{limited}")
 }
 
 fn main() {
@@ -134,9 +134,9 @@ fn main() {
   size = (args.get(0) else "20000000").to_int() else panic("the first argument is a number of rows")
   if args.get(1) is some(name) {
     limit = args.get(2).map(arg => arg.to_int() else panic("the third is a limit"))
-    run(Range.from_name(name) else panic("the second is a range of stock"), size, limit)
+    run(Shape.from_name(name) else panic("the second is a shape of stock"), size, limit)
   } else {
-    for range in Range.all { run(range, size, none) }
-    for range in [Range.one_part, :ten_rows_each, :all_different] { run(range, size, size / 100) }
+    for shape in Shape.all { run(shape, size, none) }
+    for shape in [Shape.one_part, :ten_rows_each, :all_different] { run(shape, size, size / 100) }
   }
 }

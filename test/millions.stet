@@ -2,6 +2,7 @@
 // An argument sets the number of items.
 import abc { Class, Item, Share }
 import random
+import ../bench/long_tail
 
 const usual_shares: List<Share> = [80, 95]
 const detailed_shares: List<Share> = [50, 70, 80, 90, 95, 99]
@@ -18,8 +19,7 @@ fn stock(case: Case, size: Size) -> List<Item> {
   var rng = random.new(1)
   List.filled_by(size, number => {
     value = match shape {
-      // With this spread, about a fifth of the items have 80% of the value.
-      :long_tail => (9.0 + 1.7 * rng.normal()).exp().to_int() else panic("a value fits in an Int")
+      :long_tail => long_tail.draw_value(edit rng)
       :cheap_ties => if rng.below(10) == 0 { 0 } else { 100 * (1000 / (1 + rng.below(1000))) }
       :huge => Int.max_value() - rng.below(1 << 62)
       :uniform => rng.below(1_000_000)
