@@ -121,7 +121,6 @@ fn search<T: Ranked>(
   higher_end = sides.higher.size
   lower_start = sides.lower_start()
   proof totals_of_sides(old items, items, higher_end, lower_start)
-  prove 0 <= region.ahead.total + sides.higher.total + sides.pivots.total <= max_total
   to_pivots = region.ahead.plus(sides.higher)
   to_lower = to_pivots.plus(sides.pivots)
   higher = Region {
@@ -143,8 +142,6 @@ fn search<T: Ranked>(
 
   // allow(deep-input): a region loses a quarter of its items at least every third level.
   search(edit items[..higher_end], higher, in_higher, edit found, before)
-  prove items[higher_end..] == split[higher_end..]
-  prove items[higher_end..lower_start] == split[higher_end..lower_start]
   prove items[lower_start..] == split[lower_start..]
   walk(items[higher_end..lower_start], to_pivots, in_pivots, edit found)
   search(edit items[lower_start..], lower, in_lower, edit found, before)

@@ -112,7 +112,6 @@ pub fn take_census(items: [Item], scope: Scope) -> Census? {
     }
 
     own = items[items.size * lane / lane_count..items.size * (lane + 1) / lane_count]
-    prove own == lane_of(items, lane)
     is_counted[lane] = lanes[lane].add_all(own)
   })
 

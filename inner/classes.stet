@@ -141,7 +141,6 @@ pub fn divide_by_warehouse(edit items: [Item], shares: [Share]) -> List<Group> {
   var groups = List<Group>(), start = 0
   while start < items.size {
     invariant 0 <= start <= items.size and items[start..] == grouped[start..]
-    invariant is_permutation(items, old items) and has_no_negative(items)
     invariant are_groups(items[..start], groups, :by_warehouse, shares)
     invariant start == items.size
       or every group in groups { group.warehouse < grouped[start].warehouse }
@@ -151,16 +150,14 @@ pub fn divide_by_warehouse(edit items: [Item], shares: [Share]) -> List<Group> {
     warehouse = items[start].warehouse
     size = items[start..].partition_point(each => each.warehouse == warehouse)
     end = start + size
-    prove size > 0 and grouped[end - 1].warehouse == warehouse
-    prove end == items.size or grouped[end].warehouse > warehouse
-    prove every at in start..end { grouped[at].warehouse == warehouse }
     spec before = items
     own = survey(items[start..end])
     division = divide(edit items[start..end], own, shares)
     prove items[..start] == before[..start]
     prove total_of(items[start..end]) == own.total
-    prove before[start..end].all(each => each.warehouse == warehouse)
     prove items[start..end].all(each => each.warehouse == warehouse)
+
+    // The earlier groups are untouched, and this one's warehouse comes after theirs.
     proof one_more_group(items, start, groups, Group { warehouse, division }, :by_warehouse, shares)
     groups.push(Group { warehouse, division })
     start = end

@@ -95,7 +95,6 @@ fn select<T: Ranked>(edit items: [T], rank: Size, before: fn(T, T) -> Bool) {
   sides = split_evenly(edit items, before)
   lower_start = sides.lower_start()
   if rank < sides.higher.size {
-    proof slice_is_summable(old items, items, 0, sides.higher.size)
     select(edit items[..sides.higher.size], rank, before)
   } else if rank >= lower_start {
     proof slice_is_summable(old items, items, lower_start, items.size)

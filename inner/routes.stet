@@ -317,10 +317,7 @@ fn Routes.exchange(
     invariant arriving <= @runs.size and every at in 0..arriving { not @runs[at].goes(guest, home) }
     decreases flow(@runs, home, away)
 
-    leaving += @runs[leaving..].find_where(run => run.goes(home, away)) else {
-      proof no_run_no_flow(@runs, home, away)
-      return
-    }
+    leaving += @runs[leaving..].find_where(run => run.goes(home, away)) else return
 
     arriving += @runs[arriving..].find_where(run => run.goes(guest, home)) else return
 

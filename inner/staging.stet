@@ -158,7 +158,6 @@ fn Places.new(
 
     if run.from != number or run.size == 0 { continue }
     at = run.at - start
-    prove every gap in later[run.bucket] { gap.is_apart(Gap { at, end: at + run.size }) }
     later[run.bucket].push(Gap { at, end: at + run.size })
   }
 

@@ -71,10 +71,6 @@ proof fn placings_agree(
 
   if changed > 0 {
     first_two_have_same_parts(catalog, catalog, shares, limit)
-    prove is_permutation(
-      unlimited[0].parts + unlimited[1].parts,
-      limited[0].parts + limited[1].parts,
-    )
     first_two_have_same_rows(unlimited, limited)
   }
 }

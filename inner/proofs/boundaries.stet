@@ -52,10 +52,6 @@ proof fn sides_stay_apart<T: Ranked>(items: [T], split: [T], sides: Sides) {
   claim sides.describes(items) and has_no_negative(items)
   claim is_permutation(items, split) and total_of(items) == total_of(split)
 
-  pivot = split[start]
-  prove items[..start].all(item => ranks_before(item, pivot))
-  prove items[end..].all(item => not ranks_before(item, pivot))
-
   // Both lists are made of the same three slices, each in some order.
   prove items == items[..start] + items[start..end] + items[end..]
     and split == split[..start] + split[start..end] + split[end..]
@@ -91,7 +87,13 @@ proof fn sides_join<T: Ranked>(
   claim are_boundaries(items, ahead, in_higher + in_pivots + in_lower, found)
 
   among_pivots = found[first_pivot..first_lower]
+
+  // The higher items rank ahead of all the others.
   boundaries_in_slice(items, 0, start, ahead, ahead, in_higher, found[..first_pivot])
+
+  // The pivots rank between the two sides.
   boundaries_in_slice(items, start, end, ahead, to_pivots, in_pivots, among_pivots)
+
+  // The lower items rank behind all the others.
   boundaries_in_slice(items, end, items.size, ahead, to_lower, in_lower, found[first_lower..])
 }

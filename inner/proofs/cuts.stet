@@ -19,8 +19,6 @@ pub proof fn bands_join(census: Census, warehouse: Int, first: Size, middle: Siz
   claim census.size_of(both) <= census.items.size
     and 0 <= census.total_of(early)
     and census.total_of(both) <= max_total
-
-  band_is_worth_its_items(census, early)
 }
 
 pub proof fn band_is_worth_its_items(census: Census, band: Band) {

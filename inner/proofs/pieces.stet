@@ -115,11 +115,6 @@ proof fn lanes_are_ready(lanes: [Lane], census: Census, pieces: [Piece]) {
   prove every at in 0..lane_count + 1 {
     start_of_lane(sizes, at) == lane_start(census.items.size, at)
   }
-
-  prove every at in 0..lane_count {
-    slice_of(census.items, start_of_lane(sizes, at), start_of_lane(sizes, at + 1))
-      == lane_of(census.items, at)
-  }
 }
 
 proof fn buckets_start_with_pieces(lanes: [Lane], census: Census, pieces: [Piece], count: Int) {
@@ -195,7 +190,6 @@ proof fn pieces_are_whole(items: [Item], pieces: [Piece], census: Census) {
 
   claim are_arranged(items, pieces, census)
 
-  prove has_no_negative(items)
   prove every at, piece in pieces { piece.is_made_of(items_of(items, pieces, at), census) } by {
     (start, band) = (size_in(pieces[..at]), piece.band)
     end = start + piece.own.size

@@ -52,12 +52,6 @@ proof fn run_is_in_flow(runs: [Run], run: Run) {
   claim run.size <= flow(runs, run.from, run.to)
 }
 
-proof fn no_run_no_flow(runs: [Run], from: LaneNumber, to: LaneNumber) {
-  require every run in runs { not run.goes(from, to) }
-
-  claim flow(runs, from, to) == 0
-}
-
 proof fn flows_add_up(runs: [Run], lane: Int) {
   claim gives(runs, lane)
     == flow(runs, lane, 0) + flow(runs, lane, 1) + flow(runs, lane, 2) + flow(runs, lane, 3)

@@ -40,8 +40,6 @@ proof fn top_is_counted(parts: [Part], last: Part?, top: [Counted]) {
   claim every part in parts {
     is_past(part, last) or rows_down_to(parts, part) <= total_of(top)
   }
-
-  top_has_leading_rows(parts, last, last)
 }
 
 // The parts ahead of the first that passes the limit are just those that fit.

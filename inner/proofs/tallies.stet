@@ -76,7 +76,6 @@ proof fn all_are_counted(classes: [Tally], number: Int, piles: [Pile]) {
     -max_total <= classes[..end].sum(tally => tally.value) <= max_total
   } by {
     tallies_add_up(classes, number, piles, end)
-    prove rows_of(piles[..end]).size <= max_items
   }
 }
 

@@ -17,7 +17,4 @@ proof fn one_more_is_counted(
   require 0 <= other < items.size, other < start or other >= end, test(items[other])
 
   claim items.count(test) > end - start
-
-  prove items.count(test)
-    == items[..start].count(test) + items[start..end].count(test) + items[end..].count(test)
 }

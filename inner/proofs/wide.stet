@@ -135,13 +135,6 @@ proof fn piece_is_in_rank(items: [Item], cut: Cut, thresholds: [Int], census: Ce
   prove piece.is_made_of(items[start..end], census)
   if at > 0 { prove cut.pieces[at - 1].is_before(piece) }
   if at + 1 < cut.pieces.size { prove piece.is_before(cut.pieces[at + 1]) }
-  prove every early in items[..start] {
-    early.value >= 0 and census.scale.cell(early) < piece.band.first
-  }
-
-  prove every late in items[end..] {
-    late.value >= 0 and census.scale.cell(late) >= piece.band.end
-  }
 
   prove every early in items[..start] {
     every late in items[start..end] { not ranks_before(late, early) }
@@ -152,8 +145,6 @@ proof fn piece_is_in_rank(items: [Item], cut: Cut, thresholds: [Int], census: Ce
   // The other side follows in the same way.
   prove every early in items[start..end] {
     every late in items[end..] { not ranks_before(late, early) }
-  } by {
-    cells_follow_ranks(census.scale, late, early)
   }
 }
 
