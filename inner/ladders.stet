@@ -36,7 +36,7 @@ pub fn Ladder.new(parts: [Part], total: i128, shares: [Share]) -> Ladder {
 
 // Ends the top class at one of its parts, or empties it. The second class takes the rest.
 pub fn Ladder.shorten_top(edit self, last_kept: Part?) {
-  proved require @lasts.size > 0
+  require @lasts.size > 0
   proved require if last_kept is some(part) { not is_past(part, @lasts[0]) }
 
   claim @lasts == (old @lasts).with_item_at(0, last_kept)
