@@ -164,7 +164,7 @@ test "a list that's large enough for several cores is cut at its shares" {
   expect by_warehouse.warehouses().map(each => each.classes[0].items.size) == [1, 25_000]
 }
 
-test "falling shares and a negative value are refused in a list that's large enough for four cores" {
+test "falling shares and a negative value are refused in a list that four cores would take" {
   var items = enough_for_several_cores()
   expect classify(items, [95, 80]) fails :shares_out_of_order
   items[40_000].value = -1

@@ -60,7 +60,7 @@ pub fn ranks_before<T: Ranked>(a: T, b: T) -> Bool {
   claim if a.rank_key() != b.rank_key() { result == (a.rank_key() > b.rank_key()) }
   claim if a.rank_key() == b.rank_key() { result == a.wins_tie(b) }
 
-  // Most scores differ from a pivot's, so this branch is predictable.
+  // Most keys differ from a pivot's, so this branch is predictable.
   if a.rank_key() != b.rank_key() { return a.rank_key() > b.rank_key() }
   a.wins_tie(b)
 }

@@ -4,8 +4,8 @@ import ./grid { Grid, window_size }
 import ./routes { Run }
 import ./stock { Shape, StockSize, ranked, stock }
 
-// Compares with the one-core version, which abc.tests compares with a sort. The small limit makes
-// pieces take further rounds, as they would in a list of millions.
+// Compares with the one-core version, which tests/by_item_plain.tests compares with a sort. The
+// small limit makes pieces take further rounds, as they would in a list of millions.
 fn expect_same_classes(given: [Item], scope: Scope, shares: [Share]) {
   var items = copy given
   groups = divide_widely(edit items, scope, shares, 8) else panic("the input is good")
