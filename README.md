@@ -34,7 +34,7 @@ fn main() {
 
 For a longer example with warehouses, run `stet run demo/main.stet` in this folder.
 
-**Your project's first `stet prove` or `stet release` takes two or three minutes** on four cores, because it proves again what the package's functions require of each other. That's then cached, and `stet run` and `stet build` don't wait for it. `stet add` also warns of unproved guards and loops, because its quick check doesn't use the claims that rule them out. To prove those claims yourself, run `stet prove deps`.
+**Your project's first `stet prove` or `stet release` takes two to four minutes** on four cores, because it proves again what the package's functions require of each other. That's then cached, and `stet run` and `stet build` don't wait for it. `stet add` also warns of unproved guards and loops, because its quick check doesn't use the claims that rule them out. To prove those claims yourself, run `stet prove deps`.
 
 ## Which way to use
 
@@ -89,9 +89,9 @@ A call fails with the first `Refusal` that applies:
 
 ## Time and memory
 
-The work for each boundary is linear. These figures were measured by hand, in programs built by `stet build`, and the times are for the shares 80 and 95.
+The work for each boundary is linear. These figures were measured by hand, in programs built by `stet build`, and the times are for the shares 80 and 95 on a shared server.
 
-- **Overall and by warehouse,** the list is rearranged in place, and one of 100,000 rows or more usually gets four cores. Ten million rows then take 10 to 100 ms, or about three times as long on one core, as inside a server's request. In 500,000 warehouses they take half a second. The list takes 24 bytes a row. The working tables usually add a few megabytes, but can pass a hundred with hundreds of tiny warehouses and dozens of shares.
+- **Overall and by warehouse,** the list is rearranged in place, and one of 100,000 rows or more usually gets four cores. Ten million rows then typically take 35 to 60 ms, or about three times as long on one core, as inside a server's request. In 500,000 warehouses they take about 1.2 s. The list takes 24 bytes a row. The working tables usually add a few megabytes, but can pass a hundred with hundreds of tiny warehouses and dozens of shares.
 - **By part,** 20 million rows take up to about 4 s, on one core. With the list's own 480 MB, the peak is 960 MB for one part, 1,110 MB for two million and 2,250 MB for 20 million. A limit doesn't raise it.
 
 **Memory grows with warehouses times classes, so the answer itself can take gigabytes.** Every warehouse gets every class, even an empty one. These are the peaks for two million rows (48 MB) in about 490,000 warehouses, with one call of `warehouses()`:
